@@ -1,0 +1,16 @@
+# Notes
+
+## Open questions
+- **Is the loss of a refuge chamber "one blockage"?** Here it isn't. A blockage is one tunnel, or one junction between a place and its refuges. Otherwise every work area that has a single refuge in reach would be listed, however many ways lead to it. To see what losing a chamber does, make a trial closure of it.
+- **Should signs steer crews away from a full refuge?** They don't, since the spec says that signs lead to a nearest refuge. An overfilled refuge is reported for the officer to deal with, even if another is just as near.
+- **Which way should a sign point when two ways are equally quick?** It stays as it is if it can, so that only signs that *must* change are listed. Signs, and so the loads on refuges, can therefore depend on the order of earlier edits. Times never do.
+
+## Rules that must always hold
+1. Following the signs takes me to a nearest open refuge. They never send me in a loop, through a closed tunnel, or the wrong way along a one-way tunnel.
+2. I'm told that a place is cut off exactly when there's no walk from it to an open refuge.
+3. After any edit, every time is what a fresh calculation would give, to the second.
+4. I'm told of every sign that has to change, and of no other.
+5. If one blockage would trap a crew, or more people would walk to a refuge than it holds, the review says so.
+6. A trial closure, or an edit that's refused, leaves my plan as it was.
+
+## Other rules

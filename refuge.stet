@@ -1,0 +1,1 @@
+// Plans the walk to refuge from every junction of a mine.
