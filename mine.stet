@@ -1,0 +1,135 @@
+// The mine as it's drawn, and which parts of it are closed.
+
+// The planning tool chooses its own ids, which may be any numbers.
+pub type JunctionId = distinct Int
+pub type TunnelId = distinct Int
+
+// The longest walking time of one tunnel. With this limit, no route's total can overflow.
+export const max_seconds = 2_147_483_647
+
+// A place where a sign hangs: where tunnels meet or end, a work area, or a refuge chamber.
+pub data Junction {
+  id: JunctionId,
+  // How many people its refuge chamber holds, if it has one.
+  refuge_capacity: Int? = none,
+  // The size of the crew that's planned for it, if it's a work area.
+  crew: Int? = none,
+}
+
+// A direction that has no time can't be walked.
+pub data Tunnel {
+  id: TunnelId,
+  from: JunctionId,
+  to: JunctionId,
+  // The time to walk from `from` to `to`.
+  forward_seconds: Int?,
+  // The time to walk from `to` to `from`.
+  back_seconds: Int?,
+}
+
+// Something that can be closed. People can still walk past a closed refuge.
+pub type Closure = tunnel(TunnelId) | refuge(JunctionId)
+
+// Where a tunnel leads from one of its ends, and how long that takes.
+pub data Exit { to: JunctionId, seconds: Int }
+
+pub type Mine {
+  pub readonly junctions: Map<JunctionId, Junction> = Map(),
+  pub readonly tunnels: Map<TunnelId, Tunnel> = Map(),
+  pub readonly closures: Set<Closure> = Set(),
+  // The tunnels that end at each junction.
+  links: Map<JunctionId, Set<TunnelId>> = Map(),
+}
+
+const no_tunnels = Set<TunnelId>()
+
+pub fn Mine.new() -> Mine { Mine {} }
+
+// Returns the tunnels that end at a junction, whether or not they can be walked.
+pub fn Mine.tunnels_at(self, junction: JunctionId) -> read Set<TunnelId> {
+  @links.get(junction) else no_tunnels
+}
+
+pub fn Mine.has_refuge(self, id: JunctionId) -> Bool {
+  @junctions.get(id) is some(junction) and junction.refuge_capacity is not none
+}
+
+pub fn Mine.is_open_refuge(self, id: JunctionId) -> Bool {
+  @has_refuge(id) and not @closures.has(:refuge(id))
+}
+
+// Returns the walk along a tunnel from a junction, or none if that can't be made now.
+pub fn Mine.exit(self, from: JunctionId, id: TunnelId) -> Exit? {
+  tunnel = try @tunnels.get(id)
+  if @closures.has(:tunnel(id)) { return none }
+  if from == tunnel.from {
+    return Exit { to: tunnel.to, seconds: try tunnel.forward_seconds }
+  }
+
+  if from == tunnel.to {
+    return Exit { to: tunnel.from, seconds: try tunnel.back_seconds }
+  }
+
+  none
+}
+
+// Each edit below adds to `affected` the junctions whose refuge or exits it may have changed.
+
+// Adds a junction, or replaces the one that has its id. A closed refuge stays closed.
+pub fn Mine.draw_junction(edit self, junction: Junction, edit affected: Set<JunctionId>) {
+  @junctions[junction.id] = junction
+  if junction.refuge_capacity is none { @closures.swap_remove(:refuge(junction.id)) }
+  affected.add(junction.id)
+}
+
+pub fn Mine.remove_junction(edit self, id: JunctionId, edit affected: Set<JunctionId>) {
+  @junctions.swap_remove(id)
+  @closures.swap_remove(:refuge(id))
+  affected.add(id)
+}
+
+// Adds a tunnel, or replaces the one that has its id. A closed tunnel stays closed.
+pub fn Mine.draw_tunnel(edit self, tunnel: Tunnel, edit affected: Set<JunctionId>) {
+  @erase_tunnel(tunnel.id, edit affected)
+  @tunnels[tunnel.id] = tunnel
+  @links.get_or_insert(tunnel.from, Set()).add(tunnel.id)
+  @links.get_or_insert(tunnel.to, Set()).add(tunnel.id)
+  add_ends(edit affected, tunnel)
+}
+
+pub fn Mine.remove_tunnel(edit self, id: TunnelId, edit affected: Set<JunctionId>) {
+  @erase_tunnel(id, edit affected)
+  @closures.swap_remove(:tunnel(id))
+}
+
+pub fn Mine.set_closed(
+  edit self,
+  closure: Closure,
+  is_closed: Bool,
+  edit affected: Set<JunctionId>,
+) {
+  if is_closed { @closures.add(closure) } else { @closures.swap_remove(closure) }
+  match closure {
+    :tunnel(id) => if @tunnels.get(id) is some(tunnel) { add_ends(edit affected, tunnel) }
+    :refuge(id) => affected.add(id)
+  }
+}
+
+// Takes a tunnel off the drawing, but remembers whether it was closed.
+fn Mine.erase_tunnel(edit self, id: TunnelId, edit affected: Set<JunctionId>) {
+  tunnel = @tunnels.swap_remove(id) else return
+  unlink(edit @links, tunnel.from, id)
+  unlink(edit @links, tunnel.to, id)
+  add_ends(edit affected, tunnel)
+}
+
+fn unlink(edit links: Map<JunctionId, Set<TunnelId>>, junction: JunctionId, id: TunnelId) {
+  edit tunnels = links.get(junction) else return
+  tunnels.swap_remove(id)
+  if tunnels.is_empty() { links.swap_remove(junction) }
+}
+
+fn add_ends(edit junctions: Set<JunctionId>, tunnel: Tunnel) {
+  junctions.add(tunnel.from)
+  junctions.add(tunnel.to)
+}
