@@ -14,3 +14,8 @@
 6. A trial closure, or an edit that's refused, leaves my plan as it was.
 
 ## Other rules
+- A closed tunnel or refuge stays closed when it's redrawn. Removing it forgets the closure.
+- People can walk past a closed refuge.
+- Closing what's closed, or reopening what's open, is accepted and does nothing.
+- A junction has at most one refuge and one crew. For two chambers or crews in one place, give their total.
+- Tunnels may run side by side between two junctions, or loop back to where they began.

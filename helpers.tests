@@ -14,3 +14,5 @@ pub fn chamber(id: Int, capacity: Int) -> Junction {
 pub fn tunnel(id: Int, from: Int, to: Int, forward_seconds: Int?, back_seconds: Int?) -> Tunnel {
   Tunnel { id: t(id), from: j(from), to: j(to), forward_seconds, back_seconds }
 }
+
+pub fn work_area(id: Int, crew: Int) -> Junction { Junction { id: j(id), crew } }
