@@ -50,6 +50,12 @@ pub fn Mine.tunnels_at(self, junction: JunctionId) -> read Set<TunnelId> {
   @links.get(junction) else no_tunnels
 }
 
+// Returns the other end of one of a junction's tunnels.
+pub fn Mine.far_end(self, junction: JunctionId, id: TunnelId) -> JunctionId {
+  tunnel = @tunnels.get(id) else panic("a junction only lists tunnels that are drawn")
+  if junction == tunnel.from { tunnel.to } else { tunnel.from }
+}
+
 pub fn Mine.has_refuge(self, id: JunctionId) -> Bool {
   @junctions.get(id) is some(junction) and junction.refuge_capacity is not none
 }
