@@ -19,3 +19,4 @@
 - Closing what's closed, or reopening what's open, is accepted and does nothing.
 - A junction has at most one refuge and one crew. For two chambers or crews in one place, give their total.
 - Tunnels may run side by side between two junctions, or loop back to where they began.
+- A sign that's new or has to change takes the lowest id among the tunnels that tie.

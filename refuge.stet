@@ -2,7 +2,7 @@
 
 import ./change { Change, Problem }
 import ./mine { JunctionId, Mine }
-import ./routes { Routes, Sign }
+import ./routes { Routes, Sign, Visited }
 
 // A mine, with the quickest route from each of its junctions.
 pub type Plan { mine: Mine, routes: Routes }
@@ -10,13 +10,35 @@ pub type Plan { mine: Mine, routes: Routes }
 // A junction's sign, and the time of the walk from there to refuge. It has no time if it's cut off.
 pub data Signpost { junction: JunctionId, sign: Sign, seconds: Int? }
 
+// A sign that has to change. A new junction has no sign before, and a removed one has none after.
+pub data SignChange { junction: JunctionId, before: Sign?, after: Sign? }
+
 // Returns the plan of an empty mine. To load a drawing, apply all of it as one change.
 export fn Plan.new() -> Plan { Plan { mine: Mine.new(), routes: Routes.new() } }
 
-// Makes an edit, and repairs the routes. An edit that's refused changes nothing.
-export fn Plan.apply(edit self, change: Change) fails Problem {
+// Makes an edit, repairs the routes, and returns the signs that have to change, in order of their
+// junctions' ids. An edit that's refused changes nothing.
+export fn Plan.apply(edit self, change: Change) -> List<SignChange> fails Problem {
+  var added = Set<JunctionId>()
+  for junction in change.junctions {
+    if not @mine.junctions.has(junction.id) { added.add(junction.id) }
+  }
+
   affected = change.apply_to(edit @mine)
-  @routes.repair(@mine, affected)
+  visited = @routes.repair(@mine, affected)
+  @sign_changes(visited, added)
+}
+
+fn Plan.sign_changes(self, visited: Visited, added: Set<JunctionId>) -> List<SignChange> {
+  var changes = List<SignChange>()
+  for junction, earlier in visited {
+    before: Sign? = if added.has(junction) { none } else { earlier }
+    after: Sign? = if @mine.junctions.has(junction) { @routes.sign(junction) } else { none }
+    if before != after { changes.push(SignChange { junction, before, after }) }
+  }
+
+  changes.sort_by(each => each.junction)
+  changes
 }
 
 export fn Plan.signpost(self, junction: JunctionId) -> Signpost fails Problem {

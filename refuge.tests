@@ -70,6 +70,45 @@ test "the longest tunnels add up exactly" {
   expect plan.signpost(j(5)).seconds == 6_442_450_941
 }
 
+test "a closure lists the signs that turn, and not those whose walk only gets longer" {
+  var plan = two_refuges()
+  expect plan.apply(Change { close: [:tunnel(t(12))] }) == [
+    SignChange { junction: j(2), before: :follow(t(12)), after: :follow(t(23)) },
+    SignChange { junction: j(3), before: :follow(t(23)), after: :follow(t(34)) },
+  ]
+}
+
+test "a new junction needs a sign even if it's cut off, and a removed one's sign comes down" {
+  var plan = two_refuges()
+  expect plan.apply(Change {
+    junctions: [junction(6)],
+    removed_junctions: [j(5)],
+    removed_tunnels: [t(35)],
+  })
+    == [
+      SignChange { junction: j(5), before: :follow(t(35)), after: none },
+      SignChange { junction: j(6), before: none, after: :cut_off },
+    ]
+}
+
+test "a sign stays as it is when another way is only as quick" {
+  var plan = two_refuges()
+  expect plan.apply(Change { tunnels: [tunnel(1, 3, 4, 120, 120)] }) == []
+
+  // Both ways get slower together, so the old route is withdrawn before it's found again.
+  expect plan.apply(Change { tunnels: [tunnel(1, 3, 4, 130, 130), tunnel(12, 1, 2, 90, 70)] }) == []
+  expect plan.signpost(j(3)) == Signpost { junction: j(3), sign: :follow(t(23)), seconds: 130 }
+}
+
+test "a sign that has to change takes the lowest id of the tunnels that tie" {
+  var plan = two_refuges()
+  _ = plan.apply(Change {
+    tunnels: [tunnel(9, 3, 4, 100, 1), tunnel(7, 3, 2, 40, 1), tunnel(8, 3, 1, 100, 1)],
+  })
+
+  expect plan.signpost(j(3)).sign == :follow(t(7))
+}
+
 type MineSize = Int where 1 <= it <= 14
 
 // Loads a random mine and then edits it, a little or a lot at a time. `try_edit` makes each edit in
@@ -111,5 +150,27 @@ test "after any edits, times match a fresh calculation and signs point along the
       expect post.seconds == times.get(post.junction)
       expect is_right(model, times, post.junction, post.sign)
     }
+  })
+}
+
+test "an edit lists just the signs that are no longer right" (seed: u32, size: MineSize) {
+  with_random_edits(seed, size, (edit plan, change, model) => {
+    signs_before = Map.of(plan.signposts(), post => (post.junction, post.sign))
+    changes = plan.apply(change)
+    signs_after = Map.of(plan.signposts(), post => (post.junction, post.sign))
+    times = model.times()
+
+    var expected = List<SignChange>()
+    for id in 0..size {
+      (before, after) = (signs_before.get(j(id)), signs_after.get(j(id)))
+      if before == after { continue }
+      if before is some(sign) and after is not none {
+        expect not is_right(model, times, j(id), sign)
+      }
+
+      expected.push(SignChange { junction: j(id), before, after })
+    }
+
+    expect changes == expected
   })
 }
