@@ -50,6 +50,9 @@ Problem is Shown {
   }
 }
 
+// Returns the problem in words, for the person who made the edit.
+export fn Problem.message(self) -> Text { "{self}" }
+
 // Makes the edit, and returns the junctions whose refuge or exits it may have changed.
 pub fn Change.apply_to(self, edit mine: Mine) -> Set<JunctionId> fails Problem {
   @check(mine)

@@ -1,0 +1,140 @@
+// A C++20 face for the generated refuge.h, which describes each type and call. This frees the
+// library's memory for you, and throws Refused when a call is refused.
+#pragma once
+
+#include <cstdint>
+#include <optional>
+#include <stdexcept>
+#include <string>
+#include <vector>
+
+// Otherwise the library's types are hidden, and GCC warns of each class that has one as a field.
+#ifndef STET_HIDES_NOTHING
+#define STET_HIDES_NOTHING
+#endif
+#include "refuge.h"
+
+namespace refuge {
+
+using JunctionId = std::int64_t;
+using TunnelId = std::int64_t;
+using Closure = refuge_Closure;
+using Junction = refuge_Junction;
+using Sign = refuge_Sign;
+using SignChange = refuge_SignChange;
+using Signpost = refuge_Signpost;
+using Tunnel = refuge_Tunnel;
+
+namespace detail {
+
+inline refuge_IntOrNone to_c(std::optional<std::int64_t> number) {
+  return {number.has_value(), number.value_or(0)};
+}
+
+// Frees a result at the end of its scope, even if copying it throws.
+template <auto drop, class T>
+struct Owned {
+  T value;
+  explicit Owned(T result) : value(result) {}
+  Owned(const Owned &) = delete;
+  ~Owned() { drop(&value); }
+};
+
+template <class List>
+auto to_vector(const List &list) {
+  return std::vector(list.data, list.data + list.size);
+}
+
+// Copies a list that the library returned, and frees it.
+template <auto drop, class List>
+auto take_list(List list) {
+  return to_vector(Owned<drop, List>(list).value);
+}
+
+inline std::string message(const refuge_Problem &problem) {
+  Owned<refuge_drop_Text, refuge_Text> text(refuge_Problem_message(&problem));
+  return {text.value.data, text.value.size};
+}
+
+}  // namespace detail
+
+// The plan is as it was before the call.
+struct Refused : std::runtime_error {
+  refuge_Problem problem;
+  explicit Refused(refuge_Problem why) : std::runtime_error(detail::message(why)), problem(why) {}
+};
+
+struct Contents {
+  std::optional<std::int64_t> refuge_capacity{};
+  std::optional<std::int64_t> crew{};
+};
+
+inline Junction junction(JunctionId id, Contents contents = {}) {
+  return {.id = id,
+          .refuge_capacity = detail::to_c(contents.refuge_capacity),
+          .crew = detail::to_c(contents.crew)};
+}
+
+// Pass std::nullopt for a direction that can't be walked.
+inline Tunnel tunnel(TunnelId id, JunctionId from, JunctionId to,
+                     std::optional<std::int64_t> forward_seconds,
+                     std::optional<std::int64_t> back_seconds) {
+  return {.id = id,
+          .from = from,
+          .to = to,
+          .forward_seconds = detail::to_c(forward_seconds),
+          .back_seconds = detail::to_c(back_seconds)};
+}
+
+inline Closure the_tunnel(TunnelId id) { return {.kind = refuge_Closure_tunnel, .tunnel = id}; }
+inline Closure the_refuge(JunctionId id) { return {.kind = refuge_Closure_refuge, .refuge = id}; }
+
+struct Change {
+  std::vector<Junction> junctions{};
+  std::vector<Tunnel> tunnels{};
+  std::vector<JunctionId> removed_junctions{};
+  std::vector<TunnelId> removed_tunnels{};
+  std::vector<Closure> close{};
+  std::vector<Closure> reopen{};
+
+  // The result borrows these vectors.
+  refuge_Change view() const {
+    return {.junctions = {junctions.data(), junctions.size()},
+            .tunnels = {tunnels.data(), tunnels.size()},
+            .removed_junctions = {removed_junctions.data(), removed_junctions.size()},
+            .removed_tunnels = {removed_tunnels.data(), removed_tunnels.size()},
+            .close = {close.data(), close.size()},
+            .reopen = {reopen.data(), reopen.size()}};
+  }
+};
+
+// Several threads may call the const methods at once, but only while none is in another method.
+class Plan {
+ public:
+  Plan() { refuge_Plan_new(&plan_); }
+  Plan(const Plan &) = delete;
+  Plan &operator=(const Plan &) = delete;
+  ~Plan() { refuge_drop_Plan(&plan_); }
+
+  std::vector<SignChange> apply(const Change &change) {
+    refuge_Change view = change.view();
+    auto result = refuge_Plan_apply(&plan_, &view);
+    if (result.kind == refuge_SignChangeListOrProblem_failed) throw Refused(result.failed);
+    return detail::take_list<refuge_drop_SignChangeList>(result.ok);
+  }
+
+  Signpost signpost(JunctionId junction) const {
+    auto result = refuge_Plan_signpost(&plan_, junction);
+    if (result.kind == refuge_SignpostOrProblem_failed) throw Refused(result.failed);
+    return result.ok;
+  }
+
+  std::vector<Signpost> signposts() const {
+    return detail::take_list<refuge_drop_SignpostList>(refuge_Plan_signposts(&plan_));
+  }
+
+ private:
+  refuge_Plan plan_;
+};
+
+}  // namespace refuge

@@ -1,0 +1,72 @@
+// Tests that each call and each kind of result gets across to C++. The rules are tested in Stet.
+#include "expect.hpp"
+#include "planner.hpp"
+
+using namespace refuge;
+
+// Refuges at 1 and 4, a work area between them at 3, and another down a dead end at 5.
+static void load(Plan &plan) {
+  plan.apply({.junctions = {junction(1, {.refuge_capacity = 10}), junction(2),
+                            junction(3, {.crew = 6}), junction(4, {.refuge_capacity = 8}),
+                            junction(5, {.crew = 3})},
+              .tunnels = {tunnel(12, 1, 2, 90, 60), tunnel(23, 2, 3, 90, 60),
+                          tunnel(34, 3, 4, 150, std::nullopt), tunnel(35, 3, 5, 30, 40)}});
+}
+
+static bool follows(Sign sign, TunnelId tunnel) {
+  return sign.kind == refuge_Sign_follow && sign.follow == tunnel;
+}
+
+template <class Call>
+static std::string refusal(Call call) {
+  try {
+    call();
+  } catch (const Refused &refused) {
+    return refused.what();
+  }
+  return "it wasn't refused";
+}
+
+static void an_empty_mine_has_no_signs() {
+  Plan plan;
+  EXPECT(plan.apply({}).empty() && plan.signposts().empty());
+}
+
+static void signs_point_to_the_nearest_refuge() {
+  Plan plan;
+  load(plan);
+  auto posts = plan.signposts();
+  EXPECT(posts.size() == 5 && posts[0].sign.kind == refuge_Sign_at_refuge);
+  EXPECT(posts[4].junction == 5 && follows(posts[4].sign, 35) && posts[4].seconds.value == 160);
+}
+
+static void edits_list_the_signs_to_change() {
+  Plan plan;
+  load(plan);
+  auto changes = plan.apply({.close = {the_refuge(4), the_tunnel(35)}});
+  EXPECT(changes.size() == 2 && changes[1].junction == 5 && follows(changes[1].before.value, 35));
+  EXPECT(changes[0].junction == 4 && changes[0].after.value.kind == refuge_Sign_cut_off);
+  EXPECT(!plan.signpost(5).seconds.is_some);
+
+  changes = plan.apply({.removed_junctions = {5}, .removed_tunnels = {35}, .reopen = {the_refuge(4)}});
+  EXPECT(changes.size() == 2 && changes[0].after.value.kind == refuge_Sign_at_refuge);
+  EXPECT(changes[1].before.is_some && !changes[1].after.is_some);
+}
+
+static void a_refused_edit_says_why_and_changes_nothing() {
+  Plan plan;
+  load(plan);
+  EXPECT(refusal([&] { plan.apply({.close = {the_tunnel(12), the_tunnel(99)}}); }) ==
+         "there's no tunnel 99");
+  EXPECT(refusal([&] { plan.apply({.tunnels = {tunnel(12, 1, 2, 5, -5)}}); }) ==
+         "tunnel 12's walking times must be from 1 to 2147483647 seconds");
+  EXPECT(refusal([&] { plan.signpost(INT64_MIN); }) == "there's no junction -9223372036854775808");
+  EXPECT(plan.signpost(2).seconds.value == 60);
+}
+
+int main() {
+  an_empty_mine_has_no_signs();
+  signs_point_to_the_nearest_refuge();
+  edits_list_the_signs_to_change();
+  a_refused_edit_says_why_and_changes_nothing();
+}
