@@ -20,3 +20,4 @@
 - A junction has at most one refuge and one crew. For two chambers or crews in one place, give their total.
 - Tunnels may run side by side between two junctions, or loop back to where they began.
 - A sign that's new or has to change takes the lowest id among the tunnels that tie.
+- A whole crew walks to the one refuge that the signs lead to. A refuge that's exactly full isn't overfilled.

@@ -1,8 +1,9 @@
 // Plans the walk to refuge from every junction of a mine.
 
 import ./change { Change, Problem }
+import ./crews { Overfill }
 import ./mine { JunctionId, Mine }
-import ./routes { Routes, Sign, Visited }
+import ./routes { Routes, Sign, Visited, Walk }
 
 // A mine, with the quickest route from each of its junctions.
 pub type Plan { mine: Mine, routes: Routes }
@@ -12,6 +13,15 @@ pub data Signpost { junction: JunctionId, sign: Sign, seconds: Int? }
 
 // A sign that has to change. A new junction has no sign before, and a removed one has none after.
 pub data SignChange { junction: JunctionId, before: Sign?, after: Sign? }
+
+// What a safety officer has to look into. Each list is in order of id.
+pub data Review {
+  // The junctions that have no route to an open refuge.
+  cut_off: List<JunctionId>,
+  // The total of the crews that are planned for those.
+  stranded_people: Int,
+  overfilled: List<Overfill>,
+}
 
 // Returns the plan of an empty mine. To load a drawing, apply all of it as one change.
 export fn Plan.new() -> Plan { Plan { mine: Mine.new(), routes: Routes.new() } }
@@ -53,4 +63,19 @@ export fn Plan.signposts(self) -> List<Signpost> {
 
 fn Plan.signpost_at(self, junction: JunctionId) -> Signpost {
   Signpost { junction, sign: @routes.sign(junction), seconds: @routes.seconds(junction) }
+}
+
+// Returns the whole walk that the signs lead along from a junction, or none if it's cut off.
+export fn Plan.walk(self, junction: JunctionId) -> Walk? fails Problem {
+  if not @mine.junctions.has(junction) { fail :unknown_junction(junction) }
+  @routes.walk(@mine, junction)
+}
+
+// Looks over the whole mine, so it takes longer than most edits do.
+export fn Plan.review(self) -> Review {
+  Review {
+    cut_off: @mine.junctions.keys().filter(junction => @routes.sign(junction) is :cut_off).sorted(),
+    stranded_people: crews.stranded(@mine, @routes),
+    overfilled: crews.overfilled(@mine, @routes),
+  }
 }

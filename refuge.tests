@@ -1,6 +1,7 @@
 import random
 
 import ./helpers { chamber, j, junction, t, tunnel, work_area }
+import ./mine { Junction, TunnelId }
 import ./model { Model }
 
 // Two refuges, with a work area between them and a dead end beyond it. Walking east is slower.
@@ -109,6 +110,31 @@ test "a sign that has to change takes the lowest id of the tunnels that tie" {
   expect plan.signpost(j(3)).sign == :follow(t(7))
 }
 
+test "a walk lists its tunnels, and a place that's cut off has none" {
+  var plan = two_refuges()
+  expect plan.walk(j(5)) == Walk { tunnels: [t(35), t(23), t(12)], refuge: j(1), seconds: 160 }
+  expect plan.walk(j(4)) == Walk { tunnels: [], refuge: j(4), seconds: 0 }
+  expect plan.walk(j(6)) fails :unknown_junction(_)
+  _ = plan.apply(Change { close: [:tunnel(t(35))] })
+  expect plan.walk(j(5)) is none
+  expect plan.review().cut_off == [j(5)] and plan.review().stranded_people == 3
+}
+
+test "a refuge is overfilled once more people walk to it than it holds" {
+  var plan = two_refuges()
+  _ = plan.apply(Change { junctions: [chamber(1, 9)] })
+  expect plan.review().overfilled == []
+  _ = plan.apply(Change { close: [:refuge(j(1))] })
+  expect plan.review().overfilled
+    == [Overfill { refuge: j(4), capacity: 8, people: 9, work_areas: [j(3), j(5)] }]
+}
+
+test "a crew that works at a refuge takes up room there" {
+  var plan = two_refuges()
+  _ = plan.apply(Change { junctions: [Junction { id: j(1), refuge_capacity: 10, crew: 2 }] })
+  expect plan.review().overfilled.map(load => load.people) == [11]
+}
+
 type MineSize = Int where 1 <= it <= 14
 
 // Loads a random mine and then edits it, a little or a lot at a time. `try_edit` makes each edit in
@@ -172,5 +198,53 @@ test "an edit lists just the signs that are no longer right" (seed: u32, size: M
     }
 
     expect changes == expected
+  })
+}
+
+// Walks the model's tunnels by the plan's signs, and expects never to come to a junction twice.
+fn follow_signs(plan: Plan, model: Model, start: JunctionId) -> Walk? {
+  var at = start, seconds = 0, tunnels = List<TunnelId>(), seen = Set<JunctionId>()
+  legs = model.open_legs()
+  while plan.signpost(at).sign is :follow(tunnel) {
+    expect seen.add(at)
+    leg = try legs.first_where(leg => leg.tunnel == tunnel and leg.from == at)
+    (at, seconds) = (leg.to, seconds + leg.seconds)
+    tunnels.push(tunnel)
+  }
+
+  if model.open_refuges().has(at) { Walk { tunnels, refuge: at, seconds } } else { none }
+}
+
+test "walks and loads are those of people who follow the signs" (seed: u32, size: MineSize) {
+  with_random_edits(seed, size, (edit plan, change, model) => {
+    _ = plan.apply(change)
+    times = model.times()
+    for place in model.junctions {
+      walk = follow_signs(plan, model, place.id)
+      expect plan.walk(place.id) == walk and walk?.seconds == times.get(place.id)
+    }
+
+    var overfilled = List<Overfill>()
+    for refuge in model.junctions {
+      capacity = refuge.refuge_capacity else continue
+      areas = model.junctions.filter(
+        area => area.crew is not none and follow_signs(plan, model, area.id)?.refuge == refuge.id
+      )
+      people = areas.sum(area => area.crew else 0)
+      if people > capacity {
+        overfilled.push(Overfill {
+          refuge: refuge.id,
+          capacity,
+          people,
+          work_areas: areas.map(area => area.id),
+        })
+      }
+    }
+
+    cut_off = model.junctions.filter(place => not times.has(place.id))
+    review = plan.review()
+    expect review.overfilled == overfilled
+    expect review.cut_off == cut_off.map(place => place.id)
+    expect review.stranded_people == cut_off.sum(place => place.crew else 0)
   })
 }

@@ -23,6 +23,21 @@ pub fn Routes.sign(self, junction: JunctionId) -> Sign {
 
 pub fn Routes.seconds(self, junction: JunctionId) -> Int? { @by_junction.get(junction)?.seconds }
 
+// Where the signs lead from some junction.
+pub data Walk { tunnels: List<TunnelId>, refuge: JunctionId, seconds: Int }
+
+// Follows the signs from a junction. It returns none if that's cut off.
+pub fn Routes.walk(self, mine: Mine, start: JunctionId) -> Walk? {
+  seconds = try @seconds(start)
+  var at = start, tunnels = List<TunnelId>()
+  while @sign(at) is :follow(tunnel) {
+    tunnels.push(tunnel)
+    at = mine.far_end(at, tunnel)
+  }
+
+  Walk { tunnels, refuge: at, seconds }
+}
+
 // The junctions that a repair has visited, each with the sign that it had beforehand.
 pub type Visited = Map<JunctionId, Sign>
 

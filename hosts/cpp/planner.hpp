@@ -4,6 +4,7 @@
 
 #include <cstdint>
 #include <optional>
+#include <span>
 #include <stdexcept>
 #include <string>
 #include <vector>
@@ -108,6 +109,33 @@ struct Change {
   }
 };
 
+struct Walk {
+  std::vector<TunnelId> tunnels;
+  JunctionId refuge;
+  std::int64_t seconds;
+};
+
+struct Overfill {
+  JunctionId refuge;
+  std::int64_t capacity;
+  std::int64_t people;
+  std::vector<JunctionId> work_areas;
+};
+
+struct Review {
+  std::vector<JunctionId> cut_off;
+  std::int64_t stranded_people;
+  std::vector<Overfill> overfilled;
+
+  explicit Review(const refuge_Review &review)
+      : cut_off(detail::to_vector(review.cut_off)), stranded_people(review.stranded_people) {
+    for (const auto &load : std::span(review.overfilled.data, review.overfilled.size)) {
+      overfilled.push_back(
+          {load.refuge, load.capacity, load.people, detail::to_vector(load.work_areas)});
+    }
+  }
+};
+
 // Several threads may call the const methods at once, but only while none is in another method.
 class Plan {
  public:
@@ -131,6 +159,20 @@ class Plan {
 
   std::vector<Signpost> signposts() const {
     return detail::take_list<refuge_drop_SignpostList>(refuge_Plan_signposts(&plan_));
+  }
+
+  // Returns nothing if the junction is cut off.
+  std::optional<Walk> walk(JunctionId junction) const {
+    auto result = refuge_Plan_walk(&plan_, junction);
+    if (result.kind == refuge_WalkOrNoneOrProblem_failed) throw Refused(result.failed);
+    if (!result.ok.is_some) return std::nullopt;
+    detail::Owned<refuge_drop_Walk, refuge_Walk> walk(result.ok.value);
+    return Walk{detail::to_vector(walk.value.tunnels), walk.value.refuge, walk.value.seconds};
+  }
+
+  Review review() const {
+    detail::Owned<refuge_drop_Review, refuge_Review> review(refuge_Plan_review(&plan_));
+    return Review(review.value);
   }
 
  private:

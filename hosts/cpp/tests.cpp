@@ -3,6 +3,7 @@
 #include "planner.hpp"
 
 using namespace refuge;
+using Ids = std::vector<std::int64_t>;
 
 // Refuges at 1 and 4, a work area between them at 3, and another down a dead end at 5.
 static void load(Plan &plan) {
@@ -64,9 +65,25 @@ static void a_refused_edit_says_why_and_changes_nothing() {
   EXPECT(plan.signpost(2).seconds.value == 60);
 }
 
+static void a_review_has_overfilled_refuges_and_stranded_crews() {
+  Plan plan;
+  load(plan);
+  plan.apply({.close = {the_refuge(1)}});
+  auto walk = plan.walk(5);
+  EXPECT(walk && walk->tunnels == Ids{35, 34} && walk->refuge == 4 && walk->seconds == 190);
+  auto overfilled = plan.review().overfilled;
+  EXPECT(overfilled.size() == 1 && overfilled[0].refuge == 4 && overfilled[0].capacity == 8);
+  EXPECT(overfilled[0].people == 9 && overfilled[0].work_areas == Ids{3, 5});
+
+  plan.apply({.close = {the_tunnel(35)}});
+  Review review = plan.review();
+  EXPECT(!plan.walk(5) && review.cut_off == Ids{5} && review.stranded_people == 3);
+}
+
 int main() {
   an_empty_mine_has_no_signs();
   signs_point_to_the_nearest_refuge();
   edits_list_the_signs_to_change();
   a_refused_edit_says_why_and_changes_nothing();
+  a_review_has_overfilled_refuges_and_stranded_crews();
 }
