@@ -21,3 +21,5 @@
 - Tunnels may run side by side between two junctions, or loop back to where they began.
 - A sign that's new or has to change takes the lowest id among the tunnels that tie.
 - A whole crew walks to the one refuge that the signs lead to. A refuge that's exactly full isn't overfilled.
+- A second way out counts however long it is, and whether or not its refuge has room.
+- A work area that's already cut off is listed as that, and not as having one way out.

@@ -1,5 +1,6 @@
 // Plans the walk to refuge from every junction of a mine.
 
+import ./blockages { ChokePoint, Dependencies, SingleExit }
 import ./change { Change, Problem }
 import ./crews { Overfill }
 import ./mine { JunctionId, Mine }
@@ -21,6 +22,10 @@ pub data Review {
   // The total of the crews that are planned for those.
   stranded_people: Int,
   overfilled: List<Overfill>,
+  // The work areas that have a route, but would have none after one blockage.
+  single_exits: List<SingleExit>,
+  // Every blockage that would cut something off, with the tunnels before the junctions.
+  choke_points: List<ChokePoint>,
 }
 
 // Returns the plan of an empty mine. To load a drawing, apply all of it as one change.
@@ -73,9 +78,12 @@ export fn Plan.walk(self, junction: JunctionId) -> Walk? fails Problem {
 
 // Looks over the whole mine, so it takes longer than most edits do.
 export fn Plan.review(self) -> Review {
+  dependencies = Dependencies.of(@mine)
   Review {
     cut_off: @mine.junctions.keys().filter(junction => @routes.sign(junction) is :cut_off).sorted(),
     stranded_people: crews.stranded(@mine, @routes),
     overfilled: crews.overfilled(@mine, @routes),
+    single_exits: dependencies.single_exits(),
+    choke_points: dependencies.choke_points(),
   }
 }

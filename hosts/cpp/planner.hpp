@@ -19,11 +19,14 @@ namespace refuge {
 
 using JunctionId = std::int64_t;
 using TunnelId = std::int64_t;
+using Blockage = refuge_Blockage;
+using ChokePoint = refuge_ChokePoint;
 using Closure = refuge_Closure;
 using Junction = refuge_Junction;
 using Sign = refuge_Sign;
 using SignChange = refuge_SignChange;
 using Signpost = refuge_Signpost;
+using SingleExit = refuge_SingleExit;
 using Tunnel = refuge_Tunnel;
 
 namespace detail {
@@ -126,9 +129,14 @@ struct Review {
   std::vector<JunctionId> cut_off;
   std::int64_t stranded_people;
   std::vector<Overfill> overfilled;
+  std::vector<SingleExit> single_exits;
+  std::vector<ChokePoint> choke_points;
 
   explicit Review(const refuge_Review &review)
-      : cut_off(detail::to_vector(review.cut_off)), stranded_people(review.stranded_people) {
+      : cut_off(detail::to_vector(review.cut_off)),
+        stranded_people(review.stranded_people),
+        single_exits(detail::to_vector(review.single_exits)),
+        choke_points(detail::to_vector(review.choke_points)) {
     for (const auto &load : std::span(review.overfilled.data, review.overfilled.size)) {
       overfilled.push_back(
           {load.refuge, load.capacity, load.people, detail::to_vector(load.work_areas)});

@@ -80,10 +80,24 @@ static void a_review_has_overfilled_refuges_and_stranded_crews() {
   EXPECT(!plan.walk(5) && review.cut_off == Ids{5} && review.stranded_people == 3);
 }
 
+static void a_review_shows_where_one_blockage_would_trap_a_crew() {
+  Plan plan;
+  load(plan);
+  Review review = plan.review();
+  EXPECT(review.single_exits.size() == 1 && review.choke_points.size() == 2);
+  SingleExit area = review.single_exits[0];
+  EXPECT(area.work_area == 5 && area.crew == 3);
+  EXPECT(area.nearest.kind == refuge_Blockage_tunnel && area.nearest.tunnel == 35);
+  ChokePoint crossing = review.choke_points[1];
+  EXPECT(crossing.blockage.kind == refuge_Blockage_junction && crossing.blockage.junction == 3);
+  EXPECT(crossing.junctions == 1 && crossing.people == 3);
+}
+
 int main() {
   an_empty_mine_has_no_signs();
   signs_point_to_the_nearest_refuge();
   edits_list_the_signs_to_change();
   a_refused_edit_says_why_and_changes_nothing();
   a_review_has_overfilled_refuges_and_stranded_crews();
+  a_review_shows_where_one_blockage_would_trap_a_crew();
 }

@@ -1,0 +1,117 @@
+import random
+
+import ./change { Change }
+import ./helpers { chamber, j, junction, t, tunnel, work_area }
+import ./mine { Tunnel }
+import ./model { Model, fresh_times }
+
+// A mine with a crew at junction 1, a plain junction 2, and refuges at 3 and 4.
+fn mine_with(tunnels: [Tunnel]) -> Mine {
+  var mine = Mine.new()
+  _ = Change {
+    junctions: [work_area(1, 5), junction(2), chamber(3, 9), chamber(4, 9)],
+    tunnels,
+  }.apply_to(edit mine)
+
+  mine
+}
+
+fn nearest_blockages(tunnels: [Tunnel]) -> List<Blockage> {
+  Dependencies.of(mine_with(tunnels)).single_exits().map(each => each.nearest)
+}
+
+test "every part of a dead end is a choke point" {
+  mine = mine_with([tunnel(12, 1, 2, 5, 5), tunnel(23, 2, 3, 5, 5)])
+  expect Dependencies.of(mine).single_exits()
+    == [SingleExit { work_area: j(1), crew: 5, nearest: :tunnel(t(12)) }]
+  expect Dependencies.of(mine).choke_points() == [
+    ChokePoint { blockage: :tunnel(t(12)), junctions: 1, people: 5 },
+    ChokePoint { blockage: :tunnel(t(23)), junctions: 2, people: 5 },
+    ChokePoint { blockage: :junction(j(2)), junctions: 1, people: 5 },
+  ]
+}
+
+test "two ways that cross at one junction are only one way out" {
+  expect nearest_blockages([
+    tunnel(1, 1, 2, 5, 5),
+    tunnel(2, 1, 2, 5, 5),
+    tunnel(3, 2, 3, 5, 5),
+    tunnel(4, 2, 4, 5, 5),
+  ]) == [:junction(j(2))]
+}
+
+test "a second way out may be slow, and may lead to the same refuge or another" {
+  expect nearest_blockages([
+    tunnel(1, 1, 3, 5, 5),
+    tunnel(2, 1, 2, 9999, 5),
+    tunnel(3, 2, each(3, 4), 5, 5),
+  ]) == []
+}
+
+test "a tunnel that can only be walked inward isn't a way out" {
+  expect nearest_blockages([tunnel(1, 1, 3, 5, 5), tunnel(2, 1, 4, none, 5)]) == [:tunnel(t(1))]
+}
+
+// Returns the junctions that a blockage would cut off, by trying it.
+fn cut_off_by(model: Model, blockage: Blockage) -> List<JunctionId> {
+  legs = model.open_legs()
+    .filter(leg => blockage != :tunnel(leg.tunnel) and blockage != :junction(leg.to))
+  (before, after) = (model.times(), fresh_times(model.open_refuges(), legs))
+  model.junctions.map(each => each.id).filter(id => before.has(id) and not after.has(id))
+}
+
+// Returns the tunnels and the junctions that could be blocked, in the order that a review has them.
+fn possible_blockages(model: Model) -> List<Blockage> {
+  tunnels = model.tunnels.map(each => each.id).sorted()
+  junctions = model.junctions.map(each => each.id).filter(id => not model.open_refuges().has(id))
+  tunnels.map(id => Blockage.tunnel(id)) + junctions.map(id => Blockage.junction(id))
+}
+
+// Whether a crew comes to `first` before `second`, given that it has to pass both.
+fn comes_before(model: Model, crew_at: JunctionId, first: Blockage, second: Blockage) -> Bool {
+  legs =
+    model.open_legs().filter(leg => first != :tunnel(leg.tunnel) and first != :junction(leg.to))
+  goals = legs.filter(leg => second == :tunnel(leg.tunnel) or second == :junction(leg.to))
+  not fresh_times(goals.map(leg => leg.from), legs).has(crew_at)
+}
+
+type MineSize = Int where 1 <= it <= 12
+
+test "the blockages that are found are those that cut something off when they're tried" (
+  seed: u32,
+  size: MineSize,
+) {
+  var rng = random.new(seed), mine = Mine.new(), model = Model {}
+  for step in 0..6 {
+    next = model.random_edit(edit rng, size, if step == 0 { 1 } else { 4 })
+    model.apply(next.change())
+    _ = next.change().apply_to(edit mine)
+
+    var choke_points = List<ChokePoint>(), threats = Map<JunctionId, List<Blockage>>()
+    for blockage in possible_blockages(model) {
+      lost = cut_off_by(model, blockage)
+      people = model.junctions.sum(each => if lost.has(each.id) { each.crew else 0 } else { 0 })
+      if not lost.is_empty() {
+        choke_points.push(ChokePoint { blockage, junctions: lost.size, people })
+      }
+
+      for id in lost { threats.get_or_insert(id, []).push(blockage) }
+    }
+
+    var single_exits = List<SingleExit>()
+    for area in model.junctions {
+      crew = area.crew else continue
+      all = threats.get(area.id) else continue
+      nearest =
+        all.first_where(first => all.all(second => comes_before(model, area.id, first, second)))
+      single_exits.push(SingleExit {
+        work_area: area.id,
+        crew,
+        nearest: nearest else panic("one comes first"),
+      })
+    }
+
+    expect Dependencies.of(mine).choke_points() == choke_points
+    expect Dependencies.of(mine).single_exits() == single_exits
+  }
+}
