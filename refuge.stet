@@ -28,6 +28,9 @@ pub data Review {
   choke_points: List<ChokePoint>,
 }
 
+// How the mine would stand after an edit.
+pub data Trial { sign_changes: List<SignChange>, signposts: List<Signpost>, review: Review }
+
 // Returns the plan of an empty mine. To load a drawing, apply all of it as one change.
 export fn Plan.new() -> Plan { Plan { mine: Mine.new(), routes: Routes.new() } }
 
@@ -86,4 +89,11 @@ export fn Plan.review(self) -> Review {
     single_exits: dependencies.single_exits(),
     choke_points: dependencies.choke_points(),
   }
+}
+
+// Tries closures, or any other edit, on a copy of the plan.
+export fn Plan.trial(self, change: Change) -> Trial fails Problem {
+  var draft = copy self
+  sign_changes = draft.apply(change)
+  Trial { sign_changes, signposts: draft.signposts(), review: draft.review() }
 }

@@ -135,6 +135,17 @@ test "a crew that works at a refuge takes up room there" {
   expect plan.review().overfilled.map(load => load.people) == [11]
 }
 
+test "a trial closure shows who would be trapped, and closes nothing" {
+  plan = two_refuges()
+  trial = plan.trial(Change { close: [:tunnel(t(23))] })
+  expect trial.sign_changes
+    == [SignChange { junction: j(3), before: :follow(t(23)), after: :follow(t(34)) }]
+  expect trial.review.single_exits.map(area => area.work_area) == [j(3), j(5)]
+  expect trial.review.overfilled.map(load => load.refuge) == [j(4)]
+  expect plan.signpost(j(3)).sign == :follow(t(23))
+  expect plan.trial(Change { close: [:tunnel(t(99))] }) fails :unknown_tunnel(_)
+}
+
 type MineSize = Int where 1 <= it <= 14
 
 // Loads a random mine and then edits it, a little or a lot at a time. `try_edit` makes each edit in
@@ -246,5 +257,13 @@ test "walks and loads are those of people who follow the signs" (seed: u32, size
     expect review.overfilled == overfilled
     expect review.cut_off == cut_off.map(place => place.id)
     expect review.stranded_people == cut_off.sum(place => place.crew else 0)
+  })
+}
+
+test "a trial foretells what the edit does" (seed: u32, size: MineSize) {
+  with_random_edits(seed, size, (edit plan, change, _) => {
+    trial = plan.trial(change)
+    expect trial.sign_changes == plan.apply(change)
+    expect trial.signposts == plan.signposts() and trial.review == plan.review()
   })
 }

@@ -144,6 +144,12 @@ struct Review {
   }
 };
 
+struct Trial {
+  std::vector<SignChange> sign_changes;
+  std::vector<Signpost> signposts;
+  Review review;
+};
+
 // Several threads may call the const methods at once, but only while none is in another method.
 class Plan {
  public:
@@ -181,6 +187,15 @@ class Plan {
   Review review() const {
     detail::Owned<refuge_drop_Review, refuge_Review> review(refuge_Plan_review(&plan_));
     return Review(review.value);
+  }
+
+  Trial trial(const Change &change) const {
+    refuge_Change view = change.view();
+    auto result = refuge_Plan_trial(&plan_, &view);
+    if (result.kind == refuge_TrialOrProblem_failed) throw Refused(result.failed);
+    detail::Owned<refuge_drop_Trial, refuge_Trial> trial(result.ok);
+    return {detail::to_vector(trial.value.sign_changes), detail::to_vector(trial.value.signposts),
+            Review(trial.value.review)};
   }
 
  private:

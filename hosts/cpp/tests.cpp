@@ -1,4 +1,6 @@
 // Tests that each call and each kind of result gets across to C++. The rules are tested in Stet.
+#include <thread>
+
 #include "expect.hpp"
 #include "planner.hpp"
 
@@ -93,6 +95,22 @@ static void a_review_shows_where_one_blockage_would_trap_a_crew() {
   EXPECT(crossing.junctions == 1 && crossing.people == 3);
 }
 
+static void threads_can_make_trials_of_one_plan_at_once() {
+  Plan plan;
+  load(plan);
+  auto try_closing = [&](TunnelId closed, std::int64_t stranded, std::size_t sign_changes) {
+    for (int round = 0; round < 2000; round++) {
+      Trial trial = plan.trial({.close = {the_tunnel(closed)}});
+      EXPECT(trial.review.stranded_people == stranded && trial.sign_changes.size() == sign_changes);
+      EXPECT(trial.signposts.size() == 5 && plan.signpost(5).seconds.value == 160);
+    }
+  };
+  std::jthread first(try_closing, 12, 0, 2);
+  std::jthread second(try_closing, 34, 0, 0);
+  std::jthread third(try_closing, 35, 3, 1);
+  EXPECT(refusal([&] { plan.trial({.close = {the_refuge(2)}}); }) == "junction 2 has no refuge");
+}
+
 int main() {
   an_empty_mine_has_no_signs();
   signs_point_to_the_nearest_refuge();
@@ -100,4 +118,5 @@ int main() {
   a_refused_edit_says_why_and_changes_nothing();
   a_review_has_overfilled_refuges_and_stranded_crews();
   a_review_shows_where_one_blockage_would_trap_a_crew();
+  threads_can_make_trials_of_one_plan_at_once();
 }
