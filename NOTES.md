@@ -3,7 +3,7 @@
 ## Open questions
 - **Is the loss of a refuge chamber "one blockage"?** Here it isn't. A blockage is one tunnel, or one junction between a place and its refuges. Otherwise every work area that has a single refuge in reach would be listed, however many ways lead to it. To see what losing a chamber does, make a trial closure of it.
 - **Should signs steer crews away from a full refuge?** They don't, since the spec says that signs lead to a nearest refuge. An overfilled refuge is reported for the officer to deal with, even if another is just as near.
-- **Which way should a sign point when two ways are equally quick?** It stays as it is if it can, so that only signs that *must* change are listed. Signs, and so the loads on refuges, can therefore depend on the order of earlier edits. Times never do.
+- **Which way should a sign point when two ways are equally quick?** It stays as it is if it can, so that only signs that *must* change are listed. Signs, and so the loads on refuges, can therefore depend on the order of earlier edits. Times never do. After loading a saved drawing, the tool should pass its installed signs to `adopt_signs`.
 
 ## Rules that must always hold
 1. Following the signs takes me to a nearest open refuge. They never send me in a loop, through a closed tunnel, or the wrong way along a one-way tunnel.

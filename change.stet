@@ -27,7 +27,7 @@ pub type Problem =
   | no_refuge(JunctionId)
   // The junction can't be removed, since a tunnel ends there.
   | junction_in_use(JunctionId)
-  // The edit draws it twice, draws and removes it, or closes and reopens it.
+  // The call draws it twice, draws and removes it, closes and reopens it, or gives it two signs.
   | conflicting_junction(JunctionId)
   | conflicting_tunnel(TunnelId)
   // A walking time isn't from 1 to max_seconds.

@@ -12,6 +12,9 @@ pub type Plan { mine: Mine, routes: Routes }
 // A junction's sign, and the time of the walk from there to refuge. It has no time if it's cut off.
 pub data Signpost { junction: JunctionId, sign: Sign, seconds: Int? }
 
+// A sign as it hangs in the mine.
+pub data InstalledSign { junction: JunctionId, sign: Sign }
+
 // A sign that has to change. A new junction has no sign before, and a removed one has none after.
 pub data SignChange { junction: JunctionId, before: Sign?, after: Sign? }
 
@@ -53,6 +56,26 @@ fn Plan.sign_changes(self, visited: Visited, added: Set<JunctionId>) -> List<Sig
     before: Sign? = if added.has(junction) { none } else { earlier }
     after: Sign? = if @mine.junctions.has(junction) { @routes.sign(junction) } else { none }
     if before != after { changes.push(SignChange { junction, before, after }) }
+  }
+
+  changes.sort_by(each => each.junction)
+  changes
+}
+
+// Tells the plan which signs are installed, as after loading a saved drawing. It keeps each one
+// that points along a quickest route, and returns the others, in order of their junctions' ids.
+export fn Plan.adopt_signs(edit self, installed: [InstalledSign]) -> List<SignChange>
+    fails Problem {
+  var seen = Set<JunctionId>()
+  for each in installed {
+    if not @mine.junctions.has(each.junction) { fail :unknown_junction(each.junction) }
+    if not seen.add(each.junction) { fail :conflicting_junction(each.junction) }
+  }
+
+  var changes = List<SignChange>()
+  for InstalledSign { junction, sign } in installed {
+    if @routes.adopt(@mine, junction, sign) { continue }
+    changes.push(SignChange { junction, before: sign, after: @routes.sign(junction) })
   }
 
   changes.sort_by(each => each.junction)

@@ -146,6 +146,42 @@ test "a trial closure shows who would be trapped, and closes nothing" {
   expect plan.trial(Change { close: [:tunnel(t(99))] }) fails :unknown_tunnel(_)
 }
 
+fn installed(junction: Int, sign: Sign) -> InstalledSign {
+  InstalledSign { junction: j(junction), sign }
+}
+
+test "an installed sign is kept if it's as quick as any, and is listed if it isn't" {
+  var plan = two_refuges()
+  _ = plan.apply(Change { tunnels: [tunnel(34, 3, 4, 120, 100)] })
+  expect plan.adopt_signs([
+    installed(5, :cut_off),
+    installed(3, :follow(t(34))),
+    installed(2, :follow(t(23))),
+  ])
+    == [
+      SignChange { junction: j(2), before: :follow(t(23)), after: :follow(t(12)) },
+      SignChange { junction: j(5), before: :cut_off, after: :follow(t(35)) },
+    ]
+  expect plan.walk(j(5))?.refuge == j(4)
+}
+
+test "an installed sign is never kept if it's false, or points into a closed or missing tunnel" {
+  var plan = two_refuges()
+  _ = plan.apply(Change { tunnels: [tunnel(34, 3, 4, 120, 100)], close: [:tunnel(t(34))] })
+  wrong: Sign = each(:at_refuge, :follow(t(34)), :follow(t(12)), :follow(t(99)))
+  expect plan.adopt_signs([installed(3, wrong)]).size == 1
+  expect plan.signpost(j(3)).sign == :follow(t(23))
+}
+
+test "a list of signs that's refused changes none of them" {
+  var plan = two_refuges()
+  _ = plan.apply(Change { tunnels: [tunnel(34, 3, 4, 120, 100)] })
+  east = installed(3, :follow(t(34)))
+  expect plan.adopt_signs([east, installed(6, :cut_off)]) fails :unknown_junction(_)
+  expect plan.adopt_signs([east, installed(3, :cut_off)]) fails :conflicting_junction(_)
+  expect plan.signpost(j(3)).sign == :follow(t(23))
+}
+
 type MineSize = Int where 1 <= it <= 14
 
 // Loads a random mine and then edits it, a little or a lot at a time. `try_edit` makes each edit in
@@ -265,5 +301,21 @@ test "a trial foretells what the edit does" (seed: u32, size: MineSize) {
     trial = plan.trial(change)
     expect trial.sign_changes == plan.apply(change)
     expect trial.signposts == plan.signposts() and trial.review == plan.review()
+  })
+}
+
+test "a plan that's loaded again with its signs is the same plan" (seed: u32, size: MineSize) {
+  with_random_edits(seed, size, (edit plan, change, model) => {
+    _ = plan.apply(change)
+    var loaded = Plan.new()
+    _ = loaded.apply(Change {
+      junctions: model.junctions,
+      tunnels: model.tunnels,
+      close: model.closed,
+    })
+
+    signs = plan.signposts().map(post => InstalledSign { junction: post.junction, sign: post.sign })
+    expect loaded.adopt_signs(signs) == []
+    expect loaded.signposts() == plan.signposts() and loaded.review() == plan.review()
   })
 }

@@ -131,12 +131,16 @@ fn Routes.improve(edit self, junction: JunctionId, route: Route, edit queue: Hea
 // are chosen afresh, so that they don't depend on the order in which the repair came to them.
 fn Routes.settle_ties(edit self, mine: Mine, visited: Visited) {
   for junction, earlier in visited {
-    if @is_right(mine, junction, earlier) {
-      @set_sign(junction, earlier)
-    } else if @best_route(mine, junction) is some(route) {
-      @set_sign(junction, route.sign)
-    }
+    if @adopt(mine, junction, earlier) { continue }
+    if @best_route(mine, junction) is some(route) { @set_sign(junction, route.sign) }
   }
+}
+
+// Gives a junction this sign if it's a right one, and returns whether it was.
+pub fn Routes.adopt(edit self, mine: Mine, junction: JunctionId, sign: Sign) -> Bool {
+  if not @is_right(mine, junction, sign) { return false }
+  @set_sign(junction, sign)
+  true
 }
 
 // Whether a junction may show this sign: it's true, and points along a quickest route.

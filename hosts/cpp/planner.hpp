@@ -22,6 +22,7 @@ using TunnelId = std::int64_t;
 using Blockage = refuge_Blockage;
 using ChokePoint = refuge_ChokePoint;
 using Closure = refuge_Closure;
+using InstalledSign = refuge_InstalledSign;
 using Junction = refuge_Junction;
 using Sign = refuge_Sign;
 using SignChange = refuge_SignChange;
@@ -161,6 +162,12 @@ class Plan {
   std::vector<SignChange> apply(const Change &change) {
     refuge_Change view = change.view();
     auto result = refuge_Plan_apply(&plan_, &view);
+    if (result.kind == refuge_SignChangeListOrProblem_failed) throw Refused(result.failed);
+    return detail::take_list<refuge_drop_SignChangeList>(result.ok);
+  }
+
+  std::vector<SignChange> adopt_signs(const std::vector<InstalledSign> &installed) {
+    auto result = refuge_Plan_adopt_signs(&plan_, {installed.data(), installed.size()});
     if (result.kind == refuge_SignChangeListOrProblem_failed) throw Refused(result.failed);
     return detail::take_list<refuge_drop_SignChangeList>(result.ok);
   }

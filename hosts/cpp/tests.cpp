@@ -111,6 +111,16 @@ static void threads_can_make_trials_of_one_plan_at_once() {
   EXPECT(refusal([&] { plan.trial({.close = {the_refuge(2)}}); }) == "junction 2 has no refuge");
 }
 
+static void installed_signs_are_kept_where_they_tie() {
+  Plan plan;
+  load(plan);
+  plan.apply({.tunnels = {tunnel(34, 3, 4, 120, 100)}});
+  Sign east{.kind = refuge_Sign_follow, .follow = 34};
+  auto changes = plan.adopt_signs({{.junction = 3, .sign = east}, {.junction = 5, .sign = east}});
+  EXPECT(changes.size() == 1 && changes[0].junction == 5 && follows(changes[0].after.value, 35));
+  EXPECT(follows(plan.signpost(3).sign, 34));
+}
+
 int main() {
   an_empty_mine_has_no_signs();
   signs_point_to_the_nearest_refuge();
@@ -119,4 +129,5 @@ int main() {
   a_review_has_overfilled_refuges_and_stranded_crews();
   a_review_shows_where_one_blockage_would_trap_a_crew();
   threads_can_make_trials_of_one_plan_at_once();
+  installed_signs_are_kept_where_they_tie();
 }
