@@ -4,13 +4,13 @@ set -eu
 
 stet build --lib c refuge.stet -o dist/c
 
-# Takes a program's name, and any flags of its own.
 compile() {
-  name=$1
-  shift
-  c++ -std=c++20 -O2 -Wall -Wextra -Werror "$@" -iquote dist/c "hosts/cpp/$name.cpp" \
-    dist/c/librefuge.a -pthread -o "dist/$name"
+  c++ -std=c++20 -O2 -Wall -Wextra -Werror -iquote dist/c "hosts/cpp/$1.cpp" \
+    dist/c/librefuge.a -pthread -o "dist/$1"
 }
 
 compile tests
 dist/tests
+
+compile large
+dist/large 100000
