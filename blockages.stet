@@ -92,6 +92,7 @@ pub fn Dependencies.choke_points(self) -> List<ChokePoint> {
   var found = List<ChokePoint>(), behind = List.filled(@dominators.tree.node_count, Tally {})
 
   // A node comes after all that it dominates, so its tally is complete by then.
+  // allow(slow-guard): the list that's checked has only the root.
   for node in @dominators.tree.postorder([root]) {
     dominator = @dominators.immediate_dominator(node) else continue
     var tally = copy behind[node]

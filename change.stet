@@ -1,6 +1,8 @@
 // An edit of a mine, which is checked as a whole before any of it is made.
 
-import ./mine { Closure, Junction, JunctionId, Mine, Tunnel, TunnelId, max_seconds }
+import ./mine {
+  Closure, Junction, JunctionId, Mine, Tunnel, TunnelId, differs_only_at, max_seconds,
+}
 
 // The largest crew or refuge. With this limit, no total of people can overflow.
 export const max_people = 2_147_483_647
@@ -55,6 +57,12 @@ export fn Problem.message(self) -> Text { "{self}" }
 
 // Makes the edit, and returns the junctions whose refuge or exits it may have changed.
 pub fn Change.apply_to(self, edit mine: Mine) -> Set<JunctionId> fails Problem {
+  claim if fails { identical(mine, old mine) }
+  claim if succeeds { differs_only_at(old mine, mine, result) }
+  claim if succeeds {
+    every closure in @close { mine.closures.has(closure) }
+  }
+
   @check(mine)
 
   var affected = Set<JunctionId>()
@@ -71,6 +79,10 @@ pub fn Change.apply_to(self, edit mine: Mine) -> Set<JunctionId> fails Problem {
 type Redrawn { junctions: Map<JunctionId, Junction?>, tunnels: Map<TunnelId, Tunnel?> }
 
 fn Change.check(self, mine: Mine) fails Problem {
+  claim if succeeds {
+    every tunnel in @tunnels { tunnel.has_valid_times() }
+  }
+
   for junction in @junctions {
     if not is_headcount(junction.refuge_capacity) or not is_headcount(junction.crew) {
       fail :bad_headcount(junction.id)
@@ -78,9 +90,7 @@ fn Change.check(self, mine: Mine) fails Problem {
   }
 
   for tunnel in @tunnels {
-    if not is_time(tunnel.forward_seconds) or not is_time(tunnel.back_seconds) {
-      fail :bad_time(tunnel.id)
-    }
+    if not tunnel.has_valid_times() { fail :bad_time(tunnel.id) }
   }
 
   redrawn = @redrawn(mine)
@@ -105,12 +115,6 @@ fn Change.check(self, mine: Mine) fails Problem {
 
 fn is_headcount(people: Int?) -> Bool {
   if people is some(n) { 0 <= n <= max_people } else { true }
-}
-
-// A tunnel that took no time could bring a walker no nearer to refuge, and two signs could then
-// point at each other.
-fn is_time(seconds: Int?) -> Bool {
-  if seconds is some(n) { 1 <= n <= max_seconds } else { true }
 }
 
 fn conflict_over(closure: Closure) -> Problem {

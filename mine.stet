@@ -27,6 +27,14 @@ pub data Tunnel {
   back_seconds: Int?,
 }
 
+pub fn Tunnel.has_valid_times(self) -> Bool { is_time(@forward_seconds) and is_time(@back_seconds) }
+
+// A tunnel that took no time could bring a walker no nearer to refuge, and two signs could then
+// point at each other.
+fn is_time(seconds: Int?) -> Bool {
+  if seconds is some(n) { 1 <= n <= max_seconds } else { true }
+}
+
 // Something that can be closed. People can still walk past a closed refuge.
 pub type Closure = tunnel(TunnelId) | refuge(JunctionId)
 
@@ -39,6 +47,18 @@ pub type Mine {
   pub readonly closures: Set<Closure> = Set(),
   // The tunnels that end at each junction.
   links: Map<JunctionId, Set<TunnelId>> = Map(),
+}
+  claim every id, tunnel in @tunnels {
+    is_linked(@links, tunnel.from, id) and is_linked(@links, tunnel.to, id)
+  }
+  claim every _, tunnel in @tunnels { tunnel.has_valid_times() }
+
+spec fn is_linked(
+  links: Map<JunctionId, Set<TunnelId>>,
+  junction: JunctionId,
+  id: TunnelId,
+) -> Bool {
+  links.get(junction) is some(tunnels) and tunnels.has(id)
 }
 
 const no_tunnels = Set<TunnelId>()
@@ -64,8 +84,28 @@ pub fn Mine.is_open_refuge(self, id: JunctionId) -> Bool {
   @has_refuge(id) and not @closures.has(:refuge(id))
 }
 
+// The tunnel is drawn and open, and has that time in that direction.
+pub spec fn Mine.allows(self, from: JunctionId, id: TunnelId, exit: Exit) -> Bool {
+  tunnel = @tunnels.get(id) else return false
+  is_forward =
+    tunnel.from == from and tunnel.to == exit.to and tunnel.forward_seconds == exit.seconds
+  is_back = tunnel.to == from and tunnel.from == exit.to and tunnel.back_seconds == exit.seconds
+  (is_forward or is_back) and not @closures.has(:tunnel(id))
+}
+
 // Returns the walk along a tunnel from a junction, or none if that can't be made now.
 pub fn Mine.exit(self, from: JunctionId, id: TunnelId) -> Exit? {
+  claim if result is some(exit) { @allows(from, id, exit) }
+
+  // No way to another junction is overlooked.
+  claim every exit: Exit {
+    if @allows(from, id, exit) and exit.to != from { result == exit }
+  }
+
+  claim if result is some(exit) {
+    exit.seconds >= 1 and @tunnels_at(from).has(id) and @tunnels_at(exit.to).has(id)
+  }
+
   tunnel = try @tunnels.get(id)
   if @closures.has(:tunnel(id)) { return none }
   if from == tunnel.from {
@@ -80,15 +120,27 @@ pub fn Mine.exit(self, from: JunctionId, id: TunnelId) -> Exit? {
 }
 
 // Each edit below adds to `affected` the junctions whose refuge or exits it may have changed.
+pub spec fn differs_only_at(before: Mine, after: Mine, affected: Set<JunctionId>) -> Bool {
+  every junction: JunctionId {
+    if not affected.has(junction) {
+      before.is_open_refuge(junction) == after.is_open_refuge(junction)
+        and every id: TunnelId { before.exit(junction, id) == after.exit(junction, id) }
+    }
+  }
+}
 
 // Adds a junction, or replaces the one that has its id. A closed refuge stays closed.
 pub fn Mine.draw_junction(edit self, junction: Junction, edit affected: Set<JunctionId>) {
+  claim differs_only_at(old self, self, affected) and affected.has_all(old affected)
+
   @junctions[junction.id] = junction
   if junction.refuge_capacity is none { @closures.swap_remove(:refuge(junction.id)) }
   affected.add(junction.id)
 }
 
 pub fn Mine.remove_junction(edit self, id: JunctionId, edit affected: Set<JunctionId>) {
+  claim differs_only_at(old self, self, affected) and affected.has_all(old affected)
+
   @junctions.swap_remove(id)
   @closures.swap_remove(:refuge(id))
   affected.add(id)
@@ -96,6 +148,9 @@ pub fn Mine.remove_junction(edit self, id: JunctionId, edit affected: Set<Juncti
 
 // Adds a tunnel, or replaces the one that has its id. A closed tunnel stays closed.
 pub fn Mine.draw_tunnel(edit self, tunnel: Tunnel, edit affected: Set<JunctionId>) {
+  proved require tunnel.has_valid_times()
+  claim differs_only_at(old self, self, affected) and affected.has_all(old affected)
+
   @erase_tunnel(tunnel.id, edit affected)
   @tunnels[tunnel.id] = tunnel
   @links.get_or_insert(tunnel.from, Set()).add(tunnel.id)
@@ -104,6 +159,8 @@ pub fn Mine.draw_tunnel(edit self, tunnel: Tunnel, edit affected: Set<JunctionId
 }
 
 pub fn Mine.remove_tunnel(edit self, id: TunnelId, edit affected: Set<JunctionId>) {
+  claim differs_only_at(old self, self, affected) and affected.has_all(old affected)
+
   @erase_tunnel(id, edit affected)
   @closures.swap_remove(:tunnel(id))
 }
@@ -114,6 +171,8 @@ pub fn Mine.set_closed(
   is_closed: Bool,
   edit affected: Set<JunctionId>,
 ) {
+  claim differs_only_at(old self, self, affected) and affected.has_all(old affected)
+
   if is_closed { @closures.add(closure) } else { @closures.swap_remove(closure) }
   match closure {
     :tunnel(id) => if @tunnels.get(id) is some(tunnel) { add_ends(edit affected, tunnel) }
@@ -123,6 +182,8 @@ pub fn Mine.set_closed(
 
 // Takes a tunnel off the drawing, but remembers whether it was closed.
 fn Mine.erase_tunnel(edit self, id: TunnelId, edit affected: Set<JunctionId>) {
+  claim differs_only_at(old self, self, affected) and affected.has_all(old affected)
+
   tunnel = @tunnels.swap_remove(id) else return
   unlink(edit @links, tunnel.from, id)
   unlink(edit @links, tunnel.to, id)
