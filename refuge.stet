@@ -8,6 +8,7 @@ import ./routes { Routes, Sign, Visited, Walk }
 
 // A mine, with the quickest route from each of its junctions.
 pub type Plan { mine: Mine, routes: Routes }
+  claim @routes.fit(@mine)
 
 // A junction's sign, and the time of the walk from there to refuge. It has no time if it's cut off.
 pub data Signpost { junction: JunctionId, sign: Sign, seconds: Int? }

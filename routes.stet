@@ -10,7 +10,7 @@ import ./mine { JunctionId, Mine, TunnelId }
 pub type Sign = cut_off | at_refuge | follow(TunnelId)
 
 // The start of a walk to refuge, and the time that all of it takes.
-data Route { sign: Sign, seconds: Int }
+data Route { sign: Sign, seconds: Int } where seconds >= 0
 
 // A junction that's cut off has no entry.
 pub type Routes { by_junction: Map<JunctionId, Route> = Map() }
@@ -22,6 +22,45 @@ pub fn Routes.sign(self, junction: JunctionId) -> Sign {
 }
 
 pub fn Routes.seconds(self, junction: JunctionId) -> Int? { @by_junction.get(junction)?.seconds }
+
+// The routes are right for this mine. It only compares each junction with its neighbours, and
+// proofs/routes.stet shows what follows for whole walks.
+pub spec fn Routes.fit(self, mine: Mine) -> Bool {
+  every junction: JunctionId { @is_backed(mine, junction) and @is_unbeaten(mine, junction) }
+}
+
+// The junction's route, if it has one, promises no more than the next junction's can deliver.
+pub spec fn Routes.is_backed(self, mine: Mine, junction: JunctionId) -> Bool {
+  route = @by_junction.get(junction) else return true
+  match route.sign {
+    :cut_off => false
+    :at_refuge => mine.is_open_refuge(junction) and route.seconds == 0
+    :follow(tunnel) => mine.exit(junction, tunnel) is some(exit)
+      and @seconds(exit.to) is some(rest)
+      and exit.seconds + rest <= route.seconds
+  }
+}
+
+// Nothing at the junction offers a quicker route than the one that it has.
+pub spec fn Routes.is_unbeaten(self, mine: Mine, junction: JunctionId) -> Bool {
+  @knows_refuge(mine, junction)
+    and every tunnel: TunnelId { @is_no_shortcut(mine, junction, tunnel) }
+}
+
+pub spec fn Routes.knows_refuge(self, mine: Mine, junction: JunctionId) -> Bool {
+  not mine.is_open_refuge(junction) or @seconds(junction) == 0
+}
+
+pub spec fn Routes.is_no_shortcut(
+  self,
+  mine: Mine,
+  junction: JunctionId,
+  tunnel: TunnelId,
+) -> Bool {
+  exit = mine.exit(junction, tunnel) else return true
+  rest = @seconds(exit.to) else return true
+  @seconds(junction) is some(seconds) and seconds <= exit.seconds + rest
+}
 
 // Where the signs lead from some junction.
 pub data Walk { tunnels: List<TunnelId>, refuge: JunctionId, seconds: Int }
@@ -43,6 +82,12 @@ pub type Visited = Map<JunctionId, Sign>
 
 // Brings the routes up to date, given the junctions whose refuge or exits may have changed.
 pub fn Routes.repair(edit self, mine: Mine, affected: Set<JunctionId>) -> Visited {
+  proved require every junction: JunctionId {
+    affected.has(junction) or (@is_backed(mine, junction) and @is_unbeaten(mine, junction))
+  }
+
+  claim @fit(mine)
+
   var visited = Visited()
   for junction in affected { @visit(junction, edit visited) }
   @withdraw_broken(mine, edit visited)
@@ -59,6 +104,8 @@ fn Routes.visit(self, junction: JunctionId, edit visited: Visited) {
 // Whether a walker who follows a junction's sign can still arrive in the time that its route gives,
 // provided that the next junction's route holds too.
 fn Routes.holds(self, mine: Mine, junction: JunctionId) -> Bool {
+  claim result == @is_backed(mine, junction)
+
   route = @by_junction.get(junction) else return true
   match route.sign {
     :cut_off => false
@@ -76,15 +123,38 @@ fn Routes.seconds_by(self, mine: Mine, junction: JunctionId, tunnel: TunnelId) -
 
 // Withdraws the routes that the edit broke, and all those that lead into one of them.
 fn Routes.withdraw_broken(edit self, mine: Mine, edit visited: Visited) {
+  proved require every junction: JunctionId {
+    visited.has(junction) or (@is_backed(mine, junction) and @is_unbeaten(mine, junction))
+  }
+
+  claim every junction: JunctionId { @is_backed(mine, junction) }
+  claim every junction: JunctionId { visited.has(junction) or @is_unbeaten(mine, junction) }
+
   var broken = List<JunctionId>()
   for junction, _ in visited {
+    invariant every each: JunctionId {
+      _rest.has(each) or broken.has(each) or @is_backed(mine, each)
+    }
+
     if not @holds(mine, junction) { broken.push(junction) }
   }
 
   while broken.pop() is some(junction) {
+    invariant every each: JunctionId { broken.has(each) or @is_backed(mine, each) }
+    invariant every each: JunctionId { visited.has(each) or @is_unbeaten(mine, each) }
+
     @visit(junction, edit visited)
     if @by_junction.swap_remove(junction) is none { continue }
-    for tunnel in mine.tunnels_at(junction) {
+    tunnels = mine.tunnels_at(junction)
+    for tunnel in tunnels {
+      invariant every each: JunctionId {
+        broken.has(each)
+          or @is_backed(mine, each)
+          or (@sign(each) is :follow(way)
+            and _rest.has(way)
+            and mine.exit(each, way)?.to == junction)
+      }
+
       neighbour = mine.far_end(junction, tunnel)
       if @sign(neighbour) == :follow(tunnel) { broken.push(neighbour) }
     }
@@ -96,18 +166,61 @@ data Improved { junction: JunctionId, seconds: Int }
 
 fn is_nearer(a: Improved, b: Improved) -> Bool { a.seconds < b.seconds }
 
+spec fn Routes.is_queued(self, queue: Heap<Improved>, junction: JunctionId) -> Bool {
+  @seconds(junction) is some(seconds) and queue.items().has(Improved { junction, seconds })
+}
+
+// If this tunnel is a shortcut, the junction that it leads to is waiting to pass its route on.
+spec fn Routes.will_consider(
+  self,
+  mine: Mine,
+  queue: Heap<Improved>,
+  junction: JunctionId,
+  tunnel: TunnelId,
+) -> Bool {
+  @is_no_shortcut(mine, junction, tunnel)
+    or (mine.exit(junction, tunnel) is some(exit) and @is_queued(queue, exit.to))
+}
+
 // Gives each visited junction the best route that it's offered, and passes every gain on.
 fn Routes.spread(edit self, mine: Mine, edit visited: Visited) {
+  proved require every junction: JunctionId { @is_backed(mine, junction) }
+  proved require every junction: JunctionId {
+    visited.has(junction) or @is_unbeaten(mine, junction)
+  }
+
+  claim @fit(mine)
+
   var queue = Heap<Improved>()
   for junction, _ in visited {
+    invariant every each: JunctionId { @is_backed(mine, each) }
+    invariant every each: JunctionId { _rest.has(each) or @knows_refuge(mine, each) }
+    invariant every each: JunctionId {
+      every way: TunnelId { _rest.has(each) or @will_consider(mine, queue, each, way) }
+    }
+
     route = @best_route(mine, junction) else continue
     if @is_gain(junction, route) { @improve(junction, route, edit queue) }
   }
 
   while queue.pop(is_nearer) is some(next) {
+    invariant every each: JunctionId { @is_backed(mine, each) and @knows_refuge(mine, each) }
+    invariant every each: JunctionId {
+      every way: TunnelId { @will_consider(mine, queue, each, way) }
+    }
+
     // A junction that improved again while it waited has been handled already.
     if @seconds(next.junction) != next.seconds { continue }
-    for tunnel in mine.tunnels_at(next.junction) {
+    tunnels = mine.tunnels_at(next.junction)
+    for tunnel in tunnels {
+      invariant every each: JunctionId { @is_backed(mine, each) and @knows_refuge(mine, each) }
+      invariant every each: JunctionId {
+        every way: TunnelId {
+          @will_consider(mine, queue, each, way)
+            or (_rest.has(way) and mine.exit(each, way)?.to == next.junction)
+        }
+      }
+
       neighbour = mine.far_end(next.junction, tunnel)
       seconds = @seconds_by(mine, neighbour, tunnel) else continue
       route = Route { sign: :follow(tunnel), seconds }
@@ -123,6 +236,14 @@ fn Routes.is_gain(self, junction: JunctionId, route: Route) -> Bool {
 }
 
 fn Routes.improve(edit self, junction: JunctionId, route: Route, edit queue: Heap<Improved>) {
+  claim @by_junction.get(junction) == route and @is_queued(queue, junction)
+  claim every other: JunctionId {
+    if other != junction {
+      @by_junction.get(other) == (old @by_junction).get(other)
+        and (@is_queued(queue, other) or not (old self).is_queued(old queue, other))
+    }
+  }
+
   @by_junction[junction] = route
   queue.push(Improved { junction, seconds: route.seconds }, is_nearer)
 }
@@ -130,7 +251,12 @@ fn Routes.improve(edit self, junction: JunctionId, route: Route, edit queue: Hea
 // Puts back each earlier sign that's still right, so that nobody is sent to change it. The others
 // are chosen afresh, so that they don't depend on the order in which the repair came to them.
 fn Routes.settle_ties(edit self, mine: Mine, visited: Visited) {
+  proved require @fit(mine)
+  claim @fit(mine)
+
   for junction, earlier in visited {
+    invariant @fit(mine)
+
     if @adopt(mine, junction, earlier) { continue }
     if @best_route(mine, junction) is some(route) { @set_sign(junction, route.sign) }
   }
@@ -138,6 +264,9 @@ fn Routes.settle_ties(edit self, mine: Mine, visited: Visited) {
 
 // Gives a junction this sign if it's a right one, and returns whether it was.
 pub fn Routes.adopt(edit self, mine: Mine, junction: JunctionId, sign: Sign) -> Bool {
+  proved require @fit(mine)
+  claim @fit(mine)
+
   if not @is_right(mine, junction, sign) { return false }
   @set_sign(junction, sign)
   true
@@ -160,6 +289,20 @@ fn Routes.set_sign(edit self, junction: JunctionId, sign: Sign) {
 // Returns the quickest route from a junction, going by its neighbours' routes as they are now. A
 // tie goes to the tunnel with the lowest id.
 fn Routes.best_route(self, mine: Mine, junction: JunctionId) -> Route? {
+  claim if mine.is_open_refuge(junction) { result == Route { sign: :at_refuge, seconds: 0 } }
+  claim if result is some(route) and not mine.is_open_refuge(junction) {
+    route.sign is :follow(tunnel)
+      and mine.exit(junction, tunnel) is some(exit)
+      and @seconds(exit.to) is some(rest)
+      and route.seconds == exit.seconds + rest
+  }
+
+  claim every tunnel: TunnelId {
+    if mine.exit(junction, tunnel) is some(exit) and @seconds(exit.to) is some(rest) {
+      result is some(route) and route.seconds <= exit.seconds + rest
+    }
+  }
+
   if mine.is_open_refuge(junction) { return Route { sign: :at_refuge, seconds: 0 } }
 
   var best: (Int, TunnelId)? = none
