@@ -76,12 +76,8 @@ pub fn Mine.far_end(self, junction: JunctionId, id: TunnelId) -> JunctionId {
   if junction == tunnel.from { tunnel.to } else { tunnel.from }
 }
 
-pub fn Mine.has_refuge(self, id: JunctionId) -> Bool {
-  @junctions.get(id) is some(junction) and junction.refuge_capacity is not none
-}
-
 pub fn Mine.is_open_refuge(self, id: JunctionId) -> Bool {
-  @has_refuge(id) and not @closures.has(:refuge(id))
+  @junctions.get(id)?.refuge_capacity is not none and not @closures.has(:refuge(id))
 }
 
 // The tunnel is drawn and open, and has that time in that direction.
@@ -117,6 +113,21 @@ pub fn Mine.exit(self, from: JunctionId, id: TunnelId) -> Exit? {
   }
 
   none
+}
+
+pub spec data Arrival { at: JunctionId, seconds: Int }
+
+// Where a walk through these tunnels ends and how long it takes, or none if it can't be made.
+pub spec fn Mine.arrival(self, start: JunctionId, tunnels: [TunnelId]) -> Arrival? {
+  last = tunnels.last() else return Arrival { at: start, seconds: 0 }
+  so_far = try @arrival(start, tunnels[..tunnels.size - 1])
+  exit = try @exit(so_far.at, last)
+  Arrival { at: exit.to, seconds: so_far.seconds + exit.seconds }
+}
+
+// The two have the same drawing and the same closures, in whatever order those were made.
+pub spec fn Mine.is_same_as(self, other: Mine) -> Bool {
+  @junctions == other.junctions and @tunnels == other.tunnels and @closures == other.closures
 }
 
 // Each edit below adds to `affected` the junctions whose refuge or exits it may have changed.

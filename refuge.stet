@@ -3,7 +3,7 @@
 import ./blockages { ChokePoint, Dependencies, SingleExit }
 import ./change { Change, Problem }
 import ./crews { Overfill }
-import ./mine { JunctionId, Mine }
+import ./mine { JunctionId, Mine, TunnelId }
 import ./routes { Routes, Sign, Visited, Walk }
 
 // A mine, with the quickest route from each of its junctions.
@@ -84,27 +84,71 @@ export fn Plan.adopt_signs(edit self, installed: [InstalledSign]) -> List<SignCh
 }
 
 export fn Plan.signpost(self, junction: JunctionId) -> Signpost fails Problem {
+  claim fails == not @mine.junctions.has(junction)
+  claim if succeeds { result.junction == junction and @is_true(result) }
+
   if not @mine.junctions.has(junction) { fail :unknown_junction(junction) }
   @signpost_at(junction)
 }
 
 // Returns every junction's signpost, in order of their ids.
 export fn Plan.signposts(self) -> List<Signpost> {
+  claim result.size == @mine.junctions.size
+  claim every post in result { @is_true(post) }
+
   @mine.junctions.keys().sorted().map(junction => @signpost_at(junction))
 }
 
+// The signpost has the sign that `walk` follows and the time that it gives, and doesn't mislead.
+spec fn Plan.is_true(self, post: Signpost) -> Bool {
+  post.sign == @routes.sign(post.junction)
+    and post.seconds == @routes.seconds(post.junction)
+    and (post.sign is :cut_off) == (post.seconds is none)
+    and (post.sign is :at_refuge) == @mine.is_open_refuge(post.junction)
+}
+
 fn Plan.signpost_at(self, junction: JunctionId) -> Signpost {
+  claim result.junction == junction and @is_true(result)
+
   Signpost { junction, sign: @routes.sign(junction), seconds: @routes.seconds(junction) }
 }
 
 // Returns the whole walk that the signs lead along from a junction, or none if it's cut off.
 export fn Plan.walk(self, junction: JunctionId) -> Walk? fails Problem {
+  claim fails == not @mine.junctions.has(junction)
+
+  // Following the signs comes to an end, at an open refuge, by tunnels that can be walked, and in
+  // the time that's given.
+  claim terminates
+  claim never panics
+  claim if succeeds and result is some(walk) {
+    @routes.point_along(@mine, junction, walk.tunnels)
+      and @mine.is_open_refuge(walk.refuge)
+      and @mine.arrival(junction, walk.tunnels) is some(end)
+      and end.at == walk.refuge
+      and end.seconds == walk.seconds
+  }
+
+  // No walk to any open refuge is quicker, and a place is only cut off if there's no such walk.
+  claim every other: List<TunnelId> {
+    if succeeds and @mine.arrival(junction, other) is some(end) and @mine.is_open_refuge(end.at) {
+      result is some(walk) and walk.seconds <= end.seconds
+    }
+  }
+
+  claim if succeeds { result?.seconds == @routes.seconds(junction) }
+
   if not @mine.junctions.has(junction) { fail :unknown_junction(junction) }
   @routes.walk(@mine, junction)
 }
 
 // Looks over the whole mine, so it takes longer than most edits do.
 export fn Plan.review(self) -> Review {
+  claim every junction: JunctionId {
+    result.cut_off.has(junction)
+      == (@mine.junctions.has(junction) and @routes.seconds(junction) is none)
+  }
+
   dependencies = Dependencies.of(@mine)
   Review {
     cut_off: @mine.junctions.keys().filter(junction => @routes.sign(junction) is :cut_off).sorted(),
@@ -120,4 +164,14 @@ export fn Plan.trial(self, change: Change) -> Trial fails Problem {
   var draft = copy self
   sign_changes = draft.apply(change)
   Trial { sign_changes, signposts: draft.signposts(), review: draft.review() }
+}
+
+// Times don't depend on how a mine came to be as it is. So after any edits, they match those of a
+// plan that's freshly loaded with the same mine.
+pub proof fn times_match_a_fresh_plan(edited: Plan, fresh: Plan, junction: JunctionId) {
+  require edited.mine.is_same_as(fresh.mine)
+  claim edited.routes.seconds(junction) == fresh.routes.seconds(junction)
+
+  routes.is_no_slower(edited.routes, edited.mine, fresh.routes, fresh.mine, junction)
+  routes.is_no_slower(fresh.routes, fresh.mine, edited.routes, edited.mine, junction)
 }

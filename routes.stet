@@ -4,6 +4,8 @@
 // withdraws each route that can no longer be walked in its time, then runs Dijkstra's algorithm
 // outward from the routes that are left, and lastly chooses between routes that tie.
 
+part proofs/routes
+
 import ./mine { JunctionId, Mine, TunnelId }
 
 // What the sign at a junction shows.
@@ -65,11 +67,47 @@ pub spec fn Routes.is_no_shortcut(
 // Where the signs lead from some junction.
 pub data Walk { tunnels: List<TunnelId>, refuge: JunctionId, seconds: Int }
 
+// Each of these tunnels is the one on the sign that a walker from `start` has just come to.
+pub spec fn Routes.point_along(self, mine: Mine, start: JunctionId, tunnels: [TunnelId]) -> Bool {
+  last = tunnels.last() else return true
+  earlier = tunnels[..tunnels.size - 1]
+  @point_along(mine, start, earlier)
+    and mine.arrival(start, earlier) is some(end)
+    and @sign(end.at) == :follow(last)
+}
+
 // Follows the signs from a junction. It returns none if that's cut off.
 pub fn Routes.walk(self, mine: Mine, start: JunctionId) -> Walk? {
+  proved require @fit(mine)
+  claim terminates
+  claim never panics
+  claim result?.seconds == @seconds(start)
+  claim if result is some(walk) {
+    @point_along(mine, start, walk.tunnels)
+      and mine.is_open_refuge(walk.refuge)
+      and mine.arrival(start, walk.tunnels) is some(end)
+      and end.at == walk.refuge
+      and end.seconds == walk.seconds
+  }
+
+  claim every other: List<TunnelId> {
+    if mine.arrival(start, other) is some(end) and mine.is_open_refuge(end.at) {
+      result is some(walk) and walk.seconds <= end.seconds
+    }
+  } by {
+    no_walk_is_quicker(self, mine, start, other)
+  }
+
   seconds = try @seconds(start)
   var at = start, tunnels = List<TunnelId>()
   while @sign(at) is :follow(tunnel) {
+    invariant @point_along(mine, start, tunnels)
+    invariant mine.arrival(start, tunnels) is some(end)
+      and end.at == at
+      and @seconds(at) == seconds - end.seconds
+    decreases @seconds(at) else 0
+
+    prove @is_backed(mine, at) and @is_no_shortcut(mine, at, tunnel)
     tunnels.push(tunnel)
     at = mine.far_end(at, tunnel)
   }
