@@ -41,17 +41,61 @@ export fn Plan.new() -> Plan { Plan { mine: Mine.new(), routes: Routes.new() } }
 // Makes an edit, repairs the routes, and returns the signs that have to change, in order of their
 // junctions' ids. An edit that's refused changes nothing.
 export fn Plan.apply(edit self, change: Change) -> List<SignChange> fails Problem {
+  claim if fails { identical(self, old self) }
+
+  // No sign points into a tunnel that this edit closed, or calls a refuge that it closed safe.
+  claim if succeeds {
+    every junction: JunctionId {
+      match @routes.sign(junction) {
+        :follow(tunnel) => not change.close.has(:tunnel(tunnel))
+        :at_refuge => not change.close.has(:refuge(junction))
+        :cut_off => true
+      }
+    }
+  }
+
+  // At each junction that's there both before and after, a sign is listed just if it's no longer
+  // right. Any other stays as it was.
+  claim every junction: JunctionId {
+    if succeeds and (old @mine).junctions.has(junction) and @mine.junctions.has(junction) {
+      before = (old @routes).sign(junction)
+      after = @routes.sign(junction)
+      if @routes.may_show(@mine, junction, before) {
+        after == before and every each in result { each.junction != junction }
+      } else {
+        result.has(SignChange { junction, before, after })
+      }
+    }
+  }
+
   var added = Set<JunctionId>()
   for junction in change.junctions {
+    invariant every id in added { not @mine.junctions.has(id) }
+
     if not @mine.junctions.has(junction.id) { added.add(junction.id) }
   }
 
   affected = change.apply_to(edit @mine)
   visited = @routes.repair(@mine, affected)
+  prove every junction: JunctionId { @routes.may_show(@mine, junction, @routes.sign(junction)) }
   @sign_changes(visited, added)
 }
 
 fn Plan.sign_changes(self, visited: Visited, added: Set<JunctionId>) -> List<SignChange> {
+  claim every junction, earlier in visited {
+    if not added.has(junction)
+        and @mine.junctions.has(junction)
+        and earlier != @routes.sign(junction) {
+      result.has(SignChange { junction, before: earlier, after: @routes.sign(junction) })
+    }
+  }
+
+  claim every each in result {
+    added.has(each.junction)
+      or not @mine.junctions.has(each.junction)
+      or @routes.earlier_sign(visited, each.junction) != @routes.sign(each.junction)
+  }
+
   var changes = List<SignChange>()
   for junction, earlier in visited {
     before: Sign? = if added.has(junction) { none } else { earlier }
@@ -67,6 +111,8 @@ fn Plan.sign_changes(self, visited: Visited, added: Set<JunctionId>) -> List<Sig
 // that points along a quickest route, and returns the others, in order of their junctions' ids.
 export fn Plan.adopt_signs(edit self, installed: [InstalledSign]) -> List<SignChange>
     fails Problem {
+  claim if fails { identical(self, old self) }
+
   var seen = Set<JunctionId>()
   for each in installed {
     if not @mine.junctions.has(each.junction) { fail :unknown_junction(each.junction) }

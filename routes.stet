@@ -118,6 +118,29 @@ pub fn Routes.walk(self, mine: Mine, start: JunctionId) -> Walk? {
 // The junctions that a repair has visited, each with the sign that it had beforehand.
 pub type Visited = Map<JunctionId, Sign>
 
+// Returns the sign that a junction had before the repair.
+pub spec fn Routes.earlier_sign(self, visited: Visited, junction: JunctionId) -> Sign {
+  visited.get(junction) else @sign(junction)
+}
+
+spec fn Routes.remembers(self, visited: Visited, was: Routes, was_visited: Visited) -> Bool {
+  every junction: JunctionId {
+    @earlier_sign(visited, junction) == was.earlier_sign(was_visited, junction)
+  }
+}
+
+// Whether a junction may show this sign: it's true, and points along a quickest route.
+pub spec fn Routes.may_show(self, mine: Mine, junction: JunctionId, sign: Sign) -> Bool {
+  match sign {
+    :cut_off => @seconds(junction) is none
+    :at_refuge => mine.is_open_refuge(junction)
+    :follow(tunnel) => mine.exit(junction, tunnel) is some(exit)
+      and @seconds(exit.to) is some(rest)
+      and @seconds(junction) is some(seconds)
+      and seconds == exit.seconds + rest
+  }
+}
+
 // Brings the routes up to date, given the junctions whose refuge or exits may have changed.
 pub fn Routes.repair(edit self, mine: Mine, affected: Set<JunctionId>) -> Visited {
   proved require every junction: JunctionId {
@@ -125,6 +148,10 @@ pub fn Routes.repair(edit self, mine: Mine, affected: Set<JunctionId>) -> Visite
   }
 
   claim @fit(mine)
+  claim every junction: JunctionId { @earlier_sign(result, junction) == (old self).sign(junction) }
+  claim every junction, earlier in result {
+    @sign(junction) == earlier or not @may_show(mine, junction, earlier)
+  }
 
   var visited = Visited()
   for junction in affected { @visit(junction, edit visited) }
@@ -167,6 +194,7 @@ fn Routes.withdraw_broken(edit self, mine: Mine, edit visited: Visited) {
 
   claim every junction: JunctionId { @is_backed(mine, junction) }
   claim every junction: JunctionId { visited.has(junction) or @is_unbeaten(mine, junction) }
+  claim @remembers(visited, old self, old visited)
 
   var broken = List<JunctionId>()
   for junction, _ in visited {
@@ -228,6 +256,7 @@ fn Routes.spread(edit self, mine: Mine, edit visited: Visited) {
   }
 
   claim @fit(mine)
+  claim @remembers(visited, old self, old visited)
 
   var queue = Heap<Improved>()
   for junction, _ in visited {
@@ -291,9 +320,17 @@ fn Routes.improve(edit self, junction: JunctionId, route: Route, edit queue: Hea
 fn Routes.settle_ties(edit self, mine: Mine, visited: Visited) {
   proved require @fit(mine)
   claim @fit(mine)
+  claim @remembers(visited, old self, visited)
+  claim every junction, earlier in visited {
+    @sign(junction) == earlier or not @may_show(mine, junction, earlier)
+  }
 
   for junction, earlier in visited {
-    invariant @fit(mine)
+    invariant @fit(mine) and @remembers(visited, old self, visited)
+    invariant every each: JunctionId { @seconds(each) == (old self).seconds(each) }
+    invariant every each, sign in visited {
+      _rest.has(each) or @sign(each) == sign or not (old self).may_show(mine, each, sign)
+    }
 
     if @adopt(mine, junction, earlier) { continue }
     if @best_route(mine, junction) is some(route) { @set_sign(junction, route.sign) }
@@ -310,8 +347,9 @@ pub fn Routes.adopt(edit self, mine: Mine, junction: JunctionId, sign: Sign) -> 
   true
 }
 
-// Whether a junction may show this sign: it's true, and points along a quickest route.
 fn Routes.is_right(self, mine: Mine, junction: JunctionId, sign: Sign) -> Bool {
+  claim result == @may_show(mine, junction, sign)
+
   match sign {
     :cut_off => @seconds(junction) is none
     :at_refuge => mine.is_open_refuge(junction)
