@@ -12,5 +12,8 @@ compile() {
 compile tests
 dist/tests
 
+compile demo
+dist/demo | diff hosts/cpp/demo.txt -
+
 compile large
 dist/large 100000

@@ -1,0 +1,83 @@
+// A small planning session: loads a mine, extends it, and tries a closure.
+#include <iostream>
+#include <map>
+
+#include "planner.hpp"
+
+using namespace refuge;
+
+// The tool keeps the names. The library only sees ids.
+static const std::map<JunctionId, std::string> places = {
+    {1, "North refuge"}, {2, "Workshop"},  {3, "Level 5 junction"},
+    {4, "South refuge"}, {5, "Ore drive"}, {6, "Stope 12"}};
+static const std::map<TunnelId, std::string> tunnels = {
+    {10, "upper decline"}, {11, "lower decline"}, {12, "south access"},
+    {13, "crosscut"},      {14, "stope access"},  {15, "escape ladderway"}};
+
+static std::string describe(Sign sign) {
+  if (sign.kind == refuge_Sign_follow) return "take the " + tunnels.at(sign.follow);
+  return sign.kind == refuge_Sign_at_refuge ? "refuge here" : "CUT OFF";
+}
+
+static std::string describe(refuge_SignOrNone sign) {
+  return sign.is_some ? describe(sign.value) : "no sign";
+}
+
+static std::string describe(Blockage blockage) {
+  return blockage.kind == refuge_Blockage_tunnel ? tunnels.at(blockage.tunnel)
+                                                 : places.at(blockage.junction);
+}
+
+static void print(const std::vector<Signpost> &signposts) {
+  for (const Signpost &post : signposts) {
+    std::cout << "  " << places.at(post.junction) << ": " << describe(post.sign);
+    if (post.sign.kind == refuge_Sign_follow) std::cout << ", " << post.seconds.value << " s";
+    std::cout << "\n";
+  }
+}
+
+static void print(const std::vector<SignChange> &changes) {
+  for (const SignChange &change : changes) {
+    std::cout << "  Change the sign at " << places.at(change.junction) << ": "
+              << describe(change.before) << " -> " << describe(change.after) << "\n";
+  }
+}
+
+static void print(const Review &review) {
+  for (JunctionId id : review.cut_off) std::cout << "  ! " << places.at(id) << " is cut off\n";
+  for (const Overfill &load : review.overfilled) {
+    std::cout << "  ! " << places.at(load.refuge) << " holds " << load.capacity << ", but "
+              << load.people << " would walk there\n";
+  }
+  for (const SingleExit &area : review.single_exits) {
+    std::cout << "  ! " << places.at(area.work_area) << " has one way out for its crew of "
+              << area.crew << ", by the " << describe(area.nearest) << "\n";
+  }
+  for (const ChokePoint &point : review.choke_points) {
+    if (point.people == 0) continue;
+    std::cout << "  ! A blockage at the " << describe(point.blockage) << " would trap "
+              << point.people << " people\n";
+  }
+}
+
+int main() {
+  Plan plan;
+  plan.apply({.junctions = {junction(1, {.refuge_capacity = 12}), junction(2, {.crew = 4}),
+                            junction(3), junction(4, {.refuge_capacity = 8}), junction(5),
+                            junction(6, {.crew = 6})},
+              .tunnels = {tunnel(10, 1, 2, 90, 140), tunnel(11, 2, 3, 120, 190),
+                          tunnel(12, 3, 4, 200, 200), tunnel(13, 3, 5, 60, 60),
+                          tunnel(14, 5, 6, 80, 70)}});
+  std::cout << "The mine as drawn\n";
+  print(plan.signposts());
+  print(plan.review());
+
+  std::cout << "If the upper decline were closed\n";
+  Trial trial = plan.trial({.close = {the_tunnel(10)}});
+  print(trial.sign_changes);
+  print(trial.review);
+
+  std::cout << "With a ladderway from Stope 12 up to the workshop\n";
+  print(plan.apply({.tunnels = {tunnel(15, 6, 2, 150, std::nullopt)}}));
+  print(plan.review());
+}
