@@ -130,7 +130,8 @@ pub spec fn Mine.is_same_as(self, other: Mine) -> Bool {
   @junctions == other.junctions and @tunnels == other.tunnels and @closures == other.closures
 }
 
-// Each edit below adds to `affected` the junctions whose refuge or exits it may have changed.
+// Every junction outside `affected` has the same refuge and exits in both. Each edit below adds to
+// that set whatever it takes to keep this true, so that a repair knows where to begin.
 pub spec fn differs_only_at(before: Mine, after: Mine, affected: Set<JunctionId>) -> Bool {
   every junction: JunctionId {
     if not affected.has(junction) {

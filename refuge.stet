@@ -133,6 +133,19 @@ export fn Plan.signpost(self, junction: JunctionId) -> Signpost fails Problem {
   claim fails == not @mine.junctions.has(junction)
   claim if succeeds { result.junction == junction and @is_true(result) }
 
+  // Nobody is told to stop where there's no chamber or a closed one, or to enter a closed tunnel.
+  claim if succeeds and result.sign is :at_refuge {
+    @mine.junctions[junction].refuge_capacity is not none
+      and not @mine.closures.has(:refuge(junction))
+  }
+
+  claim if succeeds and result.sign is :follow(tunnel) { not @mine.closures.has(:tunnel(tunnel)) }
+
+  // A crew in an open chamber is never sent out of it.
+  claim if succeeds and @mine.junctions[junction].refuge_capacity is not none {
+    result.sign is :at_refuge or @mine.closures.has(:refuge(junction))
+  }
+
   if not @mine.junctions.has(junction) { fail :unknown_junction(junction) }
   @signpost_at(junction)
 }
