@@ -23,3 +23,4 @@
 - A whole crew walks to the one refuge that the signs lead to. A refuge that's exactly full isn't overfilled.
 - A second way out counts however long it is, and whether or not its refuge has room.
 - A work area that's already cut off is listed as that, and not as having one way out.
+- A blocked junction cuts off the places behind it. A crew at that junction itself isn't counted as trapped by it.

@@ -1,3 +1,76 @@
 # Mine refuge route planner
 
-A library for a C++ planning tool. It keeps the quickest walk to refuge from every junction of a mine as tunnels are extended and closed. SPEC.md has the brief, and NOTES.md the rules.
+A library for a C++ planning tool. Give it a mine's tunnels, refuge chambers and crews, and it keeps the quickest walk to refuge from every junction as tunnels are extended and closed. It says which way each sign should point, which signs an edit changes, which refuges would be overfilled, and where one blockage would leave no way out.
+
+NOTES.md has the decisions that the brief (SPEC.md) left open.
+
+## Using it
+Build the library, and then the demo, which is a short planning session:
+
+    stet release refuge.stet --lib c -o dist/c
+    c++ -std=c++20 -iquote dist/c hosts/cpp/demo.cpp dist/c/librefuge.a -pthread -o dist/demo
+    dist/demo
+
+Your own program includes hosts/cpp/planner.hpp, and is built in the same way, with `-iquote hosts/cpp` added. The generated dist/c/refuge.h describes each field.
+
+```cpp
+#include <iostream>
+
+#include "planner.hpp"
+
+int main() {
+  using namespace refuge;
+
+  // The ids are your own. Tunnel 7 takes 90 s from junction 1 to junction 2, and 140 s back.
+  Plan plan;
+  plan.apply({.junctions = {junction(1, {.refuge_capacity = 12}), junction(2, {.crew = 4})},
+              .tunnels = {tunnel(7, 1, 2, 90, 140)}});
+
+  Signpost post = plan.signpost(2);
+  if (post.sign.kind == refuge_Sign_follow) {
+    std::cout << "Take tunnel " << post.sign.follow << ", " << post.seconds.value << " s\n";
+  }
+
+  Trial trial = plan.trial({.close = {the_tunnel(7)}});
+  std::cout << "Closing it would trap " << trial.review.stranded_people << " people\n";
+}
+```
+
+| Call | What it does |
+|-|-|
+| `apply(change)` | Adds, replaces, removes, closes or reopens any number of things as one edit, and returns the signs that must change. Load a drawing with one of these. |
+| `trial(change)` | Returns the sign changes, signposts and review that an edit would give, without making it. |
+| `signpost(id)`, `signposts()` | A junction's sign (follow a tunnel, at refuge, or cut off) and its time to refuge. |
+| `walk(id)` | The tunnels that the signs lead through, and the refuge at the end. |
+| `review()` | Places that are cut off, overfilled refuges, work areas with one way out, and each tunnel or junction whose blockage would cut something off. |
+| `adopt_signs(installed)` | After a load, keeps the installed signs that are as quick as any, and returns those that must change. |
+
+Walking times are whole seconds from 1 to 2,147,483,647, and a direction with no time can't be walked. Crews and capacities are from 0 to the same limit. A bad number or id throws `Refused`, which says why. Running out of memory, or a failed internal check, aborts the process.
+
+On a grid of 100,000 junctions, a load takes about 0.25 s, a typical edit 10 µs, and a review or a trial 0.1 s. An edit takes longer the more routes it changes, about 20 ms for 50,000.
+
+## What's proved
+These hold for the mine that the plan has recorded, after any series of edits that return:
+- Following the signs always ends at an open refuge, in exactly the time shown. It never loops, enters a closed tunnel or goes the wrong way along a one-way tunnel.
+- No walk to any open refuge is quicker. A junction is reported as cut off exactly when there's no such walk.
+- Two plans with the same drawing and closures have the same times, so an edited plan matches a fresh one.
+- At a junction that's there before and after an edit, the sign is listed as changing exactly when it's no longer right. Any other stays as it was.
+- After an edit, no sign points into a tunnel that it closed, or tells people to stop at a refuge that it closed.
+- A refused edit changes nothing. Nor can a trial, which only has read access to the plan.
+
+## What's only tested
+These are compared with a slow, plain model over random mines and edits:
+- That an edit is recorded as it was given, and that it finishes without failing an internal check.
+- Overfilled refuges, stranded people, work areas with one way out, and choke points. The model finds the last two by trying every blockage.
+
+Other tests cover which edits are refused, the signs of new and removed junctions, the choice between tied routes, the order of lists, adopting installed signs, and that a trial matches the real edit. test/hosts.sh runs the C++ tests and the demo, and checks mines of 100,000 junctions against a fresh calculation.
+
+## The code
+| File | What it has |
+|-|-|
+| refuge.stet | The calls that C++ makes, and the main claims |
+| mine.stet, change.stet | The drawing and its closures, and the checking of an edit |
+| routes.stet | The repair of the routes. Its lemmas are in proofs/routes.stet |
+| crews.stet, blockages.stet | Refuge loads, and single ways out |
+| model.tests | The plain model, and the random edits |
+| hosts/cpp/ | The C++ header, the demo and the C++ tests |
