@@ -1,4 +1,7 @@
+import random
+
 import ./helpers { chamber, j, junction, t, tunnel, work_area }
+import ./model { Model }
 
 // A refuge at junction 1, with a drive from there through junction 2 to junction 3.
 fn small_mine() -> Mine {
@@ -66,6 +69,14 @@ test "a junction can only be removed once no tunnel ends there" {
     == :unknown_junction(j(3))
 }
 
+test "a junction can't be removed with only some of its tunnels" {
+  expect refusal(Change { removed_junctions: [j(2)], removed_tunnels: [t(each(12, 23))] })
+    == :junction_in_use(j(2))
+  expect refusal(Change { removed_junctions: [j(2)], tunnels: [tunnel(23, 1, 3, 5, 5)] })
+    == :junction_in_use(j(2))
+  expect refusal(Change { removed_junctions: [j(2)], removed_tunnels: [t(12), t(23)] }) is none
+}
+
 test "an edit can't say two things about one id" {
   expect refusal(Change { junctions: [chamber(4, 6), chamber(4, 8)] })
     == :conflicting_junction(j(4))
@@ -85,4 +96,26 @@ test "saying the same thing twice, or reopening what's open, is harmless" {
   expect refusal(Change { close: [:tunnel(t(12)), :tunnel(t(12))], reopen: [:refuge(j(1))] })
     is none
   expect refusal(Change { removed_tunnels: [t(12), t(12)] }) is none
+}
+
+type MineSize = Int where 1 <= it <= 8
+
+test "an edit with slips in it is recorded or refused, just as in the model" (
+  seed: u32,
+  size: MineSize,
+) {
+  var rng = random.new(seed), mine = Mine.new(), model = Model {}
+  for step in 0..40 {
+    var next = model.random_edit(edit rng, size, if step == 0 { 1 } else { 3 })
+    for _ in 0..rng.below(3) { next.slip(edit rng, size) }
+
+    var was_accepted = true
+    _ = next.change().apply_to(edit mine) catch _ { was_accepted = false }
+    expect was_accepted == model.accepts(next.change())
+
+    if was_accepted { model.apply(next.change()) }
+    expect mine.junctions == Map.of(model.junctions, each => (each.id, each))
+    expect mine.tunnels == Map.of(model.tunnels, each => (each.id, each))
+    expect mine.closures == Set.of(model.closed)
+  }
 }

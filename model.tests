@@ -34,6 +34,32 @@ pub fn Model.apply(edit self, change: Change) {
   @closed.retain(closure => closable.has(closure) and not change.reopen.has(closure))
 }
 
+// Whether an edit should be accepted. It says one thing about each id, its numbers are in range,
+// it only removes what's there, and afterward nothing refers to what isn't.
+pub fn Model.accepts(self, change: Change) -> Bool {
+  is_unambiguous = names_once(change.junctions.map(new => new.id), change.removed_junctions)
+    and names_once(change.tunnels.map(new => new.id), change.removed_tunnels)
+    and not change.close.any(closure => change.reopen.has(closure))
+  is_in_range = change.junctions.all(new => fits(new.crew, 0) and fits(new.refuge_capacity, 0))
+    and change.tunnels.all(new => fits(new.forward_seconds, 1) and fits(new.back_seconds, 1))
+  removes_what_exists = change.removed_junctions.all(id => @junctions.any(each => each.id == id))
+    and change.removed_tunnels.all(id => @tunnels.any(each => each.id == id))
+
+  var after = copy self
+  after.apply(change)
+  (ends, closable) = (after.junctions.map(junction => junction.id), after.closable())
+  is_whole = after.tunnels.all(tunnel => ends.has(tunnel.from) and ends.has(tunnel.to))
+    and (change.close + change.reopen).all(closure => closable.has(closure))
+
+  is_unambiguous and is_in_range and removes_what_exists and is_whole
+}
+
+fn names_once<Id: Equal>(drawn: [Id], removed: [Id]) -> Bool {
+  drawn.all(id => drawn.count(other => other == id) == 1 and not removed.has(id))
+}
+
+fn fits(number: Int?, least: Int) -> Bool { least <= (number else least) <= 2_147_483_647 }
+
 fn Model.closable(self) -> List<Closure> {
   refuges = @junctions.filter(junction => junction.refuge_capacity is not none)
   @tunnels.map(tunnel => Closure.tunnel(tunnel.id))
@@ -100,8 +126,8 @@ pub fn Edit.change(self) -> Change {
   }
 }
 
-// Returns a valid edit of a mine that has up to `size` junctions. Each id has a chance of one in
-// `odds` of being drawn. Times are short, so that many routes tie.
+// Returns a valid edit of a mine whose junctions' ids are below `size`. Each id has a chance of one
+// in `odds` of being drawn. Times are short, so that many routes tie.
 pub fn Model.random_edit(self, edit rng: random.Rng, size: Int, odds: Int) -> Edit {
   var new = Edit {}
   for id in 0..size {
@@ -143,7 +169,42 @@ pub fn Model.random_edit(self, edit rng: random.Rng, size: Int, odds: Int) -> Ed
     }
   }
 
+  // The library keeps things in the order that it's given them, which mustn't show in its answers.
+  rng.shuffle(edit new.junctions)
+  rng.shuffle(edit new.tunnels)
   new
+}
+
+// Makes one slip in an edit, as a person might: it leaves a part out, or adds one without looking
+// at the mine. The edit may still be valid.
+pub fn Edit.slip(edit self, edit rng: random.Rng, size: Int) {
+  (place, other, way) = (j(rng.below(size)), j(rng.below(size)), t(rng.below(size * 2)))
+  closure: Closure = if rng.below(2) == 0 { :tunnel(way) } else { :refuge(place) }
+  match rng.below(9) {
+    0 => _ = @junctions.pop()
+    1 => _ = @tunnels.pop()
+    2 => _ = @removed_tunnels.pop()
+    3 => @removed_junctions.push(place)
+    4 => @removed_tunnels.push(way)
+    5 => @close.push(closure)
+    6 => @reopen.push(closure)
+    7 => @junctions.push(Junction {
+      id: place,
+      refuge_capacity: near_a_limit(edit rng),
+      crew: near_a_limit(edit rng),
+    })
+    else => @tunnels.push(Tunnel {
+      id: way,
+      from: place,
+      to: other,
+      forward_seconds: near_a_limit(edit rng),
+      back_seconds: near_a_limit(edit rng),
+    })
+  }
+}
+
+fn near_a_limit(edit rng: random.Rng) -> Int? {
+  if rng.below(2) == 0 { none } else { rng.choice([-1, 0, 1, 2_147_483_647, 2_147_483_648]) }
 }
 
 fn maybe(edit rng: random.Rng, percent: Int, low: Int, high: Int) -> Int? {
