@@ -55,9 +55,119 @@ Problem is Shown {
 // Returns the problem in words, for the person who made the edit.
 export fn Problem.message(self) -> Text { "{self}" }
 
+pub spec fn Change.draws_junction(self, id: JunctionId) -> Bool {
+  any junction in @junctions { junction.id == id }
+}
+
+pub spec fn Change.draws_tunnel(self, id: TunnelId) -> Bool {
+  any tunnel in @tunnels { tunnel.id == id }
+}
+
+// All of the edit has been made, and whatever it doesn't name is as it was.
+pub spec fn Change.is_recorded(self, before: Mine, after: Mine) -> Bool {
+  @has_set_junctions(before.junctions, after.junctions)
+    and @has_set_tunnels(before.tunnels, after.tunnels)
+    and every closure: Closure {
+      stays_closed =
+        before.closures.has(closure) and after.can_close(closure) and not @reopen.has(closure)
+      after.closures.has(closure) == (@close.has(closure) or stays_closed)
+    }
+}
+
+pub spec fn Change.has_set_junctions(
+  self,
+  before: Map<JunctionId, Junction>,
+  after: Map<JunctionId, Junction>,
+) -> Bool {
+  every junction in @junctions { after.get(junction.id) == junction }
+    and every id in @removed_junctions { not after.has(id) }
+    and every id: JunctionId {
+      @draws_junction(id) or @removed_junctions.has(id) or after.get(id) == before.get(id)
+    }
+}
+
+pub spec fn Change.has_set_tunnels(
+  self,
+  before: Map<TunnelId, Tunnel>,
+  after: Map<TunnelId, Tunnel>,
+) -> Bool {
+  every tunnel in @tunnels { after.get(tunnel.id) == tunnel }
+    and every id in @removed_tunnels { not after.has(id) }
+    and every id: TunnelId {
+      @draws_tunnel(id) or @removed_tunnels.has(id) or after.get(id) == before.get(id)
+    }
+}
+
+// Nothing is drawn twice, or both drawn and removed.
+pub spec fn Change.names_each_once(self) -> Bool {
+  every a in 0..@junctions.size {
+    every b in 0..a { @junctions[a].id != @junctions[b].id }
+  }
+    and every a in 0..@tunnels.size {
+      every b in 0..a { @tunnels[a].id != @tunnels[b].id }
+    }
+    and every junction in @junctions { not @removed_junctions.has(junction.id) }
+    and every tunnel in @tunnels { not @removed_tunnels.has(tunnel.id) }
+}
+
+// The edit can be made in this mine. Its numbers are in range, it only removes what's there, and
+// it leaves no tunnel or closure that refers to what isn't.
+pub spec fn Change.is_valid(self, mine: Mine) -> Bool {
+  @names_each_once()
+    and every closure in @reopen { not @close.has(closure) }
+    and every junction in @junctions {
+      is_within(junction.crew, 0) and is_within(junction.refuge_capacity, 0)
+    }
+    and every tunnel in @tunnels {
+      is_within(tunnel.forward_seconds, 1) and is_within(tunnel.back_seconds, 1)
+    }
+    and @removes_what_exists(mine)
+    and every tunnel in @tunnels {
+      @will_have(mine, tunnel.from) and @will_have(mine, tunnel.to)
+    }
+    and every id in @removed_junctions { @frees(mine, id) }
+    and every closure in @close { @can_close(mine, closure) }
+    and every closure in @reopen { @can_close(mine, closure) }
+}
+
+pub spec fn Change.removes_what_exists(self, mine: Mine) -> Bool {
+  every id in @removed_junctions { mine.junctions.has(id) }
+    and every id in @removed_tunnels { mine.tunnels.has(id) }
+}
+
+pub spec fn is_within(number: Int?, least: Int) -> Bool {
+  if number is some(n) { least <= n <= 2_147_483_647 } else { true }
+}
+
+pub spec fn Change.will_have(self, mine: Mine, id: JunctionId) -> Bool {
+  @draws_junction(id) or (mine.junctions.has(id) and not @removed_junctions.has(id))
+}
+
+// The edit removes or redraws every tunnel that ends at this junction.
+pub spec fn Change.frees(self, mine: Mine, junction: JunctionId) -> Bool {
+  every id, tunnel in mine.tunnels {
+    if tunnel.ends_at(junction) { @removed_tunnels.has(id) or @draws_tunnel(id) }
+  }
+}
+
+// There will be such a tunnel, or such a refuge, after the edit.
+pub spec fn Change.can_close(self, mine: Mine, closure: Closure) -> Bool {
+  match closure {
+    :tunnel(id) => @draws_tunnel(id) or (mine.can_close(closure) and not @removed_tunnels.has(id))
+    :refuge(id) => if @draws_junction(id) {
+      any junction in @junctions { junction.id == id and junction.refuge_capacity is not none }
+    } else {
+      mine.can_close(closure) and not @removed_junctions.has(id)
+    }
+  }
+}
+
 // Makes the edit, and returns the junctions whose refuge or exits it may have changed.
 pub fn Change.apply_to(self, edit mine: Mine) -> Set<JunctionId> fails Problem {
+  proved require mine.is_whole()
   claim if fails { identical(mine, old mine) }
+  claim succeeds == @is_valid(old mine)
+  claim if succeeds { @is_recorded(old mine, mine) and mine.is_whole() }
   claim if succeeds { differs_only_at(old mine, mine, result) }
   claim if succeeds {
     every closure in @close { mine.closures.has(closure) }
@@ -66,19 +176,95 @@ pub fn Change.apply_to(self, edit mine: Mine) -> Set<JunctionId> fails Problem {
   @check(mine)
 
   var affected = Set<JunctionId>()
-  for id in @removed_tunnels { mine.remove_tunnel(id, edit affected) }
+  @set_junctions(edit mine, edit affected)
+  @set_tunnels(edit mine, edit affected)
+  @set_closures(edit mine, edit affected)
+  affected
+}
+
+fn Change.set_junctions(self, edit mine: Mine, edit affected: Set<JunctionId>) {
+  proved require @names_each_once()
+  claim differs_only_at(old mine, mine, affected) and affected.has_all(old affected)
+  claim @has_set_junctions(old mine.junctions, mine.junctions)
+  claim identical(mine.tunnels, old mine.tunnels)
+  claim every closure: Closure {
+    if (old mine).can_close(closure) {
+      mine.closures.has(closure) == ((old mine).closures.has(closure) and mine.can_close(closure))
+    } else {
+      not mine.closures.has(closure) or (old mine).closures.has(closure)
+    }
+  }
+
   for id in @removed_junctions { mine.remove_junction(id, edit affected) }
   for junction in @junctions { mine.draw_junction(junction, edit affected) }
-  for tunnel in @tunnels { mine.draw_tunnel(tunnel, edit affected) }
+}
+
+fn Change.set_tunnels(self, edit mine: Mine, edit affected: Set<JunctionId>) {
+  proved require @names_each_once()
+  proved require every tunnel in @tunnels { tunnel.has_valid_times() }
+  claim differs_only_at(old mine, mine, affected) and affected.has_all(old affected)
+  claim @has_set_tunnels(old mine.tunnels, mine.tunnels)
+  claim identical(mine.junctions, old mine.junctions)
+  claim every closure: Closure {
+    is_removed = closure is :tunnel(id) and @removed_tunnels.has(id)
+    mine.closures.has(closure) == ((old mine).closures.has(closure) and not is_removed)
+  }
+
+  for at, id in @removed_tunnels {
+    invariant every each: TunnelId {
+      mine.tunnels.get(each)
+        == if @removed_tunnels[..at].has(each) { none } else { (old mine).tunnels.get(each) }
+    }
+
+    mine.remove_tunnel(id, edit affected)
+  }
+
+  for at, tunnel in @tunnels {
+    invariant every each in @tunnels[..at] { mine.tunnels.get(each.id) == each }
+    invariant every id in @removed_tunnels { not mine.tunnels.has(id) }
+    invariant every id: TunnelId {
+      @draws_tunnel(id)
+        or @removed_tunnels.has(id)
+        or mine.tunnels.get(id) == (old mine).tunnels.get(id)
+    }
+
+    mine.draw_tunnel(tunnel, edit affected)
+  }
+}
+
+fn Change.set_closures(self, edit mine: Mine, edit affected: Set<JunctionId>) {
+  claim differs_only_at(old mine, mine, affected) and affected.has_all(old affected)
+  claim identical(mine.junctions, old mine.junctions) and identical(mine.tunnels, old mine.tunnels)
+  claim every closure: Closure {
+    mine.closures.has(closure)
+      == (@close.has(closure) or ((old mine).closures.has(closure) and not @reopen.has(closure)))
+  }
+
   for closure in @reopen { mine.set_closed(closure, false, edit affected) }
   for closure in @close { mine.set_closed(closure, true, edit affected) }
-  affected
 }
 
 // What an edit does to the drawing, by id. It has none for whatever the edit removes.
 type Redrawn { junctions: Map<JunctionId, Junction?>, tunnels: Map<TunnelId, Tunnel?> }
 
+spec fn Redrawn.has_junctions_of(self, change: Change) -> Bool {
+  every junction in change.junctions {
+    @junctions.get(junction.id) is some(drawn) and drawn == junction
+  }
+    and every id in change.removed_junctions { @junctions.get(id) is some(none) }
+    and every id, _ in @junctions {
+      change.draws_junction(id) or change.removed_junctions.has(id)
+    }
+}
+
+spec fn Redrawn.has_tunnels_of(self, change: Change) -> Bool {
+  every tunnel in change.tunnels { @tunnels.get(tunnel.id) is some(drawn) and drawn == tunnel }
+    and every id in change.removed_tunnels { @tunnels.get(id) is some(none) }
+    and every id, _ in @tunnels { change.draws_tunnel(id) or change.removed_tunnels.has(id) }
+}
+
 fn Change.check(self, mine: Mine) fails Problem {
+  claim succeeds == @is_valid(mine)
   claim if succeeds {
     every tunnel in @tunnels { tunnel.has_valid_times() }
   }
@@ -99,15 +285,28 @@ fn Change.check(self, mine: Mine) fails Problem {
     _ = redrawn.junction(mine, tunnel.to)
   }
 
+  prove every tunnel in @tunnels {
+    @will_have(mine, tunnel.from) and @will_have(mine, tunnel.to)
+  }
+
   for id in @removed_junctions {
     if not mine.tunnels_at(id).all(tunnel => redrawn.tunnels.has(tunnel)) {
       fail :junction_in_use(id)
     }
   }
 
+  prove every id in @removed_junctions { @frees(mine, id) }
+
   closing = Set.of(@close)
-  for closure in @close { redrawn.check_exists(mine, closure) }
-  for closure in @reopen {
+  for at, closure in @close {
+    invariant every each in @close[..at] { @can_close(mine, each) }
+
+    redrawn.check_exists(mine, closure)
+  }
+
+  for at, closure in @reopen {
+    invariant every each in @reopen[..at] { @can_close(mine, each) and not @close.has(each) }
+
     redrawn.check_exists(mine, closure)
     if closing.has(closure) { fail conflict_over(closure) }
   }
@@ -125,6 +324,11 @@ fn conflict_over(closure: Closure) -> Problem {
 }
 
 fn Change.redrawn(self, mine: Mine) -> Redrawn fails Problem {
+  claim succeeds == (@names_each_once() and @removes_what_exists(mine))
+  claim if succeeds {
+    result.has_junctions_of(self) and result.has_tunnels_of(self)
+  }
+
   var redrawn = Redrawn { junctions: Map(), tunnels: Map() }
   for id in @removed_junctions {
     if not mine.junctions.has(id) { fail :unknown_junction(id) }
@@ -136,12 +340,30 @@ fn Change.redrawn(self, mine: Mine) -> Redrawn fails Problem {
     redrawn.tunnels[id] = none
   }
 
-  for junction in @junctions {
+  for at, junction in @junctions {
+    invariant redrawn.has_junctions_of(Change {
+      junctions: @junctions[..at],
+      removed_junctions: @removed_junctions,
+    })
+
+    invariant every a in 0..at {
+      every b in 0..a { @junctions[a].id != @junctions[b].id }
+    }
+
     if redrawn.junctions.has(junction.id) { fail :conflicting_junction(junction.id) }
     redrawn.junctions[junction.id] = junction
   }
 
-  for tunnel in @tunnels {
+  for at, tunnel in @tunnels {
+    invariant redrawn.has_tunnels_of(Change {
+      tunnels: @tunnels[..at],
+      removed_tunnels: @removed_tunnels,
+    })
+
+    invariant every a in 0..at {
+      every b in 0..a { @tunnels[a].id != @tunnels[b].id }
+    }
+
     if redrawn.tunnels.has(tunnel.id) { fail :conflicting_tunnel(tunnel.id) }
     redrawn.tunnels[tunnel.id] = tunnel
   }

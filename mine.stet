@@ -29,6 +29,10 @@ pub data Tunnel {
 
 pub fn Tunnel.has_valid_times(self) -> Bool { is_time(@forward_seconds) and is_time(@back_seconds) }
 
+pub spec fn Tunnel.ends_at(self, junction: JunctionId) -> Bool {
+  @from == junction or @to == junction
+}
+
 // A tunnel that took no time could bring a walker no nearer to refuge, and two signs could then
 // point at each other.
 fn is_time(seconds: Int?) -> Bool {
@@ -51,6 +55,11 @@ pub type Mine {
   claim every id, tunnel in @tunnels {
     is_linked(@links, tunnel.from, id) and is_linked(@links, tunnel.to, id)
   }
+  claim every junction, ids in @links {
+    every id in ids {
+      @tunnels.get(id) is some(tunnel) and tunnel.ends_at(junction)
+    }
+  }
   claim every _, tunnel in @tunnels { tunnel.has_valid_times() }
 
 spec fn is_linked(
@@ -67,6 +76,10 @@ pub fn Mine.new() -> Mine { Mine {} }
 
 // Returns the tunnels that end at a junction, whether or not they can be walked.
 pub fn Mine.tunnels_at(self, junction: JunctionId) -> read Set<TunnelId> {
+  claim every id: TunnelId {
+    result.has(id) == (@tunnels.get(id) is some(tunnel) and tunnel.ends_at(junction))
+  }
+
   @links.get(junction) else no_tunnels
 }
 
@@ -87,6 +100,20 @@ pub spec fn Mine.allows(self, from: JunctionId, id: TunnelId, exit: Exit) -> Boo
     tunnel.from == from and tunnel.to == exit.to and tunnel.forward_seconds == exit.seconds
   is_back = tunnel.to == from and tunnel.from == exit.to and tunnel.back_seconds == exit.seconds
   (is_forward or is_back) and not @closures.has(:tunnel(id))
+}
+
+// There's such a tunnel, or such a refuge.
+pub spec fn Mine.can_close(self, closure: Closure) -> Bool {
+  match closure {
+    :tunnel(id) => @tunnels.has(id)
+    :refuge(id) => @junctions.get(id)?.refuge_capacity is not none
+  }
+}
+
+// Nothing refers to what isn't drawn. This may be false partway through an edit.
+pub spec fn Mine.is_whole(self) -> Bool {
+  every _, tunnel in @tunnels { @junctions.has(tunnel.from) and @junctions.has(tunnel.to) }
+    and every closure in @closures { @can_close(closure) }
 }
 
 // Returns the walk along a tunnel from a junction, or none if that can't be made now.
@@ -162,11 +189,14 @@ pub fn Mine.remove_junction(edit self, id: JunctionId, edit affected: Set<Juncti
 pub fn Mine.draw_tunnel(edit self, tunnel: Tunnel, edit affected: Set<JunctionId>) {
   proved require tunnel.has_valid_times()
   claim differs_only_at(old self, self, affected) and affected.has_all(old affected)
+  claim every id: TunnelId {
+    @tunnels.get(id) == if id == tunnel.id { tunnel } else { (old @tunnels).get(id) }
+  }
 
   @erase_tunnel(tunnel.id, edit affected)
   @tunnels[tunnel.id] = tunnel
-  @links.get_or_insert(tunnel.from, Set()).add(tunnel.id)
-  @links.get_or_insert(tunnel.to, Set()).add(tunnel.id)
+  link(edit @links, tunnel.from, tunnel.id)
+  link(edit @links, tunnel.to, tunnel.id)
   add_ends(edit affected, tunnel)
 }
 
@@ -195,6 +225,9 @@ pub fn Mine.set_closed(
 // Takes a tunnel off the drawing, but remembers whether it was closed.
 fn Mine.erase_tunnel(edit self, id: TunnelId, edit affected: Set<JunctionId>) {
   claim differs_only_at(old self, self, affected) and affected.has_all(old affected)
+  claim every other: TunnelId {
+    @tunnels.get(other) == if other == id { none } else { (old @tunnels).get(other) }
+  }
 
   tunnel = @tunnels.swap_remove(id) else return
   unlink(edit @links, tunnel.from, id)
@@ -202,7 +235,23 @@ fn Mine.erase_tunnel(edit self, id: TunnelId, edit affected: Set<JunctionId>) {
   add_ends(edit affected, tunnel)
 }
 
+fn link(edit links: Map<JunctionId, Set<TunnelId>>, junction: JunctionId, id: TunnelId) {
+  claim every at: JunctionId {
+    every way: TunnelId {
+      is_linked(links, at, way) == (is_linked(old links, at, way) or (at == junction and way == id))
+    }
+  }
+
+  links.get_or_insert(junction, Set()).add(id)
+}
+
 fn unlink(edit links: Map<JunctionId, Set<TunnelId>>, junction: JunctionId, id: TunnelId) {
+  claim every at: JunctionId {
+    every way: TunnelId {
+      is_linked(links, at, way) == (is_linked(old links, at, way) and (at != junction or way != id))
+    }
+  }
+
   edit tunnels = links.get(junction) else return
   tunnels.swap_remove(id)
   if tunnels.is_empty() { links.swap_remove(junction) }

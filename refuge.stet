@@ -8,6 +8,7 @@ import ./routes { Routes, Sign, Visited, Walk }
 
 // A mine, with the quickest route from each of its junctions.
 pub type Plan { mine: Mine, routes: Routes }
+  claim @mine.is_whole()
   claim @routes.fit(@mine)
 
 // A junction's sign, and the time of the walk from there to refuge. It has no time if it's cut off.
@@ -41,7 +42,9 @@ export fn Plan.new() -> Plan { Plan { mine: Mine.new(), routes: Routes.new() } }
 // Makes an edit, repairs the routes, and returns the signs that have to change, in order of their
 // junctions' ids. An edit that's refused changes nothing.
 export fn Plan.apply(edit self, change: Change) -> List<SignChange> fails Problem {
+  claim succeeds == change.is_valid(old @mine)
   claim if fails { identical(self, old self) }
+  claim if succeeds { change.is_recorded(old @mine, @mine) }
 
   // No sign points into a tunnel that this edit closed, or calls a refuge that it closed safe.
   claim if succeeds {
