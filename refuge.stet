@@ -71,6 +71,13 @@ export fn Plan.apply(edit self, change: Change) -> List<SignChange> fails Proble
     }
   }
 
+  // A sign that's new or has to change takes the lowest id of the tunnels that tie.
+  claim every junction: JunctionId {
+    if succeeds and @hanging_sign(junction) != (old self).hanging_sign(junction) {
+      @routes.has_lowest_id(@mine, junction)
+    }
+  }
+
   var added = Set<JunctionId>()
   for junction in change.junctions {
     invariant every id in added { not @mine.junctions.has(id) }
@@ -82,6 +89,11 @@ export fn Plan.apply(edit self, change: Change) -> List<SignChange> fails Proble
   visited = @routes.repair(@mine, affected)
   prove every junction: JunctionId { @routes.may_show(@mine, junction, @routes.sign(junction)) }
   @sign_changes(visited, added)
+}
+
+// The sign at a junction, or none if there's no such junction.
+spec fn Plan.hanging_sign(self, junction: JunctionId) -> Sign? {
+  if @mine.junctions.has(junction) { @routes.sign(junction) } else { none }
 }
 
 fn Plan.sign_changes(self, visited: Visited, added: Set<JunctionId>) -> List<SignChange> {

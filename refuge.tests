@@ -110,6 +110,16 @@ test "a sign that has to change takes the lowest id of the tunnels that tie" {
   expect plan.signpost(j(3)).sign == :follow(t(7))
 }
 
+test "a new sign takes the lowest id of the tunnels that tie, whichever route is found first" {
+  var plan = Plan.new()
+  _ = plan.apply(Change {
+    junctions: [chamber(1, 10), junction(3), junction(2)],
+    tunnels: [tunnel(12, 2, 1, 10, 10), tunnel(9, 3, 1, 30, 30), tunnel(7, 3, 2, 20, 20)],
+  })
+
+  expect plan.signpost(j(3)).sign == :follow(t(7))
+}
+
 test "a walk lists its tunnels, and a place that's cut off has none" {
   var plan = two_refuges()
   expect plan.walk(j(5)) == Walk { tunnels: [t(35), t(23), t(12)], refuge: j(1), seconds: 160 }
@@ -239,6 +249,10 @@ test "an edit lists just the signs that are no longer right" (seed: u32, size: M
       if before == after { continue }
       if before is some(sign) and after is not none {
         expect not is_right(model, times, j(id), sign)
+      }
+
+      if after is some(:follow(chosen)) {
+        for lower in 0..Int(chosen) { expect not is_right(model, times, j(id), :follow(t(lower))) }
       }
 
       expected.push(SignChange { junction: j(id), before, after })

@@ -141,6 +141,15 @@ pub spec fn Routes.may_show(self, mine: Mine, junction: JunctionId, sign: Sign) 
   }
 }
 
+// Of the tunnels that the junction's sign could point into, it has the one with the lowest id.
+pub spec fn Routes.has_lowest_id(self, mine: Mine, junction: JunctionId) -> Bool {
+  every other: TunnelId {
+    if @may_show(mine, junction, :follow(other)) {
+      @sign(junction) is :follow(tunnel) and tunnel <= other
+    }
+  }
+}
+
 // Brings the routes up to date, given the junctions whose refuge or exits may have changed.
 pub fn Routes.repair(edit self, mine: Mine, affected: Set<JunctionId>) -> Visited {
   proved require every junction: JunctionId {
@@ -151,6 +160,10 @@ pub fn Routes.repair(edit self, mine: Mine, affected: Set<JunctionId>) -> Visite
   claim every junction: JunctionId { @earlier_sign(result, junction) == (old self).sign(junction) }
   claim every junction, earlier in result {
     @sign(junction) == earlier or not @may_show(mine, junction, earlier)
+  }
+
+  claim every junction, earlier in result {
+    @sign(junction) == earlier or @has_lowest_id(mine, junction)
   }
 
   var visited = Visited()
@@ -325,11 +338,23 @@ fn Routes.settle_ties(edit self, mine: Mine, visited: Visited) {
     @sign(junction) == earlier or not @may_show(mine, junction, earlier)
   }
 
+  claim every junction, earlier in visited {
+    @sign(junction) == earlier or @has_lowest_id(mine, junction)
+  }
+
   for junction, earlier in visited {
     invariant @fit(mine) and @remembers(visited, old self, visited)
     invariant every each: JunctionId { @seconds(each) == (old self).seconds(each) }
     invariant every each, sign in visited {
       _rest.has(each) or @sign(each) == sign or not (old self).may_show(mine, each, sign)
+    }
+
+    invariant every each, sign in visited {
+      _rest.has(each) or @sign(each) == sign or every other: TunnelId {
+        if (old self).may_show(mine, each, :follow(other)) {
+          @sign(each) is :follow(tunnel) and tunnel <= other
+        }
+      }
     }
 
     if @adopt(mine, junction, earlier) { continue }
@@ -376,6 +401,15 @@ fn Routes.best_route(self, mine: Mine, junction: JunctionId) -> Route? {
   claim every tunnel: TunnelId {
     if mine.exit(junction, tunnel) is some(exit) and @seconds(exit.to) is some(rest) {
       result is some(route) and route.seconds <= exit.seconds + rest
+    }
+  }
+
+  claim every tunnel: TunnelId {
+    if mine.exit(junction, tunnel) is some(exit)
+        and @seconds(exit.to) is some(rest)
+        and result is some(route)
+        and route.seconds == exit.seconds + rest {
+      route.sign is :follow(chosen) and chosen <= tunnel
     }
   }
 
