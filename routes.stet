@@ -150,6 +150,18 @@ pub spec fn Routes.has_lowest_id(self, mine: Mine, junction: JunctionId) -> Bool
   }
 }
 
+// The junction's sign points into a tunnel that leads to one of these junctions.
+pub spec fn Routes.leads_into(self, mine: Mine, junction: JunctionId, visited: Visited) -> Bool {
+  @sign(junction) is :follow(tunnel)
+    and mine.tunnels.get(tunnel) is some(drawn)
+    and visited.has(if junction == drawn.from { drawn.to } else { drawn.from })
+}
+
+pub spec fn Routes.is_quicker_than(self, was: Routes, junction: JunctionId) -> Bool {
+  @seconds(junction) is some(seconds)
+    and (if was.seconds(junction) is some(earlier) { seconds < earlier } else { true })
+}
+
 // Brings the routes up to date, given the junctions whose refuge or exits may have changed.
 pub fn Routes.repair(edit self, mine: Mine, affected: Set<JunctionId>) -> Visited {
   proved require every junction: JunctionId {
@@ -166,8 +178,20 @@ pub fn Routes.repair(edit self, mine: Mine, affected: Set<JunctionId>) -> Visite
     @sign(junction) == earlier or @has_lowest_id(mine, junction)
   }
 
+  // It stays near the edit, and only goes on to junctions whose walk passes through one that it has
+  // visited, or becomes quicker.
+  claim every junction, _ in result {
+    affected.has(junction)
+      or (old self).leads_into(mine, junction, result)
+      or @is_quicker_than(old self, junction)
+  }
+
   var visited = Visited()
   for junction in affected { @visit(junction, edit visited) }
+
+  // These two steps keep the proof quick.
+  prove every junction: JunctionId { visited.has(junction) == affected.has(junction) }
+  prove every junction: JunctionId { @earlier_sign(visited, junction) == @sign(junction) }
   @withdraw_broken(mine, edit visited)
   @spread(mine, edit visited)
   @settle_ties(mine, visited)
@@ -208,6 +232,14 @@ fn Routes.withdraw_broken(edit self, mine: Mine, edit visited: Visited) {
   claim every junction: JunctionId { @is_backed(mine, junction) }
   claim every junction: JunctionId { visited.has(junction) or @is_unbeaten(mine, junction) }
   claim @remembers(visited, old self, old visited)
+  claim every junction, _ in visited {
+    (old visited).has(junction) or (old self).leads_into(mine, junction, visited)
+  }
+
+  claim every junction: JunctionId {
+    visited.has(junction)
+      or (@seconds(junction) == (old self).seconds(junction) and not (old visited).has(junction))
+  }
 
   var broken = List<JunctionId>()
   for junction, _ in visited {
@@ -221,6 +253,13 @@ fn Routes.withdraw_broken(edit self, mine: Mine, edit visited: Visited) {
   while broken.pop() is some(junction) {
     invariant every each: JunctionId { broken.has(each) or @is_backed(mine, each) }
     invariant every each: JunctionId { visited.has(each) or @is_unbeaten(mine, each) }
+    invariant every each in broken {
+      visited.has(each) or (old self).leads_into(mine, each, visited)
+    }
+
+    invariant every each: JunctionId {
+      @sign(each) is :cut_off or @sign(each) == (old self).sign(each)
+    }
 
     @visit(junction, edit visited)
     if @by_junction.swap_remove(junction) is none { continue }
@@ -232,6 +271,10 @@ fn Routes.withdraw_broken(edit self, mine: Mine, edit visited: Visited) {
           or (@sign(each) is :follow(way)
             and _rest.has(way)
             and mine.exit(each, way)?.to == junction)
+      }
+
+      invariant every each in broken {
+        visited.has(each) or (old self).leads_into(mine, each, visited)
       }
 
       neighbour = mine.far_end(junction, tunnel)
@@ -270,6 +313,15 @@ fn Routes.spread(edit self, mine: Mine, edit visited: Visited) {
 
   claim @fit(mine)
   claim @remembers(visited, old self, old visited)
+  claim every junction: JunctionId {
+    if (old visited).has(junction) {
+      visited.has(junction)
+    } else if visited.has(junction) {
+      @is_quicker_than(old self, junction)
+    } else {
+      @seconds(junction) == (old self).seconds(junction)
+    }
+  }
 
   var queue = Heap<Improved>()
   for junction, _ in visited {
@@ -334,6 +386,7 @@ fn Routes.settle_ties(edit self, mine: Mine, visited: Visited) {
   proved require @fit(mine)
   claim @fit(mine)
   claim @remembers(visited, old self, visited)
+  claim every junction: JunctionId { @seconds(junction) == (old self).seconds(junction) }
   claim every junction, earlier in visited {
     @sign(junction) == earlier or not @may_show(mine, junction, earlier)
   }

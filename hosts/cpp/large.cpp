@@ -1,5 +1,6 @@
 // Edits mines that are far larger than a real one, compares every time with a fresh calculation, and
 // prints how long the calls take. Its argument is the number of junctions.
+#include <algorithm>
 #include <chrono>
 #include <functional>
 #include <queue>
@@ -92,6 +93,35 @@ static double try_a_choke_point(const Plan &plan, const Review &review) {
   });
 }
 
+// The quickest of several tries, which a busy machine hardly changes.
+template <class Call>
+static double best_milliseconds(Call call) {
+  double best = milliseconds(call);
+  for (int round = 0; round < 10; round++) best = std::min(best, milliseconds(call));
+  return best;
+}
+
+// Expects that a typical edit does no work in proportion to the mine's size. With 100,000
+// junctions it's about 100 times within this limit, and a visit or a copy of each would be over it.
+static void expect_local_edits(const Drawing &drawing) {
+  Plan plan;
+  plan.apply({.junctions = drawing.junctions, .tunnels = drawing.tunnels});
+  std::vector<double> edits;
+  for (int round = 0; round < 51; round++) {
+    Closure closure = the_tunnel(rng() % drawing.tunnels.size());
+    edits.push_back(best_milliseconds([&] {
+      plan.apply({.close = {closure}});
+      plan.apply({.reopen = {closure}});
+    }));
+  }
+
+  std::ranges::sort(edits);
+  double typical = edits[edits.size() / 2] / 2;
+  double fresh = best_milliseconds([&] { EXPECT(!fresh_times(drawing).empty()); });
+  std::printf("a typical edit takes %.4f ms, and a fresh calculation %.0f ms\n", typical, fresh);
+  EXPECT(typical < fresh / 1000);
+}
+
 static void exercise(const char *name, Drawing drawing) {
   Plan plan;
   double load = milliseconds(
@@ -128,10 +158,12 @@ int main(int argc, char **argv) {
   EXPECT(size >= 1000);
 
   // A grid of rooms and pillars, 300 wide, with one dead end.
-  exercise("grid", draw(size, 997, [&](int id) {
-             if (id == size - 1) return std::vector{id - 1};
-             return std::vector{id % 300 == 0 ? -1 : id - 1, id - 300};
-           }));
+  Drawing grid = draw(size, 997, [&](int id) {
+    if (id == size - 1) return std::vector{id - 1};
+    return std::vector{id % 300 == 0 ? -1 : id - 1, id - 300};
+  });
+  exercise("grid", grid);
+  if (size >= 100'000) expect_local_edits(grid);
 
   // The deepest mine there can be, where any edit touches about half of the routes.
   exercise("decline", draw(size, size, [](int id) { return std::vector{id - 1}; }));
