@@ -162,6 +162,18 @@ pub spec fn Change.can_close(self, mine: Mine, closure: Closure) -> Bool {
   }
 }
 
+// The edit names this junction, or a tunnel that ends there before it or afterward.
+pub spec fn Change.touches(self, before: Mine, junction: JunctionId) -> Bool {
+  @draws_junction(junction)
+    or @removed_junctions.has(junction)
+    or any id in @removed_tunnels { before.is_end(junction, id) }
+    or any tunnel in @tunnels {
+      tunnel.ends_at(junction) or before.is_end(junction, tunnel.id)
+    }
+    or any closure in @close { before.borders(junction, closure) }
+    or any closure in @reopen { before.borders(junction, closure) }
+}
+
 // Makes the edit, and returns the junctions whose refuge or exits it may have changed.
 pub fn Change.apply_to(self, edit mine: Mine) -> Set<JunctionId> fails Problem {
   proved require mine.is_whole()
@@ -169,6 +181,10 @@ pub fn Change.apply_to(self, edit mine: Mine) -> Set<JunctionId> fails Problem {
   claim succeeds == @is_valid(old mine)
   claim if succeeds { @is_recorded(old mine, mine) and mine.is_whole() }
   claim if succeeds { differs_only_at(old mine, mine, result) }
+  claim if succeeds {
+    every junction in result { @touches(old mine, junction) }
+  }
+
   claim if succeeds {
     every closure in @close { mine.closures.has(closure) }
   }
@@ -185,6 +201,10 @@ pub fn Change.apply_to(self, edit mine: Mine) -> Set<JunctionId> fails Problem {
 fn Change.set_junctions(self, edit mine: Mine, edit affected: Set<JunctionId>) {
   proved require @names_each_once()
   claim differs_only_at(old mine, mine, affected) and affected.has_all(old affected)
+  claim every id in affected {
+    (old affected).has(id) or @draws_junction(id) or @removed_junctions.has(id)
+  }
+
   claim @has_set_junctions(old mine.junctions, mine.junctions)
   claim identical(mine.tunnels, old mine.tunnels)
   claim every closure: Closure {
@@ -203,6 +223,7 @@ fn Change.set_tunnels(self, edit mine: Mine, edit affected: Set<JunctionId>) {
   proved require @names_each_once()
   proved require every tunnel in @tunnels { tunnel.has_valid_times() }
   claim differs_only_at(old mine, mine, affected) and affected.has_all(old affected)
+  claim every junction in affected { (old affected).has(junction) or @touches(old mine, junction) }
   claim @has_set_tunnels(old mine.tunnels, mine.tunnels)
   claim identical(mine.junctions, old mine.junctions)
   claim every closure: Closure {
@@ -214,6 +235,10 @@ fn Change.set_tunnels(self, edit mine: Mine, edit affected: Set<JunctionId>) {
     invariant every each: TunnelId {
       mine.tunnels.get(each)
         == if @removed_tunnels[..at].has(each) { none } else { (old mine).tunnels.get(each) }
+    }
+
+    invariant every junction in affected {
+      (old affected).has(junction) or @touches(old mine, junction)
     }
 
     mine.remove_tunnel(id, edit affected)
@@ -228,12 +253,26 @@ fn Change.set_tunnels(self, edit mine: Mine, edit affected: Set<JunctionId>) {
         or mine.tunnels.get(id) == (old mine).tunnels.get(id)
     }
 
+    invariant every junction in affected {
+      (old affected).has(junction) or @touches(old mine, junction)
+    }
+
+    invariant every id, each in mine.tunnels {
+      (old mine).tunnels.get(id) == each or @tunnels.has(each)
+    }
+
     mine.draw_tunnel(tunnel, edit affected)
   }
 }
 
 fn Change.set_closures(self, edit mine: Mine, edit affected: Set<JunctionId>) {
   claim differs_only_at(old mine, mine, affected) and affected.has_all(old affected)
+  claim every junction in affected {
+    (old affected).has(junction)
+      or any closure in @close { mine.borders(junction, closure) }
+      or any closure in @reopen { mine.borders(junction, closure) }
+  }
+
   claim identical(mine.junctions, old mine.junctions) and identical(mine.tunnels, old mine.tunnels)
   claim every closure: Closure {
     mine.closures.has(closure)

@@ -76,9 +76,7 @@ pub fn Mine.new() -> Mine { Mine {} }
 
 // Returns the tunnels that end at a junction, whether or not they can be walked.
 pub fn Mine.tunnels_at(self, junction: JunctionId) -> read Set<TunnelId> {
-  claim every id: TunnelId {
-    result.has(id) == (@tunnels.get(id) is some(tunnel) and tunnel.ends_at(junction))
-  }
+  claim every id: TunnelId { result.has(id) == @is_end(junction, id) }
 
   @links.get(junction) else no_tunnels
 }
@@ -100,6 +98,18 @@ pub spec fn Mine.allows(self, from: JunctionId, id: TunnelId, exit: Exit) -> Boo
     tunnel.from == from and tunnel.to == exit.to and tunnel.forward_seconds == exit.seconds
   is_back = tunnel.to == from and tunnel.from == exit.to and tunnel.back_seconds == exit.seconds
   (is_forward or is_back) and not @closures.has(:tunnel(id))
+}
+
+pub spec fn Mine.is_end(self, junction: JunctionId, id: TunnelId) -> Bool {
+  @tunnels.get(id) is some(tunnel) and tunnel.ends_at(junction)
+}
+
+// The closure is of this junction's refuge, or of one of its tunnels.
+pub spec fn Mine.borders(self, junction: JunctionId, closure: Closure) -> Bool {
+  match closure {
+    :tunnel(id) => @is_end(junction, id)
+    :refuge(id) => id == junction
+  }
 }
 
 // There's such a tunnel, or such a refuge.
@@ -157,12 +167,14 @@ pub spec fn Mine.is_same_as(self, other: Mine) -> Bool {
   @junctions == other.junctions and @tunnels == other.tunnels and @closures == other.closures
 }
 
-// Every junction outside `affected` has the same refuge and exits in both. Each edit below adds to
-// that set whatever it takes to keep this true, so that a repair knows where to begin.
+// Every junction outside `affected` is in both or neither, with the same refuge and exits. Each
+// edit below adds to that set whatever it takes to keep this true, so that a repair knows where to
+// begin.
 pub spec fn differs_only_at(before: Mine, after: Mine, affected: Set<JunctionId>) -> Bool {
   every junction: JunctionId {
     if not affected.has(junction) {
-      before.is_open_refuge(junction) == after.is_open_refuge(junction)
+      before.junctions.has(junction) == after.junctions.has(junction)
+        and before.is_open_refuge(junction) == after.is_open_refuge(junction)
         and every id: TunnelId { before.exit(junction, id) == after.exit(junction, id) }
     }
   }
@@ -191,6 +203,12 @@ pub fn Mine.draw_tunnel(edit self, tunnel: Tunnel, edit affected: Set<JunctionId
   claim differs_only_at(old self, self, affected) and affected.has_all(old affected)
   claim every id: TunnelId {
     @tunnels.get(id) == if id == tunnel.id { tunnel } else { (old @tunnels).get(id) }
+  }
+
+  claim every junction in affected {
+    (old affected).has(junction)
+      or tunnel.ends_at(junction)
+      or (old self).is_end(junction, tunnel.id)
   }
 
   @erase_tunnel(tunnel.id, edit affected)
@@ -227,6 +245,10 @@ fn Mine.erase_tunnel(edit self, id: TunnelId, edit affected: Set<JunctionId>) {
   claim differs_only_at(old self, self, affected) and affected.has_all(old affected)
   claim every other: TunnelId {
     @tunnels.get(other) == if other == id { none } else { (old @tunnels).get(other) }
+  }
+
+  claim every junction in affected {
+    (old affected).has(junction) or (old self).is_end(junction, id)
   }
 
   tunnel = @tunnels.swap_remove(id) else return

@@ -71,6 +71,8 @@ export fn Plan.apply(edit self, change: Change) -> List<SignChange> fails Proble
     }
   }
 
+  claim if succeeds { @differs_by(old self, result) }
+
   // A sign that's new or has to change takes the lowest id of the tunnels that tie.
   claim every junction: JunctionId {
     if succeeds and @hanging_sign(junction) != (old self).hanging_sign(junction) {
@@ -79,15 +81,35 @@ export fn Plan.apply(edit self, change: Change) -> List<SignChange> fails Proble
   }
 
   var added = Set<JunctionId>()
-  for junction in change.junctions {
-    invariant every id in added { not @mine.junctions.has(id) }
+  for at, junction in change.junctions {
+    invariant every id in added { not @mine.junctions.has(id) and change.draws_junction(id) }
+    invariant every each in change.junctions[..at] {
+      @mine.junctions.has(each.id) or added.has(each.id)
+    }
 
     if not @mine.junctions.has(junction.id) { added.add(junction.id) }
   }
 
   affected = change.apply_to(edit @mine)
+  prove every junction in affected {
+    (old @mine).junctions.has(junction) or @mine.junctions.has(junction)
+  }
+
   visited = @routes.repair(@mine, affected)
   prove every junction: JunctionId { @routes.may_show(@mine, junction, @routes.sign(junction)) }
+  prove every junction: JunctionId {
+    added.has(junction)
+      == (@mine.junctions.has(junction) and not (old @mine).junctions.has(junction))
+  }
+
+  prove every junction: JunctionId {
+    visited.has(junction) or @hanging_sign(junction) == (old self).hanging_sign(junction)
+  }
+
+  prove every junction, earlier in visited {
+    (old self).hanging_sign(junction) == if added.has(junction) { none } else { earlier }
+  }
+
   @sign_changes(visited, added)
 }
 
@@ -96,23 +118,47 @@ spec fn Plan.hanging_sign(self, junction: JunctionId) -> Sign? {
   if @mine.junctions.has(junction) { @routes.sign(junction) } else { none }
 }
 
-fn Plan.sign_changes(self, visited: Visited, added: Set<JunctionId>) -> List<SignChange> {
-  claim every junction, earlier in visited {
-    if not added.has(junction)
-        and @mine.junctions.has(junction)
-        and earlier != @routes.sign(junction) {
-      result.has(SignChange { junction, before: earlier, after: @routes.sign(junction) })
+// These are all the signs that aren't as they were in the earlier plan, including those of new and
+// removed junctions. Each is listed once, as it was and as it is, in order of their junctions' ids.
+spec fn Plan.differs_by(self, earlier: Plan, changes: [SignChange]) -> Bool {
+  is_in_order(changes)
+    and every each in changes {
+      each.before == earlier.hanging_sign(each.junction)
+        and each.after == @hanging_sign(each.junction)
+        and each.before != each.after
     }
+    and every junction: JunctionId {
+      @hanging_sign(junction) == earlier.hanging_sign(junction)
+        or any each in changes { each.junction == junction }
+    }
+}
+
+spec fn is_in_order(changes: [SignChange]) -> Bool {
+  every at in 1..changes.size { changes[at - 1].junction < changes[at].junction }
+}
+
+fn Plan.sign_changes(self, visited: Visited, added: Set<JunctionId>) -> List<SignChange> {
+  claim is_in_order(result)
+  claim every each in result {
+    visited.get(each.junction) is some(earlier)
+      and each.before == (if added.has(each.junction) { none } else { earlier })
+      and each.after == @hanging_sign(each.junction)
+      and each.before != each.after
   }
 
-  claim every each in result {
-    added.has(each.junction)
-      or not @mine.junctions.has(each.junction)
-      or @routes.earlier_sign(visited, each.junction) != @routes.sign(each.junction)
+  claim every junction, earlier in visited {
+    before: Sign? = if added.has(junction) { none } else { earlier }
+    after = @hanging_sign(junction)
+    before == after or result.has(SignChange { junction, before, after })
   }
 
   var changes = List<SignChange>()
   for junction, earlier in visited {
+    invariant every each in changes { not _rest.has(each.junction) }
+    invariant every a in 0..changes.size {
+      every b in 0..a { changes[a].junction != changes[b].junction }
+    }
+
     before: Sign? = if added.has(junction) { none } else { earlier }
     after: Sign? = if @mine.junctions.has(junction) { @routes.sign(junction) } else { none }
     if before != after { changes.push(SignChange { junction, before, after }) }
@@ -168,9 +214,18 @@ export fn Plan.signpost(self, junction: JunctionId) -> Signpost fails Problem {
 // Returns every junction's signpost, in order of their ids.
 export fn Plan.signposts(self) -> List<Signpost> {
   claim result.size == @mine.junctions.size
-  claim every post in result { @is_true(post) }
+  claim @is_signed_by(result)
 
   @mine.junctions.keys().sorted().map(junction => @signpost_at(junction))
+}
+
+// Each junction has one true signpost, and they're in order of id.
+spec fn Plan.is_signed_by(self, posts: [Signpost]) -> Bool {
+  every post in posts { @mine.junctions.has(post.junction) and @is_true(post) }
+    and every junction, _ in @mine.junctions {
+      any post in posts { post.junction == junction }
+    }
+    and every at in 1..posts.size { posts[at - 1].junction < posts[at].junction }
 }
 
 // The signpost has the sign that `walk` follows and the time that it gives, and doesn't mislead.

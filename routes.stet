@@ -169,6 +169,7 @@ pub fn Routes.repair(edit self, mine: Mine, affected: Set<JunctionId>) -> Visite
   }
 
   claim @fit(mine)
+  claim every junction in affected { result.has(junction) }
   claim every junction: JunctionId { @earlier_sign(result, junction) == (old self).sign(junction) }
   claim every junction, earlier in result {
     @sign(junction) == earlier or not @may_show(mine, junction, earlier)
@@ -419,6 +420,11 @@ fn Routes.settle_ties(edit self, mine: Mine, visited: Visited) {
 pub fn Routes.adopt(edit self, mine: Mine, junction: JunctionId, sign: Sign) -> Bool {
   proved require @fit(mine)
   claim @fit(mine)
+  claim result == (old self).may_show(mine, junction, sign)
+  claim every each: JunctionId {
+    @seconds(each) == (old self).seconds(each)
+      and @sign(each) == if result and each == junction { sign } else { (old self).sign(each) }
+  }
 
   if not @is_right(mine, junction, sign) { return false }
   @set_sign(junction, sign)
