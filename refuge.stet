@@ -172,22 +172,91 @@ fn Plan.sign_changes(self, visited: Visited, added: Set<JunctionId>) -> List<Sig
 // that points along a quickest route, and returns the others, in order of their junctions' ids.
 export fn Plan.adopt_signs(edit self, installed: [InstalledSign]) -> List<SignChange>
     fails Problem {
+  claim succeeds == (old self).can_adopt(installed)
   claim if fails { identical(self, old self) }
+  claim identical(@mine, old @mine)
+  claim every junction: JunctionId { @routes.seconds(junction) == (old @routes).seconds(junction) }
+
+  // A right sign is kept. Any other is listed with the plan's sign, which stays as it was.
+  claim every each in installed {
+    if succeeds {
+      after = @routes.sign(each.junction)
+      if (old @routes).may_show(@mine, each.junction, each.sign) {
+        after == each.sign
+      } else {
+        after == (old @routes).sign(each.junction)
+          and result.has(SignChange { junction: each.junction, before: each.sign, after })
+      }
+    }
+  }
+
+  claim if succeeds {
+    is_in_order(result) and every change in result { @corrects(installed, change) }
+  }
+
+  claim every junction: JunctionId {
+    @routes.sign(junction) == (old @routes).sign(junction)
+      or any each in installed { each.junction == junction }
+  }
 
   var seen = Set<JunctionId>()
-  for each in installed {
+  for at, each in installed {
+    invariant @can_adopt(installed[..at])
+    invariant every id: JunctionId {
+      seen.has(id) == any other in installed[..at] { other.junction == id }
+    }
+
     if not @mine.junctions.has(each.junction) { fail :unknown_junction(each.junction) }
     if not seen.add(each.junction) { fail :conflicting_junction(each.junction) }
   }
 
   var changes = List<SignChange>()
-  for InstalledSign { junction, sign } in installed {
+  for at, InstalledSign { junction, sign } in installed {
+    invariant @routes.fit(@mine)
+    invariant every id: JunctionId { @routes.seconds(id) == (old @routes).seconds(id) }
+    invariant every id: JunctionId {
+      @routes.sign(id) == (old @routes).sign(id)
+        or any each in installed[..at] { each.junction == id }
+    }
+
+    invariant every each in installed[..at] {
+      after = @routes.sign(each.junction)
+      if (old @routes).may_show(@mine, each.junction, each.sign) {
+        after == each.sign
+      } else {
+        after == (old @routes).sign(each.junction)
+          and changes.has(SignChange { junction: each.junction, before: each.sign, after })
+      }
+    }
+
+    invariant every change in changes { @corrects(installed[..at], change) }
+    invariant every a in 0..changes.size {
+      every b in 0..a { changes[a].junction != changes[b].junction }
+    }
+
     if @routes.adopt(@mine, junction, sign) { continue }
     changes.push(SignChange { junction, before: sign, after: @routes.sign(junction) })
   }
 
   changes.sort_by(each => each.junction)
   changes
+}
+
+// Each sign is at a junction that's drawn, and no two are at the same one.
+spec fn Plan.can_adopt(self, installed: [InstalledSign]) -> Bool {
+  every a in 0..installed.size {
+    @mine.junctions.has(installed[a].junction)
+      and every b in 0..a { installed[a].junction != installed[b].junction }
+  }
+}
+
+// The change is from one of the installed signs to a different one, which is the plan's.
+spec fn Plan.corrects(self, installed: [InstalledSign], change: SignChange) -> Bool {
+  change.after == @routes.sign(change.junction)
+    and change.before != change.after
+    and any each in installed {
+      each.junction == change.junction and change.before == each.sign
+    }
 }
 
 export fn Plan.signpost(self, junction: JunctionId) -> Signpost fails Problem {

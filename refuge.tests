@@ -333,3 +333,31 @@ test "a plan that's loaded again with its signs is the same plan" (seed: u32, si
     expect loaded.signposts() == plan.signposts() and loaded.review() == plan.review()
   })
 }
+
+test "any installed signs are kept if they're right, and listed if they aren't" (
+  seed: u32,
+  size: MineSize,
+) {
+  var rng = random.new(seed)
+  with_random_edits(seed, size, (edit plan, change, model) => {
+    _ = plan.apply(change)
+    times = model.times()
+    var posts = plan.signposts(), signs = List<InstalledSign>(), wrong = List<SignChange>()
+    for edit post in posts {
+      junction = post.junction
+      ways = model.tunnels.filter(each => each.from == junction or each.to == junction)
+      choices = ways.map(each => Sign.follow(each.id)) + [Sign.cut_off, Sign.at_refuge]
+      sign = choices.get(rng.below(choices.size + 1)) else continue
+      signs.push(InstalledSign { junction, sign })
+      if is_right(model, times, junction, sign) {
+        post.sign = sign
+      } else {
+        wrong.push(SignChange { junction, before: sign, after: post.sign })
+      }
+    }
+
+    rng.shuffle(edit signs)
+    expect plan.adopt_signs(signs) == wrong
+    expect plan.signposts() == posts
+  })
+}
