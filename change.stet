@@ -1,11 +1,8 @@
 // An edit of a mine, which is checked as a whole before any of it is made.
 
 import ./mine {
-  Closure, Junction, JunctionId, Mine, Tunnel, TunnelId, differs_only_at, max_seconds,
+  Closure, Junction, JunctionId, Mine, Tunnel, TunnelId, differs_only_at, max_people, max_seconds,
 }
-
-// The largest crew or refuge. With this limit, no total of people can overflow.
-export const max_people = 2_147_483_647
 
 // One edit. Its parts take effect together, so their order doesn't matter, and a tunnel can name a
 // junction that the same edit adds.
@@ -200,6 +197,7 @@ pub fn Change.apply_to(self, edit mine: Mine) -> Set<JunctionId> fails Problem {
 
 fn Change.set_junctions(self, edit mine: Mine, edit affected: Set<JunctionId>) {
   proved require @names_each_once()
+  proved require every junction in @junctions { junction.has_valid_headcounts() }
   claim differs_only_at(old mine, mine, affected) and affected.has_all(old affected)
   claim every id in affected {
     (old affected).has(id) or @draws_junction(id) or @removed_junctions.has(id)
@@ -309,9 +307,7 @@ fn Change.check(self, mine: Mine) fails Problem {
   }
 
   for junction in @junctions {
-    if not is_headcount(junction.refuge_capacity) or not is_headcount(junction.crew) {
-      fail :bad_headcount(junction.id)
-    }
+    if not junction.has_valid_headcounts() { fail :bad_headcount(junction.id) }
   }
 
   for tunnel in @tunnels {
@@ -349,10 +345,6 @@ fn Change.check(self, mine: Mine) fails Problem {
     redrawn.check_exists(mine, closure)
     if closing.has(closure) { fail conflict_over(closure) }
   }
-}
-
-fn is_headcount(people: Int?) -> Bool {
-  if people is some(n) { 0 <= n <= max_people } else { true }
 }
 
 fn conflict_over(closure: Closure) -> Problem {

@@ -7,6 +7,9 @@ pub type TunnelId = distinct Int
 // The longest walking time of one tunnel. With this limit, no route's total can overflow.
 export const max_seconds = 2_147_483_647
 
+// The largest crew or refuge. With this limit, no total of people can overflow.
+export const max_people = 2_147_483_647
+
 // A place where a sign hangs: where tunnels meet or end, a work area, or a refuge chamber.
 pub data Junction {
   id: JunctionId,
@@ -14,6 +17,14 @@ pub data Junction {
   refuge_capacity: Int? = none,
   // The size of the crew that's planned for it, if it's a work area.
   crew: Int? = none,
+}
+
+pub fn Junction.has_valid_headcounts(self) -> Bool {
+  is_headcount(@refuge_capacity) and is_headcount(@crew)
+}
+
+fn is_headcount(people: Int?) -> Bool {
+  if people is some(n) { 0 <= n <= max_people } else { true }
 }
 
 // A direction that has no time can't be walked.
@@ -61,6 +72,7 @@ pub type Mine {
     }
   }
   claim every _, tunnel in @tunnels { tunnel.has_valid_times() }
+  claim every _, junction in @junctions { junction.has_valid_headcounts() }
 
 spec fn is_linked(
   links: Map<JunctionId, Set<TunnelId>>,
@@ -182,6 +194,7 @@ pub spec fn differs_only_at(before: Mine, after: Mine, affected: Set<JunctionId>
 
 // Adds a junction, or replaces the one that has its id. A closed refuge stays closed.
 pub fn Mine.draw_junction(edit self, junction: Junction, edit affected: Set<JunctionId>) {
+  proved require junction.has_valid_headcounts()
   claim differs_only_at(old self, self, affected) and affected.has_all(old affected)
 
   @junctions[junction.id] = junction

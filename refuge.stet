@@ -336,6 +336,9 @@ export fn Plan.walk(self, junction: JunctionId) -> Walk? fails Problem {
 
   claim if succeeds { result?.seconds == @routes.seconds(junction) }
 
+  // A review counts each crew at this same refuge.
+  claim if succeeds and result is some(walk) { walk.refuge == @routes.end_of_walk(@mine, junction) }
+
   if not @mine.junctions.has(junction) { fail :unknown_junction(junction) }
   @routes.walk(@mine, junction)
 }
@@ -346,6 +349,9 @@ export fn Plan.review(self) -> Review {
     result.cut_off.has(junction)
       == (@mine.junctions.has(junction) and @routes.seconds(junction) is none)
   }
+
+  claim result.stranded_people == crews.people_cut_off(@mine, @routes)
+  claim crews.are_overfilled(@mine, @routes, result.overfilled)
 
   dependencies = Dependencies.of(@mine)
   Review {

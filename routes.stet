@@ -76,12 +76,24 @@ pub spec fn Routes.point_along(self, mine: Mine, start: JunctionId, tunnels: [Tu
     and @sign(end.at) == :follow(last)
 }
 
+// Where someone who follows the signs from a junction stops. Each sign that fits the mine brings
+// them nearer, so the test of that is only there to show that the recursion ends.
+pub spec fn Routes.end_of_walk(self, mine: Mine, start: JunctionId) -> JunctionId {
+  decreases @seconds(start) else 0
+
+  :follow(tunnel) = @sign(start) else return start
+  exit = mine.exit(start, tunnel) else return start
+  is_nearer = (@seconds(exit.to) else 0) < (@seconds(start) else 0)
+  if is_nearer { @end_of_walk(mine, exit.to) } else { start }
+}
+
 // Follows the signs from a junction. It returns none if that's cut off.
 pub fn Routes.walk(self, mine: Mine, start: JunctionId) -> Walk? {
   proved require @fit(mine)
   claim terminates
   claim never panics
   claim result?.seconds == @seconds(start)
+  claim if result is some(walk) { walk.refuge == @end_of_walk(mine, start) }
   claim if result is some(walk) {
     @point_along(mine, start, walk.tunnels)
       and mine.is_open_refuge(walk.refuge)
@@ -105,6 +117,7 @@ pub fn Routes.walk(self, mine: Mine, start: JunctionId) -> Walk? {
     invariant mine.arrival(start, tunnels) is some(end)
       and end.at == at
       and @seconds(at) == seconds - end.seconds
+    invariant @end_of_walk(mine, at) == @end_of_walk(mine, start)
     decreases @seconds(at) else 0
 
     prove @is_backed(mine, at) and @is_no_shortcut(mine, at, tunnel)
