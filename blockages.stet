@@ -4,8 +4,7 @@
 // walk, from a root that stands for safety. A blockage then cuts off just the nodes that it
 // dominates, which are those that the root can only reach through it.
 
-import graph
-
+import ./dominators { Tree, root }
 import ./mine { JunctionId, Mine, TunnelId }
 
 // A blocked junction can't be walked through. The junction of an open refuge isn't counted as one
@@ -30,9 +29,7 @@ pub data SingleExit {
 
 // Which places depend on which. Node 0 is the root, and the junctions and then the tunnels follow
 // in the order that the mine keeps them.
-pub type Dependencies { mine: read Mine, dominators: graph.Dominators }
-
-const root = 0
+pub type Dependencies { mine: read Mine, tree: Tree }
 
 pub fn Dependencies.of(mine: Mine) -> Dependencies {
   var edges = List<(Int, Int)>()
@@ -48,8 +45,8 @@ pub fn Dependencies.of(mine: Mine) -> Dependencies {
   }
 
   node_count = 1 + mine.junctions.size + mine.tunnels.size
-  backward = graph.Graph.from_edges(node_count, edges) else panic("the mine is too large to review")
-  Dependencies { mine, dominators: backward.dominators(root) }
+  tree = dominators.find(node_count, edges) else panic("the mine is too large to review")
+  Dependencies { mine, tree }
 }
 
 fn junction_node(mine: Mine, id: JunctionId) -> Size {
@@ -76,8 +73,8 @@ pub fn Dependencies.single_exits(self) -> List<SingleExit> {
   var found = List<SingleExit>()
   for id, junction in @mine.junctions {
     crew = junction.crew else continue
-    dominator = @dominators.immediate_dominator(junction_node(@mine, id)) else continue
-    nearest = @blockage_at(dominator) else continue
+    rank = @tree.ranks[junction_node(@mine, id)] else continue
+    nearest = @blockage_at(@tree.nodes[@tree.parents[rank]]) else continue
     found.push(SingleExit { work_area: id, crew, nearest })
   }
 
@@ -89,13 +86,12 @@ data Tally { junctions: Int = 0, people: Int = 0 }
 
 // Returns every choke point: first the tunnels and then the junctions, each in order of id.
 pub fn Dependencies.choke_points(self) -> List<ChokePoint> {
-  var found = List<ChokePoint>(), behind = List.filled(@dominators.tree.node_count, Tally {})
+  var found = List<ChokePoint>(), behind = List.filled(@tree.nodes.size, Tally {})
 
-  // A node comes after all that it dominates, so its tally is complete by then.
-  // allow(slow-guard): the list that's checked has only the root.
-  for node in @dominators.tree.postorder([root]) {
-    dominator = @dominators.immediate_dominator(node) else continue
-    var tally = copy behind[node]
+  // All that a node dominates have higher ranks, so its tally is complete when its turn comes.
+  for rank in reverse 1..@tree.nodes.size {
+    (node, dominator) = (@tree.nodes[rank], @tree.parents[rank])
+    var tally = copy behind[rank]
     if tally.junctions > 0 and @blockage_at(node) is some(blockage) {
       found.push(ChokePoint { blockage, junctions: tally.junctions, people: tally.people })
     }
