@@ -4,8 +4,11 @@
 // walk, from a root that stands for safety. A blockage then cuts off just the nodes that it
 // dominates, which are those that the root can only reach through it.
 
-import ./dominators { Tree, root }
+part proofs/blockages
+
+import ./dominators { Cut, Tree, root }
 import ./mine { JunctionId, Mine, TunnelId }
+import ./routes { Routes }
 
 // A blocked junction can't be walked through. The junction of an open refuge isn't counted as one
 // that could be blocked, since a walk that gets there is over.
@@ -27,16 +30,77 @@ pub data SingleExit {
   nearest: Blockage,
 }
 
+// This part of the mine has no open refuge, and anyone who leaves it has to pass the blockage.
+pub spec fn is_only_way_out(mine: Mine, blockage: Blockage, section: [JunctionId]) -> Bool {
+  can_block(mine, blockage) and every id in section {
+    not mine.is_open_refuge(id) and blockage != :junction(id) and every tunnel: TunnelId {
+      if mine.exit(id, tunnel) is some(exit) {
+        section.has(exit.to) or blockage == :tunnel(tunnel) or blockage == :junction(exit.to)
+      }
+    }
+  }
+}
+
+pub spec fn can_block(mine: Mine, blockage: Blockage) -> Bool {
+  match blockage {
+    :tunnel(id) => mine.tunnels.has(id)
+    :junction(id) => mine.junctions.has(id) and not mine.is_open_refuge(id)
+  }
+}
+
+// Every work area that has a route, but that one blockage would trap, is among these.
+pub spec fn lists_trapped_crews(mine: Mine, routes: Routes, found: [SingleExit]) -> Bool {
+  every blockage: Blockage {
+    every section: List<JunctionId> {
+      every id in section {
+        if is_only_way_out(mine, blockage, section)
+            and routes.seconds(id) is not none
+            and mine.junctions.get(id)?.crew is not none {
+          any each in found { each.work_area == id }
+        }
+      }
+    }
+  }
+}
+
 // Which places depend on which. Node 0 is the root, and the junctions and then the tunnels follow
 // in the order that the mine keeps them.
-pub type Dependencies { mine: read Mine, tree: Tree }
+pub type Dependencies {
+  pub readonly mine: read Mine,
+  tree: Tree,
+  edges: ProofOnly<List<(Int, Int)>>,
+}
+
+// The graph is this mine's, and the tree misses none of its dominators.
+pub spec fn Dependencies.is_sound(self) -> Bool {
+  @mine.is_whole()
+    and every edge in @edges { is_edge(@mine, edge.0, edge.1) }
+    and every id, _ in @mine.junctions { has_edges_at(@mine, @edges, id) }
+    and @tree.ranks.size == 1 + @mine.junctions.size + @mine.tunnels.size
+    and @tree.is_ranked()
+    and @tree.spans(@edges)
+    and @tree.misses_no_dominator(@edges)
+}
 
 pub fn Dependencies.of(mine: Mine) -> Dependencies {
+  proved require mine.is_whole()
+  claim identical(result.mine, mine) and result.is_sound()
+
   var edges = List<(Int, Int)>()
   for id, _ in mine.junctions {
+    invariant every edge in edges { is_edge(mine, edge.0, edge.1) }
+    invariant every each, _ in mine.junctions { _rest.has(each) or has_edges_at(mine, edges, each) }
+
+    spec earlier = edges
     from = junction_node(mine, id)
     if mine.is_open_refuge(id) { edges.push((root, from)) }
-    for tunnel in mine.tunnels_at(id) {
+    tunnels = mine.tunnels_at(id)
+    for tunnel in tunnels {
+      invariant every edge in edges { is_edge(mine, edge.0, edge.1) }
+      invariant every edge in earlier { edges.has(edge) }
+      invariant not mine.is_open_refuge(id) or has_edge(edges, root, from)
+      invariant every each: TunnelId { _rest.has(each) or has_edges_along(mine, edges, id, each) }
+
       exit = mine.exit(id, tunnel) else continue
       through = tunnel_node(mine, tunnel)
       edges.push((junction_node(mine, exit.to), through))
@@ -46,14 +110,18 @@ pub fn Dependencies.of(mine: Mine) -> Dependencies {
 
   node_count = 1 + mine.junctions.size + mine.tunnels.size
   tree = dominators.find(node_count, edges) else panic("the mine is too large to review")
-  Dependencies { mine, tree }
+  Dependencies { mine, tree, edges: proof_only(edges) }
 }
 
 fn junction_node(mine: Mine, id: JunctionId) -> Size {
+  claim result == node_of(mine, :junction(id))
+
   1 + (mine.junctions.position(id) else panic("a tunnel ends at junctions that are drawn"))
 }
 
 fn tunnel_node(mine: Mine, id: TunnelId) -> Size {
+  claim result == node_of(mine, :tunnel(id))
+
   1 + mine.junctions.size + (mine.tunnels.position(id) else panic("an exit's tunnel is drawn"))
 }
 
@@ -70,8 +138,27 @@ fn Dependencies.blockage_at(self, node: Int) -> Blockage? {
 
 // Returns the work areas that have only one way out, in order of id.
 pub fn Dependencies.single_exits(self) -> List<SingleExit> {
+  proved require @is_sound()
+  claim every each in result {
+    @mine.junctions.get(each.work_area)?.crew == each.crew and can_block(@mine, each.nearest)
+  }
+
+  claim every routes: Routes {
+    if routes.fit(@mine) { lists_trapped_crews(@mine, routes, result) }
+  }
+
   var found = List<SingleExit>()
   for id, junction in @mine.junctions {
+    invariant every each in found {
+      @mine.junctions.get(each.work_area)?.crew == each.crew and can_block(@mine, each.nearest)
+    }
+
+    invariant every area, drawn in @mine.junctions {
+      if drawn.crew is not none and @has_blockable_parent(area) {
+        _rest.has(area) or any each in found { each.work_area == area }
+      }
+    }
+
     crew = junction.crew else continue
     rank = @tree.ranks[junction_node(@mine, id)] else continue
     nearest = @blockage_at(@tree.nodes[@tree.parents[rank]]) else continue
@@ -79,6 +166,12 @@ pub fn Dependencies.single_exits(self) -> List<SingleExit> {
   }
 
   found.sort_by(each => each.work_area)
+  prove every area, drawn in @mine.junctions {
+    if drawn.crew is not none and @has_blockable_parent(area) {
+      any each in found { each.work_area == area }
+    }
+  }
+
   found
 }
 

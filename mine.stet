@@ -179,6 +179,13 @@ pub spec fn Mine.is_same_as(self, other: Mine) -> Bool {
   @junctions == other.junctions and @tunnels == other.tunnels and @closures == other.closures
 }
 
+// The two are the same, except that this one has that closure whether or not the other does.
+pub spec fn Mine.has_one_more_closure(self, other: Mine, closure: Closure) -> Bool {
+  @junctions == other.junctions and @tunnels == other.tunnels and every each: Closure {
+    @closures.has(each) == (other.closures.has(each) or each == closure)
+  }
+}
+
 // Every junction outside `affected` is in both or neither, with the same refuge and exits. Each
 // edit below adds to that set whatever it takes to keep this true, so that a repair knows where to
 // begin.

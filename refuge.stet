@@ -352,6 +352,7 @@ export fn Plan.review(self) -> Review {
 
   claim result.stranded_people == crews.people_cut_off(@mine, @routes)
   claim crews.are_overfilled(@mine, @routes, result.overfilled)
+  claim blockages.lists_trapped_crews(@mine, @routes, result.single_exits)
 
   dependencies = Dependencies.of(@mine)
   Review {
@@ -378,4 +379,24 @@ pub proof fn times_match_a_fresh_plan(edited: Plan, fresh: Plan, junction: Junct
 
   routes.is_no_slower(edited.routes, edited.mine, fresh.routes, fresh.mine, junction)
   routes.is_no_slower(fresh.routes, fresh.mine, edited.routes, edited.mine, junction)
+}
+
+// No crew is trapped without warning. If closing one tunnel would cut off a work area, a review
+// beforehand lists that area as having one way out, or as cut off already.
+pub proof fn no_closure_traps_a_crew_unwarned(
+  plan: Plan,
+  closed: Plan,
+  tunnel: TunnelId,
+  area: JunctionId,
+) {
+  require plan.mine.tunnels.has(tunnel), plan.mine.junctions.get(area)?.crew is not none
+  require closed.mine.has_one_more_closure(plan.mine, :tunnel(tunnel))
+  claim if closed.routes.sign(area) is :cut_off and plan.review() returns review {
+    review.cut_off.has(area) or any each in review.single_exits { each.work_area == area }
+  }
+
+  blockages.closure_is_only_way_out(plan.mine, closed.mine, closed.routes, tunnel)
+  prove closed.routes.is_backed(closed.mine, area)
+  prove closed.routes.sign(area) is not :cut_off
+    or blockages.cut_off(closed.mine, closed.routes).has(area)
 }
