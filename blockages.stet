@@ -63,6 +63,19 @@ pub spec fn lists_trapped_crews(mine: Mine, routes: Routes, found: [SingleExit])
   }
 }
 
+// Every blockage that would cut off a junction which has a route is among these.
+pub spec fn lists_choke_points(mine: Mine, routes: Routes, found: [ChokePoint]) -> Bool {
+  every blockage: Blockage {
+    every section: List<JunctionId> {
+      every id in section {
+        if is_only_way_out(mine, blockage, section) and routes.seconds(id) is not none {
+          any each in found { each.blockage == blockage }
+        }
+      }
+    }
+  }
+}
+
 // Which places depend on which. Node 0 is the root, and the junctions and then the tunnels follow
 // in the order that the mine keeps them.
 pub type Dependencies {
@@ -179,10 +192,19 @@ data Tally { junctions: Int = 0, people: Int = 0 }
 
 // Returns every choke point: first the tunnels and then the junctions, each in order of id.
 pub fn Dependencies.choke_points(self) -> List<ChokePoint> {
+  proved require @is_sound()
+  claim every routes: Routes {
+    if routes.fit(@mine) { lists_choke_points(@mine, routes, result) }
+  }
+
   var found = List<ChokePoint>(), behind = List.filled(@tree.nodes.size, Tally {})
 
   // All that a node dominates have higher ranks, so its tally is complete when its turn comes.
   for rank in reverse 1..@tree.nodes.size {
+    invariant behind.size == @tree.nodes.size and every tally in behind { tally.junctions >= 0 }
+    invariant every done in rank..behind.size { @passes_up(behind, done) }
+    invariant every done in rank..behind.size { @is_listed(behind, found, done) }
+
     (node, dominator) = (@tree.nodes[rank], @tree.parents[rank])
     var tally = copy behind[rank]
     if tally.junctions > 0 and @blockage_at(node) is some(blockage) {
@@ -202,6 +224,23 @@ pub fn Dependencies.choke_points(self) -> List<ChokePoint> {
     :tunnel(id) => (0, Int(id))
     :junction(id) => (1, Int(id))
   })
+
+  prove every rank in 1..behind.size { @is_listed(behind, found, rank) }
+  prove every routes: Routes {
+    every blockage: Blockage {
+      every section: List<JunctionId> {
+        every id in section {
+          if routes.fit(@mine)
+              and is_only_way_out(@mine, blockage, section)
+              and routes.seconds(id) is not none {
+            any each in found { each.blockage == blockage }
+          }
+        }
+      }
+    }
+  } by {
+    choke_point_is_listed(self, routes, behind, found, blockage, section, id)
+  }
 
   found
 }

@@ -353,6 +353,7 @@ export fn Plan.review(self) -> Review {
   claim result.stranded_people == crews.people_cut_off(@mine, @routes)
   claim crews.are_overfilled(@mine, @routes, result.overfilled)
   claim blockages.lists_trapped_crews(@mine, @routes, result.single_exits)
+  claim blockages.lists_choke_points(@mine, @routes, result.choke_points)
 
   dependencies = Dependencies.of(@mine)
   Review {

@@ -128,31 +128,33 @@ proof fn route_is_in_tree(
 
 // A work area that a blockage would trap hangs in the tree from something that can be blocked.
 proof fn trapped_has_blockable_parent(
-  found: Dependencies,
+  places: Dependencies,
   routes: Routes,
   blockage: Blockage,
   section: [JunctionId],
   id: JunctionId,
 ) {
-  about found.has_blockable_parent(id),
-    is_only_way_out(found.mine, blockage, section),
+  about places.has_blockable_parent(id),
+    is_only_way_out(places.mine, blockage, section),
     routes.seconds(id)
 
-  require found.is_sound(), routes.fit(found.mine), is_only_way_out(found.mine, blockage, section)
+  require places.is_sound(),
+    routes.fit(places.mine),
+    is_only_way_out(places.mine, blockage, section)
   require section.has(id), routes.seconds(id) is not none
 
-  claim found.has_blockable_parent(id)
+  claim places.has_blockable_parent(id)
 
-  route_is_in_tree(found.mine, routes, found.edges, found.tree, id)
-  cut_is_sealed(found.mine, found.edges, blockage, section)
-  cut = cut_of(found.mine, blockage, section)
-  node = node_of(found.mine, :junction(id))
-  prove found.mine.junctions.has(id) and is_behind(found.mine, blockage, section, node)
-  if found.tree.ranks[node] is some(rank) {
-    prove found.tree.is_inside(cut, rank)
-      and found.tree.guards(found.edges, found.tree.parents[rank], rank)
-    prove found.tree.is_inside(cut, found.tree.parents[rank])
-    prove is_behind(found.mine, blockage, section, found.tree.nodes[found.tree.parents[rank]])
+  route_is_in_tree(places.mine, routes, places.edges, places.tree, id)
+  cut_is_sealed(places.mine, places.edges, blockage, section)
+  cut = cut_of(places.mine, blockage, section)
+  node = node_of(places.mine, :junction(id))
+  prove places.mine.junctions.has(id) and is_behind(places.mine, blockage, section, node)
+  if places.tree.ranks[node] is some(rank) {
+    prove places.tree.is_inside(cut, rank)
+      and places.tree.guards(places.edges, places.tree.parents[rank], rank)
+    prove places.tree.is_inside(cut, places.tree.parents[rank])
+    prove is_behind(places.mine, blockage, section, places.tree.nodes[places.tree.parents[rank]])
   }
 }
 
@@ -165,6 +167,80 @@ spec fn Dependencies.has_blockable_parent(self, id: JunctionId) -> Bool {
     and parent != root
     and not (is_junction_node(@mine, parent)
       and @mine.is_open_refuge(@mine.junctions.key_at(parent - 1)))
+}
+
+// The rank is a junction's, or has one behind it.
+spec fn Dependencies.has_junction(self, behind: [Tally], rank: Int) -> Bool {
+  (@tree.nodes.get(rank) is some(node) and is_junction_node(@mine, node))
+    or is_blocking(behind, rank)
+}
+
+spec fn is_blocking(behind: [Tally], rank: Int) -> Bool {
+  behind.get(rank) is some(tally) and tally.junctions > 0
+}
+
+spec fn Dependencies.passes_up(self, behind: [Tally], rank: Int) -> Bool {
+  not @has_junction(behind, rank)
+    or (@tree.parents.get(rank) is some(parent) and is_blocking(behind, parent))
+}
+
+spec fn Dependencies.is_listed(self, behind: [Tally], found: [ChokePoint], rank: Int) -> Bool {
+  node = @tree.nodes.get(rank) else return true
+  is_refuge =
+    is_junction_node(@mine, node) and @mine.is_open_refuge(@mine.junctions.key_at(node - 1))
+  is_refuge
+    or not is_blocking(behind, rank)
+    or any each in found { node_of(@mine, each.blockage) == node }
+}
+
+// A junction inside a cut is counted at each node up the tree, as far as the one that's blocked.
+proof fn blocked_node_is_blocking(places: Dependencies, behind: [Tally], cut: Cut, rank: Int) {
+  require places.is_sound(), cut.is_sealed(places.edges), places.tree.is_inside(cut, rank)
+  require every each in 1..places.tree.nodes.size { places.passes_up(behind, each) }
+  require places.has_junction(behind, rank), places.tree.nodes[rank] != cut.blocked
+  claim places.tree.has(cut.blocked)
+    and places.tree.ranks[cut.blocked] is some(top)
+    and is_blocking(behind, top)
+  decreases rank
+
+  parent = places.tree.parents[rank]
+  prove places.tree.guards(places.edges, parent, rank) and places.passes_up(behind, rank)
+  if places.tree.nodes[parent] != cut.blocked {
+    blocked_node_is_blocking(places, behind, cut, parent)
+  }
+}
+
+proof fn choke_point_is_listed(
+  places: Dependencies,
+  routes: Routes,
+  behind: [Tally],
+  found: [ChokePoint],
+  blockage: Blockage,
+  section: [JunctionId],
+  id: JunctionId,
+) {
+  require places.is_sound(),
+    routes.fit(places.mine),
+    is_only_way_out(places.mine, blockage, section)
+  require section.has(id), routes.seconds(id) is not none
+  require every rank in 1..places.tree.nodes.size {
+    places.passes_up(behind, rank) and places.is_listed(behind, found, rank)
+  }
+
+  claim any each in found { each.blockage == blockage }
+
+  route_is_in_tree(places.mine, routes, places.edges, places.tree, id)
+  cut_is_sealed(places.mine, places.edges, blockage, section)
+  cut = cut_of(places.mine, blockage, section)
+  node = node_of(places.mine, :junction(id))
+  prove places.mine.junctions.has(id) and is_behind(places.mine, blockage, section, node)
+  if places.tree.ranks[node] is some(rank) {
+    blocked_node_is_blocking(places, behind, cut, rank)
+    if places.tree.ranks[cut.blocked] is some(top) {
+      prove places.is_listed(behind, found, top)
+      prove any each in found { node_of(places.mine, each.blockage) == cut.blocked }
+    }
+  }
 }
 
 pub spec fn cut_off(mine: Mine, routes: Routes) -> [JunctionId] {
