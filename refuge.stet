@@ -72,13 +72,7 @@ export fn Plan.apply(edit self, change: Change) -> List<SignChange> fails Proble
   }
 
   claim if succeeds { @differs_by(old self, result) }
-
-  // A sign that's new or has to change takes the lowest id of the tunnels that tie.
-  claim every junction: JunctionId {
-    if succeeds and @hanging_sign(junction) != (old self).hanging_sign(junction) {
-      @routes.has_lowest_id(@mine, junction)
-    }
-  }
+  claim if succeeds { @has_signs_after(old self) }
 
   var added = Set<JunctionId>()
   for at, junction in change.junctions {
@@ -110,12 +104,38 @@ export fn Plan.apply(edit self, change: Change) -> List<SignChange> fails Proble
     (old self).hanging_sign(junction) == if added.has(junction) { none } else { earlier }
   }
 
+  prove every junction in added { (old @routes).sign(junction) is :cut_off } by {
+    prove (old @routes).is_backed(old @mine, junction)
+  }
+
+  prove every junction: JunctionId {
+    @routes.sign(junction) is :cut_off
+      or @routes.sign(junction) == (old @routes).sign(junction)
+      or @routes.has_lowest_id(@mine, junction)
+  }
+
+  prove every junction: JunctionId {
+    if @routes.sign(junction) is :cut_off { @routes.has_lowest_id(@mine, junction) }
+  }
+
   @sign_changes(visited, added)
 }
 
 // The sign at a junction, or none if there's no such junction.
 spec fn Plan.hanging_sign(self, junction: JunctionId) -> Sign? {
   if @mine.junctions.has(junction) { @routes.sign(junction) } else { none }
+}
+
+// Each of the earlier plan's signs has stayed if it's still right. One that's new or had to change
+// has the lowest id of the tunnels that tie.
+spec fn Plan.has_signs_after(self, earlier: Plan) -> Bool {
+  every junction, _ in @mine.junctions {
+    if earlier.hanging_sign(junction) is some(sign) and @routes.may_show(@mine, junction, sign) {
+      @routes.sign(junction) == sign
+    } else {
+      @routes.has_lowest_id(@mine, junction)
+    }
+  }
 }
 
 // These are all the signs that aren't as they were in the earlier plan, including those of new and
@@ -345,15 +365,7 @@ export fn Plan.walk(self, junction: JunctionId) -> Walk? fails Problem {
 
 // Looks over the whole mine, so it takes longer than most edits do.
 export fn Plan.review(self) -> Review {
-  claim every junction: JunctionId {
-    result.cut_off.has(junction)
-      == (@mine.junctions.has(junction) and @routes.seconds(junction) is none)
-  }
-
-  claim result.stranded_people == crews.people_cut_off(@mine, @routes)
-  claim crews.are_overfilled(@mine, @routes, result.overfilled)
-  claim blockages.lists_trapped_crews(@mine, @routes, result.single_exits)
-  claim blockages.lists_choke_points(@mine, @routes, result.choke_points)
+  claim @is_reviewed_by(result)
 
   dependencies = Dependencies.of(@mine)
   Review {
@@ -365,8 +377,32 @@ export fn Plan.review(self) -> Review {
   }
 }
 
+spec fn Plan.is_reviewed_by(self, review: Review) -> Bool {
+  every junction: JunctionId {
+    review.cut_off.has(junction)
+      == (@mine.junctions.has(junction) and @routes.seconds(junction) is none)
+  }
+    and review.stranded_people == crews.people_cut_off(@mine, @routes)
+    and crews.are_overfilled(@mine, @routes, review.overfilled)
+    and blockages.lists_trapped_crews(@mine, @routes, review.single_exits)
+    and blockages.lists_choke_points(@mine, @routes, review.choke_points)
+}
+
 // Tries closures, or any other edit, on a copy of the plan.
 export fn Plan.trial(self, change: Change) -> Trial fails Problem {
+  claim succeeds == change.is_valid(@mine)
+
+  // All three parts describe one plan, which is this one with the edit made.
+  claim if succeeds {
+    any after: Plan {
+      change.is_recorded(@mine, after.mine)
+        and after.has_signs_after(self)
+        and after.differs_by(self, result.sign_changes)
+        and after.is_signed_by(result.signposts)
+        and after.is_reviewed_by(result.review)
+    }
+  }
+
   var draft = copy self
   sign_changes = draft.apply(change)
   Trial { sign_changes, signposts: draft.signposts(), review: draft.review() }
