@@ -127,12 +127,14 @@ pub fn Dependencies.of(mine: Mine) -> Dependencies {
 }
 
 fn junction_node(mine: Mine, id: JunctionId) -> Size {
+  proved require mine.junctions.has(id)
   claim result == node_of(mine, :junction(id))
 
   1 + (mine.junctions.position(id) else panic("a tunnel ends at junctions that are drawn"))
 }
 
 fn tunnel_node(mine: Mine, id: TunnelId) -> Size {
+  proved require mine.tunnels.has(id)
   claim result == node_of(mine, :tunnel(id))
 
   1 + mine.junctions.size + (mine.tunnels.position(id) else panic("an exit's tunnel is drawn"))

@@ -1,7 +1,7 @@
 // Works out where the planned crews end up if they follow the signs.
 
 import ./mine { Junction, JunctionId, Mine }
-import ./routes { Routes }
+import ./routes { Routes, walk_ends_at_refuge }
 
 // A refuge that the signs send more people to than it holds.
 pub data Overfill {
@@ -117,8 +117,9 @@ fn tally_loads(mine: Mine, routes: Routes) -> Map<JunctionId, Overfill> {
     crew = junction.crew else continue
     if routes.sign(id) is :cut_off { continue }
 
+    proof walk_ends_at_refuge(routes, mine, id)
     refuge = destination(mine, routes, id, edit known)
-    capacity = mine.junctions.get(refuge)?.refuge_capacity else panic("signs lead to a refuge")
+    capacity = capacity_of(mine, refuge)
     edit load =
       loads.get_or_insert(refuge, Overfill { refuge, capacity, people: 0, work_areas: [] })
     load.people += crew
@@ -126,6 +127,12 @@ fn tally_loads(mine: Mine, routes: Routes) -> Map<JunctionId, Overfill> {
   }
 
   loads
+}
+
+fn capacity_of(mine: Mine, refuge: JunctionId) -> Int {
+  proved require mine.is_open_refuge(refuge)
+
+  mine.junctions.get(refuge)?.refuge_capacity else panic("signs lead to a refuge")
 }
 
 // Returns where the signs lead from a junction. `known` remembers that for each junction on the
@@ -138,6 +145,7 @@ fn destination(
 ) -> JunctionId {
   proved require routes.fit(mine)
   proved require every junction, end in known { end == routes.end_of_walk(mine, junction) }
+  claim terminates
   claim result == routes.end_of_walk(mine, start)
   claim every junction, end in known { end == routes.end_of_walk(mine, junction) }
 
@@ -147,6 +155,8 @@ fn destination(
     invariant every junction in passed {
       routes.end_of_walk(mine, junction) == routes.end_of_walk(mine, start)
     }
+
+    decreases routes.seconds(at) else 0
 
     prove routes.is_backed(mine, at)
     passed.push(at)

@@ -95,6 +95,8 @@ pub fn Mine.tunnels_at(self, junction: JunctionId) -> read Set<TunnelId> {
 
 // Returns the other end of one of a junction's tunnels.
 pub fn Mine.far_end(self, junction: JunctionId, id: TunnelId) -> JunctionId {
+  proved require @is_end(junction, id)
+
   tunnel = @tunnels.get(id) else panic("a junction only lists tunnels that are drawn")
   if junction == tunnel.from { tunnel.to } else { tunnel.from }
 }

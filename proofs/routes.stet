@@ -31,3 +31,15 @@ pub proof fn is_no_slower(a: Routes, a_mine: Mine, b: Routes, b_mine: Mine, junc
     prove a.is_no_shortcut(a_mine, junction, tunnel)
   }
 }
+
+pub proof fn walk_ends_at_refuge(routes: Routes, mine: Mine, start: JunctionId) {
+  require routes.fit(mine), routes.seconds(start) is not none
+  claim mine.is_open_refuge(routes.end_of_walk(mine, start))
+  decreases routes.seconds(start) else 0
+
+  prove routes.is_backed(mine, start)
+
+  if routes.sign(start) is :follow(tunnel) and mine.exit(start, tunnel) is some(exit) {
+    walk_ends_at_refuge(routes, mine, exit.to)
+  }
+}
