@@ -168,12 +168,6 @@ pub fn Dependencies.single_exits(self) -> List<SingleExit> {
       @mine.junctions.get(each.work_area)?.crew == each.crew and can_block(@mine, each.nearest)
     }
 
-    invariant every area, drawn in @mine.junctions {
-      if drawn.crew is not none and @has_blockable_parent(area) {
-        _rest.has(area) or any each in found { each.work_area == area }
-      }
-    }
-
     crew = junction.crew else continue
     rank = @tree.ranks[junction_node(@mine, id)] else continue
     nearest = @blockage_at(@tree.nodes[@tree.parents[rank]]) else continue
@@ -204,6 +198,8 @@ pub fn Dependencies.choke_points(self) -> List<ChokePoint> {
   // All that a node dominates have higher ranks, so its tally is complete when its turn comes.
   for rank in reverse 1..@tree.nodes.size {
     invariant behind.size == @tree.nodes.size and every tally in behind { tally.junctions >= 0 }
+
+    // Any junction at or behind a node that's done has been counted at its parent.
     invariant every done in rank..behind.size { @passes_up(behind, done) }
     invariant every done in rank..behind.size { @is_listed(behind, found, done) }
 

@@ -214,7 +214,20 @@ fn Change.set_junctions(self, edit mine: Mine, edit affected: Set<JunctionId>) {
   }
 
   for id in @removed_junctions { mine.remove_junction(id, edit affected) }
-  for junction in @junctions { mine.draw_junction(junction, edit affected) }
+
+  spec kept = mine.closures
+  for at, junction in @junctions {
+    // Drawing only forgets the closure of a refuge that it takes away.
+    invariant every closure: Closure {
+      is_gone = any each in @junctions[..at] {
+        closure == :refuge(each.id) and each.refuge_capacity is none
+      }
+
+      mine.closures.has(closure) == (kept.has(closure) and not is_gone)
+    }
+
+    mine.draw_junction(junction, edit affected)
+  }
 }
 
 fn Change.set_tunnels(self, edit mine: Mine, edit affected: Set<JunctionId>) {
@@ -245,12 +258,6 @@ fn Change.set_tunnels(self, edit mine: Mine, edit affected: Set<JunctionId>) {
   for at, tunnel in @tunnels {
     invariant every each in @tunnels[..at] { mine.tunnels.get(each.id) == each }
     invariant every id in @removed_tunnels { not mine.tunnels.has(id) }
-    invariant every id: TunnelId {
-      @draws_tunnel(id)
-        or @removed_tunnels.has(id)
-        or mine.tunnels.get(id) == (old mine).tunnels.get(id)
-    }
-
     invariant every junction in affected {
       (old affected).has(junction) or @touches(old mine, junction)
     }
@@ -377,10 +384,6 @@ fn Change.redrawn(self, mine: Mine) -> Redrawn fails Problem {
       removed_junctions: @removed_junctions,
     })
 
-    invariant every a in 0..at {
-      every b in 0..a { @junctions[a].id != @junctions[b].id }
-    }
-
     if redrawn.junctions.has(junction.id) { fail :conflicting_junction(junction.id) }
     redrawn.junctions[junction.id] = junction
   }
@@ -390,10 +393,6 @@ fn Change.redrawn(self, mine: Mine) -> Redrawn fails Problem {
       tunnels: @tunnels[..at],
       removed_tunnels: @removed_tunnels,
     })
-
-    invariant every a in 0..at {
-      every b in 0..a { @tunnels[a].id != @tunnels[b].id }
-    }
 
     if redrawn.tunnels.has(tunnel.id) { fail :conflicting_tunnel(tunnel.id) }
     redrawn.tunnels[tunnel.id] = tunnel

@@ -84,10 +84,6 @@ pub fn find(node_count: Size, edges: [(Int, Int)]) -> Tree? {
   }
 
   var tree = search(try Graph.from_edges(node_count, edges), proof_only(edges))
-  prove every rank in 1..tree.nodes.size { tree.guards(edges, tree.parents[rank], rank) } by {
-    edge_guards(tree, edges, tree.parents[rank], rank)
-  }
-
   backward = try Graph.from_edges(node_count, edges.map(((from, to)) => (to, from)))
   tree.parents = tree.nearest_dominators(backward, proof_only(edges))
   tree
@@ -113,10 +109,6 @@ fn search(forward: Graph, edges: ProofOnly<List<(Int, Int)>>) -> Tree {
   var stack: List<(Size, Size)> = forward.successors(root).map(next => (Size(next), Size(0)))
   while stack.pop() is some((node, parent)) {
     invariant tree.ranks.size == forward.node_count and tree.is_ranked()
-    invariant every rank in 1..tree.nodes.size {
-      edges.has((tree.nodes[tree.parents[rank]], tree.nodes[rank]))
-    }
-
     invariant every each in stack {
       each.1 < tree.nodes.size and edges.has((tree.nodes[each.1], each.0))
     }
@@ -172,10 +164,6 @@ fn Tree.nearest_dominators(
   claim result.size == @nodes.size and result[0] == 0
   claim every rank in 1..result.size { result[rank] < rank and @guards(edges, result[rank], rank) }
 
-  prove every rank in 1..@nodes.size { @descends(edges, @parents[rank], rank) } by {
-    parent_descends(self, edges, rank)
-  }
-
   size = @nodes.size
   var forest = Forest {
     semis: @parents,
@@ -188,6 +176,7 @@ fn Tree.nearest_dominators(
   var proxies = copy forest.labels
   var first_waiting = List<Size?>.filled(size, none), next_waiting = List<Size?>.filled(size, none)
   for rank in reverse 1..size {
+    // Every semidominator guards its rank, and every shortcut leads to an ancestor.
     invariant @is_backed_by(edges, forest, rank - 1) and forest.semis[0] == 0
     invariant every each in 1..size { @is_between(edges, forest.semis[each], proxies[each], each) }
     invariant every each in 1..rank { proxies[each] == each }
@@ -222,7 +211,6 @@ fn Tree.nearest_dominators(
 
   var nearest = copy forest.semis
   for rank in 1..size {
-    invariant nearest[0] == 0
     invariant every each in 1..size { nearest[each] < each and @guards(edges, nearest[each], each) }
 
     proxy = proxies[rank]
@@ -250,11 +238,10 @@ fn Tree.semidominator(
 
   var semi = @parents[rank]
   for node in backward.successors(@nodes[rank]) {
-    invariant @is_backed_by(edges, forest, rank) and forest.semis == old forest.semis
+    // Each candidate guards the rank, so the lowest of them does.
     invariant semi < rank and @guards(edges, semi, rank)
 
     from = @ranks[node] else continue
-    proof edge_guards(self, edges, from, rank)
     if from <= rank {
       semi = min(semi, from)
     } else {
@@ -284,7 +271,6 @@ fn Forest.lowest_above(
   while at > limit {
     invariant tree.is_backed_by(edges, self, limit)
     invariant at == start or (at < start and tree.descends(edges, at, start))
-    invariant tree.is_between(edges, limit, lowest, start)
 
     above = @ancestors[at]
     if above > limit {

@@ -433,7 +433,6 @@ pub proof fn no_closure_traps_a_crew_unwarned(
   }
 
   blockages.closure_is_only_way_out(plan.mine, closed.mine, closed.routes, tunnel)
-  prove closed.routes.is_backed(closed.mine, area)
   prove closed.routes.sign(area) is not :cut_off
     or blockages.cut_off(closed.mine, closed.routes).has(area)
 }

@@ -83,24 +83,10 @@ spec fn cut_of(mine: Mine, blockage: Blockage, section: [JunctionId]) -> Cut {
   }
 }
 
-proof fn edge_stays_out(mine: Mine, blockage: Blockage, section: [JunctionId], from: Int, to: Int) {
-  require mine.is_whole(), is_only_way_out(mine, blockage, section), is_edge(mine, from, to)
-  require to != node_of(mine, blockage), is_behind(mine, blockage, section, to)
-  claim is_behind(mine, blockage, section, from)
-}
-
 proof fn cut_is_sealed(mine: Mine, edges: [(Int, Int)], blockage: Blockage, section: [JunctionId]) {
   require mine.is_whole(), is_only_way_out(mine, blockage, section)
   require every edge in edges { is_edge(mine, edge.0, edge.1) }
   claim cut_of(mine, blockage, section).is_sealed(edges)
-
-  prove every edge in edges {
-    if edge.1 != node_of(mine, blockage) and is_behind(mine, blockage, section, edge.1) {
-      is_behind(mine, blockage, section, edge.0)
-    }
-  } by {
-    edge_stays_out(mine, blockage, section, edge.0, edge.1)
-  }
 }
 
 // The tree has every junction that has a route.
@@ -117,12 +103,9 @@ proof fn route_is_in_tree(
   claim tree.has(node_of(mine, :junction(id)))
   decreases routes.seconds(id) else 0
 
-  prove routes.is_backed(mine, id) and mine.junctions.has(id) and has_edges_at(mine, edges, id)
-
   if routes.sign(id) is :follow(tunnel) and mine.exit(id, tunnel) is some(exit) {
     route_is_in_tree(mine, routes, edges, tree, exit.to)
     prove has_edges_along(mine, edges, id, tunnel)
-    prove tree.has(node_of(mine, :tunnel(tunnel)))
   }
 }
 
@@ -204,7 +187,6 @@ proof fn blocked_node_is_blocking(places: Dependencies, behind: [Tally], cut: Cu
   decreases rank
 
   parent = places.tree.parents[rank]
-  prove places.tree.guards(places.edges, parent, rank) and places.passes_up(behind, rank)
   if places.tree.nodes[parent] != cut.blocked {
     blocked_node_is_blocking(places, behind, cut, parent)
   }
@@ -233,14 +215,7 @@ proof fn choke_point_is_listed(
   cut_is_sealed(places.mine, places.edges, blockage, section)
   cut = cut_of(places.mine, blockage, section)
   node = node_of(places.mine, :junction(id))
-  prove places.mine.junctions.has(id) and is_behind(places.mine, blockage, section, node)
-  if places.tree.ranks[node] is some(rank) {
-    blocked_node_is_blocking(places, behind, cut, rank)
-    if places.tree.ranks[cut.blocked] is some(top) {
-      prove places.is_listed(behind, found, top)
-      prove any each in found { node_of(places.mine, each.blockage) == cut.blocked }
-    }
-  }
+  if places.tree.ranks[node] is some(rank) { blocked_node_is_blocking(places, behind, cut, rank) }
 }
 
 pub spec fn cut_off(mine: Mine, routes: Routes) -> [JunctionId] {
@@ -262,7 +237,6 @@ pub proof fn closure_is_only_way_out(mine: Mine, closed: Mine, routes: Routes, t
 
   lost = cut_off(closed, routes)
   prove every id in lost { not mine.is_open_refuge(id) } by {
-    prove routes.knows_refuge(closed, id)
     prove mine.is_open_refuge(id) == closed.is_open_refuge(id)
   }
 
@@ -272,7 +246,5 @@ pub proof fn closure_is_only_way_out(mine: Mine, closed: Mine, routes: Routes, t
     }
   } by {
     prove closed.exit(id, way) == mine.exit(id, way)
-    prove routes.is_no_shortcut(closed, id, way)
-    prove if mine.exit(id, way) is some(exit) { closed.junctions.has(exit.to) }
   }
 }

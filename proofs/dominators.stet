@@ -49,17 +49,7 @@ proof fn blocked_comes_first(tree: Tree, edges: [(Int, Int)], cut: Cut, rank: In
   claim tree.blocked_rank(cut) <= rank
   decreases rank
 
-  if tree.nodes[rank] != cut.blocked {
-    prove tree.guards(edges, tree.parents[rank], rank)
-    blocked_comes_first(tree, edges, cut, tree.parents[rank])
-  }
-}
-
-proof fn parent_descends(tree: Tree, edges: [(Int, Int)], rank: Int) {
-  require tree.is_ranked(), tree.misses_no_dominator(edges), 1 <= rank < tree.nodes.size
-  claim tree.descends(edges, tree.parents[rank], rank)
-
-  prove tree.guards(edges, tree.parents[rank], rank)
+  if tree.nodes[rank] != cut.blocked { blocked_comes_first(tree, edges, cut, tree.parents[rank]) }
 }
 
 proof fn descents_join(tree: Tree, edges: [(Int, Int)], top: Int, middle: Int, bottom: Int) {
@@ -69,12 +59,6 @@ proof fn descents_join(tree: Tree, edges: [(Int, Int)], top: Int, middle: Int, b
       and tree.descends(edges, middle, bottom) {
     tree.descends(edges, top, bottom)
   }
-}
-
-proof fn edge_guards(tree: Tree, edges: [(Int, Int)], from: Int, to: Int) {
-  require 0 <= from < tree.nodes.size, 0 <= to < tree.nodes.size
-  require edges.has((tree.nodes[from], tree.nodes[to]))
-  claim tree.guards(edges, from, to)
 }
 
 // If `near` guards a rank, then so does anything that guards an ancestor of `near`, provided that

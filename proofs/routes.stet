@@ -37,8 +37,6 @@ pub proof fn walk_ends_at_refuge(routes: Routes, mine: Mine, start: JunctionId) 
   claim mine.is_open_refuge(routes.end_of_walk(mine, start))
   decreases routes.seconds(start) else 0
 
-  prove routes.is_backed(mine, start)
-
   if routes.sign(start) is :follow(tunnel) and mine.exit(start, tunnel) is some(exit) {
     walk_ends_at_refuge(routes, mine, exit.to)
   }
