@@ -37,7 +37,11 @@ pub data Review {
 pub data Trial { sign_changes: List<SignChange>, signposts: List<Signpost>, review: Review }
 
 // Returns the plan of an empty mine. To load a drawing, apply all of it as one change.
-export fn Plan.new() -> Plan { Plan { mine: Mine.new(), routes: Routes.new() } }
+export fn Plan.new() -> Plan {
+  claim result.mine.junctions.is_empty() and result.mine.tunnels.is_empty()
+
+  Plan { mine: Mine.new(), routes: Routes.new() }
+}
 
 // Makes an edit, repairs the routes, and returns the signs that have to change, in order of their
 // junctions' ids. An edit that's refused changes nothing.
