@@ -122,8 +122,9 @@ pub fn Dependencies.of(mine: Mine) -> Dependencies {
   }
 
   node_count = 1 + mine.junctions.size + mine.tunnels.size
+  spec all_edges = edges
   tree = dominators.find(node_count, edges) else panic("the mine is too large to review")
-  Dependencies { mine, tree, edges: proof_only(edges) }
+  Dependencies { mine, tree, edges: proof_only(all_edges) }
 }
 
 fn junction_node(mine: Mine, id: JunctionId) -> Size {

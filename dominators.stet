@@ -12,13 +12,14 @@ import graph { Graph }
 pub const root = 0
 
 // The nodes that the root reaches, as a tree. A node's rank is its place in `nodes`, where the root
-// is first, and every node comes after its parent.
+// is first, and every node comes after its parent. A Graph has at most 2^30 nodes, so a u32 holds
+// either, in half the memory of a Size.
 pub type Tree {
-  pub readonly nodes: List<Size>,
+  pub readonly nodes: List<u32>,
   // By node. One that isn't reached has none.
-  pub readonly ranks: List<Size?>,
+  pub readonly ranks: List<u32?>,
   // By rank, the rank of the parent.
-  pub readonly parents: List<Size>,
+  pub readonly parents: List<u32>,
 }
 
 // A node, and some others that can only be entered through it.
@@ -74,18 +75,21 @@ pub spec fn Tree.misses_no_dominator(self, edges: [(Int, Int)]) -> Bool {
 
 // Returns the tree in which each node's parent is the nearest of the others that dominate it. It
 // returns none if an edge's node isn't below `node_count`, or the graph is too large.
-pub fn find(node_count: Size, edges: [(Int, Int)]) -> Tree? {
+pub fn find(node_count: Size, take edges: List<(Int, Int)>) -> Tree? {
   require root < node_count
   claim if result is some(tree) {
     tree.ranks.size == node_count
       and tree.is_ranked()
-      and tree.spans(edges)
-      and tree.misses_no_dominator(edges)
+      and tree.spans(old edges)
+      and tree.misses_no_dominator(old edges)
   }
 
   var tree = search(try Graph.from_edges(node_count, edges), proof_only(edges))
-  backward = try Graph.from_edges(node_count, edges.map(((from, to)) => (to, from)))
-  tree.parents = tree.nearest_dominators(backward, proof_only(edges))
+
+  // The list is the largest thing in a review, so it's turned round in place.
+  for edit edge in edges { edge = (edge.1, edge.0) }
+  backward = try Graph.from_edges(node_count, edges)
+  tree.parents = tree.nearest_dominators(backward, proof_only(old edges))
   tree
 }
 
@@ -106,7 +110,7 @@ fn search(forward: Graph, edges: ProofOnly<List<(Int, Int)>>) -> Tree {
 
   var tree = Tree { nodes: [root], ranks: List.filled(forward.node_count, none), parents: [0] }
   tree.ranks[root] = 0
-  var stack: List<(Size, Size)> = forward.successors(root).map(next => (Size(next), Size(0)))
+  var stack: List<(u32, u32)> = forward.successors(root).map(next => (next, u32(0)))
   while stack.pop() is some((node, parent)) {
     invariant tree.ranks.size == forward.node_count and tree.is_ranked()
     invariant every each in stack {
@@ -120,7 +124,7 @@ fn search(forward: Graph, edges: ProofOnly<List<(Int, Int)>>) -> Tree {
     }
 
     if tree.ranks[node] is not none { continue }
-    rank = tree.nodes.size
+    rank = u32(tree.nodes.size)
     tree.ranks[node] = rank
     tree.nodes.push(node)
     tree.parents.push(parent)
@@ -148,18 +152,14 @@ fn search(forward: Graph, edges: ProofOnly<List<(Int, Int)>>) -> Tree {
 // The search's tree, with shortcuts up it. These lists are by rank, and hold ranks.
 type Forest {
   // The lowest rank that has a path to this one through higher ranks only: its semidominator.
-  semis: List<Size>,
-  ancestors: List<Size>,
+  semis: List<u32>,
+  ancestors: List<u32>,
   // The one with the lowest semidominator, from this one up to but not including its ancestor.
-  labels: List<Size>,
+  labels: List<u32>,
 }
 
 // Returns the rank of each rank's nearest dominator, given the tree of a depth-first search.
-fn Tree.nearest_dominators(
-  self,
-  backward: Graph,
-  edges: ProofOnly<List<(Int, Int)>>,
-) -> List<Size> {
+fn Tree.nearest_dominators(self, backward: Graph, edges: ProofOnly<List<(Int, Int)>>) -> List<u32> {
   proved require @is_ranked() and @misses_no_dominator(edges) and is_reverse_of(backward, edges)
   claim result.size == @nodes.size and result[0] == 0
   claim every rank in 1..result.size { result[rank] < rank and @guards(edges, result[rank], rank) }
@@ -168,13 +168,13 @@ fn Tree.nearest_dominators(
   var forest = Forest {
     semis: @parents,
     ancestors: @parents,
-    labels: List.filled_by(size, rank => rank),
+    labels: List.filled_by(size, rank => u32(rank)),
   }
 
   // Each rank waits in a linked list until the loop comes to its semidominator. Its proxy is then
   // the label of the path between the two.
   var proxies = copy forest.labels
-  var first_waiting = List<Size?>.filled(size, none), next_waiting = List<Size?>.filled(size, none)
+  var first_waiting = List<u32?>.filled(size, none), next_waiting = List<u32?>.filled(size, none)
   for rank in reverse 1..size {
     // Every semidominator guards its rank, and every shortcut leads to an ancestor.
     invariant @is_backed_by(edges, forest, rank - 1) and forest.semis[0] == 0
@@ -206,7 +206,7 @@ fn Tree.nearest_dominators(
 
     semi = @semidominator(rank, backward, edit forest, edges)
     forest.semis[rank] = semi
-    next_waiting[rank] = replace(edit first_waiting[semi], rank)
+    next_waiting[rank] = replace(edit first_waiting[semi], u32(rank))
   }
 
   var nearest = copy forest.semis
@@ -230,7 +230,7 @@ fn Tree.semidominator(
   backward: Graph,
   edit forest: Forest,
   edges: ProofOnly<List<(Int, Int)>>,
-) -> Size {
+) -> u32 {
   proved require @is_ranked() and @misses_no_dominator(edges) and is_reverse_of(backward, edges)
   proved require 1 <= rank < @nodes.size and @is_backed_by(edges, forest, rank)
   claim @is_backed_by(edges, forest, rank) and forest.semis == old forest.semis
@@ -258,11 +258,11 @@ fn Tree.semidominator(
 // lowest semidominator. It halves the path for next time, so a later limit can't be higher.
 fn Forest.lowest_above(
   edit self,
-  start: Size,
+  start: u32,
   limit: Size,
   tree: ProofOnly<Tree>,
   edges: ProofOnly<List<(Int, Int)>>,
-) -> Size {
+) -> u32 {
   proved require limit < start < tree.nodes.size and tree.is_backed_by(edges, self, limit)
   claim tree.is_backed_by(edges, self, limit) and @semis == old @semis
   claim tree.is_between(edges, limit, result, start)
