@@ -12,6 +12,8 @@
 4. I'm told of every sign that has to change, and of no other.
 5. If one blockage would trap a crew, or more people would walk to a refuge than it holds, the review says so.
 6. A trial closure, or an edit that's refused, leaves my plan as it was.
+7. A valid edit is accepted and recorded as I gave it, with the rest of my drawing left alone. No edit leaves a tunnel that ends at a junction which isn't drawn.
+8. An edit only reworks the routes that it bears on, however large the rest of the mine is.
 
 ## Other rules
 - A closed tunnel or refuge stays closed when it's redrawn. Removing it forgets the closure.

@@ -50,20 +50,41 @@ Walking times are whole seconds from 1 to 2,147,483,647, and a direction with no
 On a grid of 100,000 junctions, a load takes about 0.25 s, a typical edit 10 µs, and a review or a trial 0.1 s. An edit takes longer the more routes it changes, about 20 ms for 50,000.
 
 ## What's proved
-These hold for the mine that the plan has recorded, after any series of edits that return:
+These hold after any series of calls, for each call that returns.
+
+**Edits**
+- An edit is accepted exactly when it's valid: its numbers are in range, it doesn't contradict itself or draw anything twice, it only removes, closes or reopens what exists, and it leaves every tunnel ending at drawn junctions.
+- An accepted edit is recorded as it was given. All else stays as it was, except that a closure goes when its tunnel or refuge does.
+- A refused edit changes nothing. Nor can a trial, which only has read access to the plan.
+- A repair only visits the junctions that the edit names, the ends of the tunnels that it names, those whose sign led to a junction that it visits, and those whose walk gets quicker. How long that takes is only tested.
+
+**Signs and times**
 - Following the signs always ends at an open refuge, in exactly the time shown. It never loops, enters a closed tunnel or goes the wrong way along a one-way tunnel.
 - No walk to any open refuge is quicker. A junction is reported as cut off exactly when there's no such walk.
 - Two plans with the same drawing and closures have the same times, so an edited plan matches a fresh one.
-- At a junction that's there before and after an edit, the sign is listed as changing exactly when it's no longer right. Any other stays as it was.
+- An edit lists each sign that's no longer right, and those of new and removed junctions, once each and in order. It lists no other, and the others stay as they were.
+- A sign that's new or has to change takes the lowest id of the tunnels that tie.
 - After an edit, no sign points into a tunnel that it closed, or tells people to stop at a refuge that it closed.
-- A refused edit changes nothing. Nor can a trial, which only has read access to the plan.
+- `signposts` has every junction once, in order.
+- `adopt_signs` keeps each installed sign that's right, and lists just the others. It changes no time and no other sign. It refuses a list exactly when that has an unknown junction, or one junction twice.
+
+**Reviews and trials**
+- A refuge is listed as overfilled exactly when the signs send more people to it than it holds, with the true capacity, total and work areas. The total of stranded people is exact too.
+- If one blockage would trap a crew that now has a route, its work area is listed as having one way out. So no closure of one tunnel cuts off a crew without a review having warned of it.
+- Every blockage that would cut off a junction is listed as a choke point.
+- A trial is refused exactly when the edit would be. Its sign changes, signposts and review keep the rules above, for the mine as the edit would leave it.
+
+The proofs about blockages show that no danger is missed. That there are no false alarms is only tested. They also rely on the claims of `Graph.from_edges`, in Stet's graph package.
 
 ## What's only tested
 These are compared with a slow, plain model over random mines and edits:
-- That an edit is recorded as it was given, and that it finishes without failing an internal check.
-- Overfilled refuges, stranded people, work areas with one way out, and choke points. The model finds the last two by trying every blockage.
+- That each single way out and choke point is a real one, which blockage a crew comes to first, and how many junctions and people are behind a choke point. The model finds these by trying every blockage. The search behind them is also compared with the graph package's.
+- The order of a review's lists, apart from the overfilled refuges, whose order is proved.
+- That every call finishes without failing an internal check. That's only proved of `walk`. Indexes and sums that aren't proved safe are checked at run time, and a failure aborts the process.
 
-Other tests cover which edits are refused, the signs of new and removed junctions, the choice between tied routes, the order of lists, adopting installed signs, and that a trial matches the real edit. test/hosts.sh runs the C++ tests and the demo, and checks mines of 100,000 junctions against a fresh calculation.
+Other tests cover the reason that's given for a refusal, and that a trial gives the very same answers as the real edit.
+
+Nothing is proved of hosts/cpp/planner.hpp. test/hosts.sh runs the C++ tests and the demo, and checks mines of 100,000 junctions against a fresh calculation. It also fails if a typical edit of the large grid takes a thousandth of that calculation's time.
 
 ## The code
 | File | What it has |
@@ -71,6 +92,7 @@ Other tests cover which edits are refused, the signs of new and removed junction
 | refuge.stet | The calls that C++ makes, and the main claims |
 | mine.stet, change.stet | The drawing and its closures, and the checking of an edit |
 | routes.stet | The repair of the routes. Its lemmas are in proofs/routes.stet |
-| crews.stet, blockages.stet | Refuge loads, and single ways out |
-| model.tests | The plain model, and the random edits |
+| crews.stet | Refuge loads |
+| blockages.stet, dominators.stet | Single ways out and choke points, and the search that finds them. Their lemmas are in proofs/ |
+| model.tests | The plain model, and the random edits, valid or not |
 | hosts/cpp/ | The C++ header, the demo and the C++ tests |
