@@ -213,10 +213,27 @@ fn Change.set_junctions(self, edit mine: Mine, edit affected: Set<JunctionId>) {
     }
   }
 
-  for id in @removed_junctions { mine.remove_junction(id, edit affected) }
+  for at, id in @removed_junctions {
+    // Without this and the next loop's invariants, the proof needs a long search.
+    invariant every each: JunctionId {
+      mine.junctions.get(each)
+        == if @removed_junctions[..at].has(each) { none } else { (old mine).junctions.get(each) }
+    }
+
+    mine.remove_junction(id, edit affected)
+  }
 
   spec kept = mine.closures
   for at, junction in @junctions {
+    // What has been drawn is there, and the rest is as the first loop left it.
+    invariant every each in @junctions[..at] { mine.junctions.get(each.id) == each }
+    invariant every id in @removed_junctions { not mine.junctions.has(id) }
+    invariant every id: JunctionId {
+      @draws_junction(id)
+        or @removed_junctions.has(id)
+        or mine.junctions.get(id) == (old mine).junctions.get(id)
+    }
+
     // Drawing only forgets the closure of a refuge that it takes away.
     invariant every closure: Closure {
       is_gone = any each in @junctions[..at] {
