@@ -121,6 +121,11 @@ static void installed_signs_are_kept_where_they_tie() {
   EXPECT(follows(plan.signpost(3).sign, 34));
 }
 
+template <class Number>
+constexpr bool is_taken_as_a_time = requires(Number n) { tunnel(7, 1, 2, n, n); };
+
+static void a_fraction_does_not_compile() { EXPECT(!is_taken_as_a_time<decltype(140.9)>); }
+
 int main() {
   an_empty_mine_has_no_signs();
   signs_point_to_the_nearest_refuge();
@@ -130,4 +135,5 @@ int main() {
   a_review_shows_where_one_blockage_would_trap_a_crew();
   threads_can_make_trials_of_one_plan_at_once();
   installed_signs_are_kept_where_they_tie();
+  a_fraction_does_not_compile();
 }
