@@ -121,10 +121,48 @@ static void installed_signs_are_kept_where_they_tie() {
   EXPECT(follows(plan.signpost(3).sign, 34));
 }
 
+// How many of the ways to give a time or a headcount compile with this type.
 template <class Number>
-constexpr bool is_taken_as_a_time = requires(Number n) { tunnel(7, 1, 2, n, n); };
+constexpr int ways_to_give = requires(Number n) { tunnel(7, 1, 2, n, 1); } +
+                             requires(Number n) { tunnel(7, 1, 2, 1, n); } +
+                             requires(Number n) { junction(1, {.refuge_capacity = n}); } +
+                             requires(Number n) { junction(1, {.crew = n}); } +
+                             requires(Number n, Contents made) { made.refuge_capacity = n; } +
+                             requires(Number n, Contents made) { made.crew = n; };
 
-static void a_fraction_does_not_compile() { EXPECT(!is_taken_as_a_time<decltype(140.9)>); }
+template <class Number>
+static void expect_never_taken() {
+  EXPECT(ways_to_give<Number> == 0 && ways_to_give<std::optional<Number>> == 0);
+}
+
+template <class Number>
+static void expect_taken_exactly(Number n) {
+  EXPECT(ways_to_give<Number> == 6 && ways_to_give<std::optional<Number>> == 6);
+  auto is_n = [&](refuge_IntOrNone given) { return given.is_some && Number(given.value) == n; };
+  Tunnel way = tunnel(7, 1, 2, n, std::optional(n));
+  EXPECT(is_n(way.forward_seconds) && is_n(way.back_seconds));
+  Junction place = junction(1, {.refuge_capacity = std::optional(n), .crew = n});
+  EXPECT(is_n(place.refuge_capacity) && is_n(place.crew));
+  way = tunnel(7, 1, 2, std::optional<Number>(), {});
+  EXPECT(!way.forward_seconds.is_some && !way.back_seconds.is_some);
+}
+
+static void a_number_is_taken_exactly_or_does_not_compile() {
+  expect_taken_exactly(short(140));
+  expect_taken_exactly(-1);
+  expect_taken_exactly(140u);
+  expect_taken_exactly(std::size_t(140));
+  expect_taken_exactly(INT64_MAX);
+  expect_taken_exactly(refuge_max_seconds);
+
+  struct Seconds {
+    operator double() const { return 140.9; }
+  };
+  expect_never_taken<float>();
+  expect_never_taken<double>();
+  expect_never_taken<long double>();
+  expect_never_taken<Seconds>();
+}
 
 int main() {
   an_empty_mine_has_no_signs();
@@ -135,5 +173,5 @@ int main() {
   a_review_shows_where_one_blockage_would_trap_a_crew();
   threads_can_make_trials_of_one_plan_at_once();
   installed_signs_are_kept_where_they_tie();
-  a_fraction_does_not_compile();
+  a_number_is_taken_exactly_or_does_not_compile();
 }
