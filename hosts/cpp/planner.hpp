@@ -2,6 +2,7 @@
 // library's memory for you, and throws Refused when a call is refused.
 #pragma once
 
+#include <concepts>
 #include <cstdint>
 #include <optional>
 #include <span>
@@ -31,6 +32,10 @@ using SingleExit = refuge_SingleExit;
 using Tunnel = refuge_Tunnel;
 
 namespace detail {
+
+// Only a whole number has a remainder.
+template <class Number>
+concept Whole = std::convertible_to<Number, std::int64_t> && requires(Number n) { n % 2; };
 
 inline refuge_IntOrNone to_c(std::optional<std::int64_t> number) {
   return {number.has_value(), number.value_or(0)};
@@ -69,9 +74,19 @@ struct Refused : std::runtime_error {
   explicit Refused(refuge_Problem why) : std::runtime_error(detail::message(why)), problem(why) {}
 };
 
+// A time or a headcount. A plain std::optional would take 140.9 as 140, without even a warning.
+struct WholeOrNone : std::optional<std::int64_t> {
+  WholeOrNone() = default;
+  WholeOrNone(std::nullopt_t) {}
+  template <detail::Whole Number>
+  WholeOrNone(Number number) : optional(number) {}
+  template <detail::Whole Number>
+  WholeOrNone(std::optional<Number> number) : optional(number) {}
+};
+
 struct Contents {
-  std::optional<std::int64_t> refuge_capacity{};
-  std::optional<std::int64_t> crew{};
+  WholeOrNone refuge_capacity{};
+  WholeOrNone crew{};
 };
 
 inline Junction junction(JunctionId id, Contents contents = {}) {
@@ -81,9 +96,8 @@ inline Junction junction(JunctionId id, Contents contents = {}) {
 }
 
 // Pass std::nullopt for a direction that can't be walked.
-inline Tunnel tunnel(TunnelId id, JunctionId from, JunctionId to,
-                     std::optional<std::int64_t> forward_seconds,
-                     std::optional<std::int64_t> back_seconds) {
+inline Tunnel tunnel(TunnelId id, JunctionId from, JunctionId to, WholeOrNone forward_seconds,
+                     WholeOrNone back_seconds) {
   return {.id = id,
           .from = from,
           .to = to,
