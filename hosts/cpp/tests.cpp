@@ -121,6 +121,13 @@ static void installed_signs_are_kept_where_they_tie() {
   EXPECT(follows(plan.signpost(3).sign, 34));
 }
 
+static void a_damaged_sign_is_refused() {
+  Plan plan;
+  load(plan);
+  EXPECT(refusal([&] { plan.adopt_signs({{.junction = 3, .sign = {.kind = 3, .follow = 23}}}); }) ==
+         "junction 3's sign is of no known kind");
+}
+
 // How many of the ways to give a time or a headcount compile with this type.
 template <class Number>
 constexpr int ways_to_give = requires(Number n) { tunnel(7, 1, 2, n, 1); } +
@@ -173,5 +180,6 @@ int main() {
   a_review_shows_where_one_blockage_would_trap_a_crew();
   threads_can_make_trials_of_one_plan_at_once();
   installed_signs_are_kept_where_they_tie();
+  a_damaged_sign_is_refused();
   a_number_is_taken_exactly_or_does_not_compile();
 }
