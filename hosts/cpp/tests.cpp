@@ -128,6 +128,34 @@ static void a_damaged_sign_is_refused() {
          "junction 3's sign is of no known kind");
 }
 
+// A kind is the only part of an argument that C++ can give a value which Stet has no room for.
+static void only_unknown_kinds_are_refused_and_nothing_changes() {
+  for (int number = 0; number <= UINT8_MAX; number++) {
+    auto kind = std::uint8_t(number);
+    Plan plan;
+    load(plan);
+    plan.apply({.tunnels = {tunnel(1, 3, 4, 120, 120)}});
+
+    // Id 1 is both a tunnel and a refuge. The first of each list would turn junction 3's sign.
+    Closure closure{.kind = kind, .tunnel = 1};
+    Change closing{.close = {the_tunnel(23), closure}};
+    Change reopening{.close = {the_tunnel(23)}, .reopen = {closure}};
+    std::vector<InstalledSign> signs{{3, {.kind = refuge_Sign_follow, .follow = 1}},
+                                     {5, {.kind = kind, .follow = 35}}};
+
+    std::string expected = kind <= refuge_Sign_follow ? "it wasn't refused"
+                                                      : "junction 5's sign is of no known kind";
+    EXPECT(refusal([&] { plan.adopt_signs(signs); }) == expected);
+    expected = kind <= refuge_Closure_refuge ? "it wasn't refused"
+                                             : "a closure is of neither a tunnel nor a refuge";
+    for (const Change &change : {closing, reopening}) {
+      EXPECT(refusal([&] { plan.trial(change); }) == expected);
+      EXPECT(refusal([&] { plan.apply(change); }) == expected);
+    }
+    if (kind > refuge_Sign_follow) EXPECT(follows(plan.signpost(3).sign, 23));
+  }
+}
+
 // How many of the ways to give a time or a headcount compile with this type.
 template <class Number>
 constexpr int ways_to_give = requires(Number n) { tunnel(7, 1, 2, n, 1); } +
@@ -181,5 +209,6 @@ int main() {
   threads_can_make_trials_of_one_plan_at_once();
   installed_signs_are_kept_where_they_tie();
   a_damaged_sign_is_refused();
+  only_unknown_kinds_are_refused_and_nothing_changes();
   a_number_is_taken_exactly_or_does_not_compile();
 }
