@@ -45,7 +45,7 @@ int main() {
 | `review()` | Places that are cut off, overfilled refuges, work areas with one way out, and each tunnel or junction whose blockage would cut something off. |
 | `adopt_signs(installed)` | After a load, keeps the installed signs that are as quick as any, and returns those that must change. |
 
-Walking times are whole seconds from 1 to 2,147,483,647, and a direction with no time can't be walked. Crews and capacities are from 0 to the same limit. A floating-point time or headcount doesn't compile, so round it first. A bad number or id throws `Refused`, which says why. Running out of memory, or a failed internal check, aborts the process.
+Walking times are whole seconds from 1 to 2,147,483,647, and a direction with no time can't be walked. Crews and capacities are from 0 to the same limit. A floating-point time or headcount doesn't compile, so round it first. A bad number, id or `kind` throws `Refused`, which says why. Running out of memory, or a failed internal check, aborts the process.
 
 On a grid of 100,000 junctions, a load takes about 0.25 s, a typical edit 10 µs, and a review or a trial 0.1 s. An edit takes longer the more routes it changes, about 20 ms for 50,000.
 

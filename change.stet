@@ -33,6 +33,10 @@ pub type Problem =
   | bad_time(TunnelId)
   // A crew or a capacity isn't from 0 to max_people.
   | bad_headcount(JunctionId)
+  // A sign's or a closure's `kind` is none of those that it can be. No such value can get into the
+  // library, so it's planner.hpp that refuses these two.
+  | bad_sign(JunctionId)
+  | bad_closure
 
 Problem is Shown {
   fn text(self) -> Text {
@@ -45,6 +49,8 @@ Problem is Shown {
       :conflicting_tunnel(id) => "tunnel {Int(id)} is given more than once"
       :bad_time(id) => "tunnel {Int(id)}'s walking times must be from 1 to {max_seconds} seconds"
       :bad_headcount(id) => "junction {Int(id)}'s crew and capacity must be from 0 to {max_people}"
+      :bad_sign(id) => "junction {Int(id)}'s sign is of no known kind"
+      :bad_closure => "a closure is of neither a tunnel nor a refuge"
     }
   }
 }

@@ -74,6 +74,29 @@ struct Refused : std::runtime_error {
   explicit Refused(refuge_Problem why) : std::runtime_error(detail::message(why)), problem(why) {}
 };
 
+namespace detail {
+
+// The library would abort the process if it were given a kind that it doesn't have.
+inline void check_kinds(const std::vector<Closure> &closures) {
+  for (const Closure &closure : closures) {
+    if (closure.kind > refuge_Closure_refuge) {
+      refuge_Problem problem{};
+      problem.kind = refuge_Problem_bad_closure;
+      throw Refused(problem);
+    }
+  }
+}
+
+inline void check_kinds(const std::vector<InstalledSign> &installed) {
+  for (const InstalledSign &each : installed) {
+    if (each.sign.kind > refuge_Sign_follow) {
+      throw Refused({.kind = refuge_Problem_bad_sign, .bad_sign = each.junction});
+    }
+  }
+}
+
+}  // namespace detail
+
 // A time or a headcount. A plain std::optional would take 140.9 as 140, without even a warning.
 struct WholeOrNone : std::optional<std::int64_t> {
   WholeOrNone() = default;
@@ -116,8 +139,10 @@ struct Change {
   std::vector<Closure> close{};
   std::vector<Closure> reopen{};
 
-  // The result borrows these vectors.
+  // The result borrows these vectors. It throws Refused if a closure's kind is unknown.
   refuge_Change view() const {
+    detail::check_kinds(close);
+    detail::check_kinds(reopen);
     return {.junctions = {junctions.data(), junctions.size()},
             .tunnels = {tunnels.data(), tunnels.size()},
             .removed_junctions = {removed_junctions.data(), removed_junctions.size()},
@@ -181,6 +206,7 @@ class Plan {
   }
 
   std::vector<SignChange> adopt_signs(const std::vector<InstalledSign> &installed) {
+    detail::check_kinds(installed);
     auto result = refuge_Plan_adopt_signs(&plan_, {installed.data(), installed.size()});
     if (result.kind == refuge_SignChangeListOrProblem_failed) throw Refused(result.failed);
     return detail::take_list<refuge_drop_SignChangeList>(result.ok);
