@@ -122,6 +122,26 @@ static void expect_local_edits(const Drawing &drawing) {
   EXPECT(typical < fresh / 1000);
 }
 
+// Expects that an edit takes little longer when one of its lists says the same thing `times` times.
+template <class Item>
+static void expect_cheap_repeats(const Plan &plan, Change change, std::vector<Item> Change::*list,
+                                 int times) {
+  double once = best_milliseconds([&] { plan.trial(change); });
+  Item first = (change.*list).at(0);
+  (change.*list).insert((change.*list).end(), times, first);
+  EXPECT(best_milliseconds([&] { plan.trial(change); }) < once * 10);
+}
+
+// A tool that removes a district may list both ends of each of its tunnels.
+static void expect_cheap_repeats(const Drawing &hub) {
+  Plan plan;
+  plan.apply({.junctions = hub.junctions, .tunnels = hub.tunnels});
+  Change removal{.removed_junctions = {1}};
+  for (const Tunnel &each : hub.tunnels) removal.removed_tunnels.push_back(each.id);
+  int times = hub.tunnels.size();
+  expect_cheap_repeats(plan, removal, &Change::removed_junctions, times);
+}
+
 static void exercise(const char *name, Drawing drawing) {
   Plan plan;
   double load = milliseconds(
@@ -169,5 +189,7 @@ int main(int argc, char **argv) {
   exercise("decline", draw(size, size, [](int id) { return std::vector{id - 1}; }));
 
   // Every tunnel meets at junction 1.
-  exercise("hub", draw(size, size, [](int id) { return std::vector{id == 1 ? 0 : 1}; }));
+  auto to_hub = [](int id) { return std::vector{id == 1 ? 0 : 1}; };
+  exercise("hub", draw(size, size, to_hub));
+  expect_cheap_repeats(draw(10'000, 10'000, to_hub));
 }
