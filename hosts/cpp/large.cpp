@@ -132,13 +132,21 @@ static void expect_cheap_repeats(const Plan &plan, Change change, std::vector<It
   EXPECT(best_milliseconds([&] { plan.trial(change); }) < once * 10);
 }
 
-// A tool that removes a district may list both ends of each of its tunnels.
+// Tries each list that may have repeats, at the junction where one could cost the most. A tool that
+// removes a district may well list both ends of each of its tunnels.
 static void expect_cheap_repeats(const Drawing &hub) {
   Plan plan;
   plan.apply({.junctions = hub.junctions, .tunnels = hub.tunnels});
+  plan.apply({.junctions = {junction(1, {.refuge_capacity = 20})}});
+  int times = hub.tunnels.size();
+  for (Closure closure : {the_tunnel(0), the_refuge(1)}) {
+    expect_cheap_repeats(plan, {.close = {closure}}, &Change::close, times);
+    expect_cheap_repeats(plan, {.reopen = {closure}}, &Change::reopen, times);
+  }
+
   Change removal{.removed_junctions = {1}};
   for (const Tunnel &each : hub.tunnels) removal.removed_tunnels.push_back(each.id);
-  int times = hub.tunnels.size();
+  expect_cheap_repeats(plan, removal, &Change::removed_tunnels, times);
   expect_cheap_repeats(plan, removal, &Change::removed_junctions, times);
 }
 
