@@ -354,7 +354,8 @@ fn Change.check(self, mine: Mine) fails Problem {
     @will_have(mine, tunnel.from) and @will_have(mine, tunnel.to)
   }
 
-  for id in @removed_junctions {
+  // A junction may be named many times, and its tunnels are only looked over once.
+  for id in Set.of(@removed_junctions) {
     if not mine.tunnels_at(id).all(tunnel => redrawn.tunnels.has(tunnel)) {
       fail :junction_in_use(id)
     }
