@@ -72,6 +72,7 @@ These hold after any series of calls, for each call that returns.
 - A refuge is listed as overfilled exactly when the signs send more people to it than it holds, with the true capacity, total and work areas. The total of stranded people is exact too.
 - If one blockage would trap a crew that now has a route, its work area is listed as having one way out. So no closure of one tunnel cuts off a crew without a review having warned of it.
 - Every blockage that would cut off a junction is listed as a choke point.
+- Each of a review's lists is in order, and has nothing twice. The junctions listed as cut off are just those that are, and a work area with one way out is given its true crew.
 - A trial is refused exactly when the edit would be. Its sign changes, signposts and review keep the rules above, for the mine as the edit would leave it.
 
 The proofs about blockages show that no danger is missed. That there are no false alarms is only tested. They also rely on the claims of `Graph.from_edges`, in Stet's graph package.
@@ -79,7 +80,6 @@ The proofs about blockages show that no danger is missed. That there are no fals
 ## What's only tested
 These are compared with a slow, plain model over random mines and edits:
 - That each single way out and choke point is a real one, which blockage a crew comes to first, and how many junctions and people are behind a choke point. The model finds these by trying every blockage. The search behind them is also compared with the graph package's.
-- The order of a review's lists, apart from the overfilled refuges, whose order is proved.
 - That every call finishes without failing an internal check. That's only proved of `walk`. Indexes and sums that aren't proved safe are checked at run time, and a failure aborts the process.
 
 Other tests cover the reason that's given for a refusal, and that a trial gives the very same answers as the real edit.

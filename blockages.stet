@@ -76,6 +76,25 @@ pub spec fn lists_choke_points(mine: Mine, routes: Routes, found: [ChokePoint]) 
   }
 }
 
+// Each is a different work area, with its true crew and something that can be blocked.
+pub spec fn names_work_areas_in_order(mine: Mine, found: [SingleExit]) -> Bool {
+  every each in found {
+    mine.junctions.get(each.work_area)?.crew == each.crew and can_block(mine, each.nearest)
+  } and every at in 1..found.size { found[at - 1].work_area < found[at].work_area }
+}
+
+// Each is a different thing that can be blocked, with the tunnels first.
+pub spec fn names_blockages_in_order(mine: Mine, found: [ChokePoint]) -> Bool {
+  every each in found { can_block(mine, each.blockage) } and every at in 1..found.size {
+    match (found[at - 1].blockage, found[at].blockage) {
+      (:tunnel(a), :tunnel(b)) => a < b
+      (:junction(a), :junction(b)) => a < b
+      (:tunnel(_), :junction(_)) => true
+      (:junction(_), :tunnel(_)) => false
+    }
+  }
+}
+
 // Which places depend on which. Node 0 is the root, and the junctions and then the tunnels follow
 // in the order that the mine keeps them.
 pub type Dependencies {
@@ -155,10 +174,7 @@ fn Dependencies.blockage_at(self, node: Int) -> Blockage? {
 // Returns the work areas that have only one way out, in order of id.
 pub fn Dependencies.single_exits(self) -> List<SingleExit> {
   proved require @is_sound()
-  claim every each in result {
-    @mine.junctions.get(each.work_area)?.crew == each.crew and can_block(@mine, each.nearest)
-  }
-
+  claim names_work_areas_in_order(@mine, result)
   claim every routes: Routes {
     if routes.fit(@mine) { lists_trapped_crews(@mine, routes, result) }
   }
@@ -167,6 +183,11 @@ pub fn Dependencies.single_exits(self) -> List<SingleExit> {
   for id, junction in @mine.junctions {
     invariant every each in found {
       @mine.junctions.get(each.work_area)?.crew == each.crew and can_block(@mine, each.nearest)
+    }
+
+    invariant every each in found { not _rest.has(each.work_area) }
+    invariant every a in 0..found.size {
+      every b in 0..a { found[a].work_area != found[b].work_area }
     }
 
     crew = junction.crew else continue
@@ -190,6 +211,7 @@ data Tally { junctions: Int = 0, people: Int = 0 }
 // Returns every choke point: first the tunnels and then the junctions, each in order of id.
 pub fn Dependencies.choke_points(self) -> List<ChokePoint> {
   proved require @is_sound()
+  claim names_blockages_in_order(@mine, result)
   claim every routes: Routes {
     if routes.fit(@mine) { lists_choke_points(@mine, routes, result) }
   }
@@ -203,6 +225,15 @@ pub fn Dependencies.choke_points(self) -> List<ChokePoint> {
     // Any junction at or behind a node that's done has been counted at its parent.
     invariant every done in rank..behind.size { @passes_up(behind, done) }
     invariant every done in rank..behind.size { @is_listed(behind, found, done) }
+
+    // Each has been listed once, at its own rank.
+    invariant every each in found {
+      can_block(@mine, each.blockage) and @is_ranked_from(each.blockage, rank)
+    }
+
+    invariant every a in 0..found.size {
+      every b in 0..a { found[a].blockage != found[b].blockage }
+    }
 
     (node, dominator) = (@tree.nodes[rank], @tree.parents[rank])
     var tally = copy behind[rank]

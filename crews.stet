@@ -1,6 +1,6 @@
 // Works out where the planned crews end up if they follow the signs.
 
-import ./mine { Junction, JunctionId, Mine }
+import ./mine { Junction, JunctionId, Mine, are_in_order }
 import ./routes { Routes, walk_ends_at_refuge }
 
 // A refuge that the signs send more people to than it holds.
@@ -43,6 +43,7 @@ pub spec fn are_overfilled(mine: Mine, routes: Routes, overfills: [Overfill]) ->
     }
   }
     and every each in overfills { each.people > each.capacity and each.is_true(mine, routes) }
+    and every each in overfills { are_in_order(each.work_areas) }
     and every at in 1..overfills.size { overfills[at - 1].refuge < overfills[at].refuge }
 }
 
@@ -66,6 +67,7 @@ pub fn overfilled(mine: Mine, routes: Routes) -> List<Overfill> {
       each.people > each.capacity and each.is_true(mine, routes) and not _rest.has(each.refuge)
     }
 
+    invariant every each in overfills { are_in_order(each.work_areas) }
     invariant every refuge, each in loads {
       _rest.has(refuge)
         or each.people <= each.capacity
@@ -84,10 +86,17 @@ pub fn overfilled(mine: Mine, routes: Routes) -> List<Overfill> {
   overfills
 }
 
+spec fn Overfill.names_each_area_once(self) -> Bool {
+  every a in 0..@work_areas.size {
+    every b in 0..a { @work_areas[a] != @work_areas[b] }
+  }
+}
+
 // Returns the load on each refuge that any crew walks to, whether or not it's overfilled.
 fn tally_loads(mine: Mine, routes: Routes) -> Map<JunctionId, Overfill> {
   proved require routes.fit(mine)
   claim every refuge, load in result { load.refuge == refuge and load.is_true(mine, routes) }
+  claim every _, load in result { load.names_each_area_once() }
   claim every refuge: JunctionId {
     result.has(refuge) or arrivals(mine, routes, mine.junctions.entry_list(), refuge) == 0
   }
@@ -104,6 +113,7 @@ fn tally_loads(mine: Mine, routes: Routes) -> Map<JunctionId, Overfill> {
       load.refuge == refuge and mine.junctions.get(refuge)?.refuge_capacity == load.capacity
     }
 
+    invariant every _, load in loads { load.names_each_area_once() }
     invariant every refuge: JunctionId {
       every area: JunctionId {
         (loads.get(refuge) is some(load) and load.work_areas.has(area))

@@ -4,6 +4,11 @@
 pub type JunctionId = distinct Int
 pub type TunnelId = distinct Int
 
+// The ids ascend, so none is there twice.
+pub spec fn are_in_order(ids: [JunctionId]) -> Bool {
+  every at in 1..ids.size { ids[at - 1] < ids[at] }
+}
+
 // The longest walking time of one tunnel. With this limit, no route's total can overflow.
 export const max_seconds = 2_147_483_647
 

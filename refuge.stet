@@ -3,7 +3,7 @@
 import ./blockages { ChokePoint, Dependencies, SingleExit }
 import ./change { Change, Problem }
 import ./crews { Overfill }
-import ./mine { JunctionId, Mine, TunnelId }
+import ./mine { JunctionId, Mine, TunnelId, are_in_order }
 import ./routes { Routes, Sign, Visited, Walk }
 
 // A mine, with the quickest route from each of its junctions.
@@ -386,10 +386,13 @@ spec fn Plan.is_reviewed_by(self, review: Review) -> Bool {
     review.cut_off.has(junction)
       == (@mine.junctions.has(junction) and @routes.seconds(junction) is none)
   }
+    and are_in_order(review.cut_off)
     and review.stranded_people == crews.people_cut_off(@mine, @routes)
     and crews.are_overfilled(@mine, @routes, review.overfilled)
     and blockages.lists_trapped_crews(@mine, @routes, review.single_exits)
+    and blockages.names_work_areas_in_order(@mine, review.single_exits)
     and blockages.lists_choke_points(@mine, @routes, review.choke_points)
+    and blockages.names_blockages_in_order(@mine, review.choke_points)
 }
 
 // Tries closures, or any other edit, on a copy of the plan.

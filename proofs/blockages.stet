@@ -176,6 +176,10 @@ spec fn Dependencies.is_listed(self, behind: [Tally], found: [ChokePoint], rank:
     or any each in found { node_of(@mine, each.blockage) == node }
 }
 
+spec fn Dependencies.is_ranked_from(self, blockage: Blockage, lowest: Int) -> Bool {
+  @tree.ranks.get(node_of(@mine, blockage)) is some(some(rank)) and rank >= lowest
+}
+
 // A junction inside a cut is counted at each node up the tree, as far as the one that's blocked.
 proof fn blocked_node_is_blocking(places: Dependencies, behind: [Tally], cut: Cut, rank: Int) {
   require places.is_sound(), cut.is_sealed(places.edges), places.tree.is_inside(cut, rank)
