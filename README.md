@@ -71,11 +71,11 @@ These hold after any series of calls, for each call that returns.
 **Reviews and trials**
 - A refuge is listed as overfilled exactly when the signs send more people to it than it holds, with the true capacity, total and work areas. The total of stranded people is exact too.
 - If one blockage would trap a crew that now has a route, its work area is listed as having one way out. So no closure of one tunnel cuts off a crew without a review having warned of it.
-- Every blockage that would cut off a junction is listed as a choke point.
+- Every blockage that would cut off a junction is listed as a choke point. Its count of people is at least as large as any one crew that it would trap.
 - Each of a review's lists is in order, and has nothing twice. The junctions listed as cut off are just those that are, and a work area with one way out is given its true crew.
 - A trial is refused exactly when the edit would be. Its sign changes, signposts and review keep the rules above, for the mine as the edit would leave it.
 
-The proofs about blockages show that no danger is missed. That there are no false alarms is only tested. They also rely on the claims of `Graph.from_edges`, in Stet's graph package.
+The proofs about blockages show that no choke point or single way out is missed. That there are no false alarms, and that a choke point's counts are the full totals, is only tested. The proofs also rely on the claims of `Graph.from_edges`, in Stet's graph package.
 
 ## What's only tested
 These are compared with a slow, plain model over random mines and edits:

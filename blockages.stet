@@ -63,13 +63,21 @@ pub spec fn lists_trapped_crews(mine: Mine, routes: Routes, found: [SingleExit])
   }
 }
 
+// The blockage is among these, and its counts are enough to take in that junction and its crew.
+pub spec fn warns_of(mine: Mine, found: [ChokePoint], blockage: Blockage, id: JunctionId) -> Bool {
+  crew = mine.junctions.get(id)?.crew else 0
+  any each in found {
+    each.blockage == blockage and each.junctions >= 1 and each.people >= crew
+  }
+}
+
 // Every blockage that would cut off a junction which has a route is among these.
 pub spec fn lists_choke_points(mine: Mine, routes: Routes, found: [ChokePoint]) -> Bool {
   every blockage: Blockage {
     every section: List<JunctionId> {
       every id in section {
         if is_only_way_out(mine, blockage, section) and routes.seconds(id) is not none {
-          any each in found { each.blockage == blockage }
+          warns_of(mine, found, blockage, id)
         }
       }
     }
@@ -221,9 +229,11 @@ pub fn Dependencies.choke_points(self) -> List<ChokePoint> {
   // All that a node dominates have higher ranks, so its tally is complete when its turn comes.
   for rank in reverse 1..@tree.nodes.size {
     invariant behind.size == @tree.nodes.size and every tally in behind { tally.junctions >= 0 }
+    invariant every tally in behind { tally.people >= 0 }
 
-    // Any junction at or behind a node that's done has been counted at its parent.
+    // Any junction or crew at or behind a node that's done has been counted at its parent.
     invariant every done in rank..behind.size { @passes_up(behind, done) }
+    invariant every done in rank..behind.size { @passes_people_up(behind, done) }
     invariant every done in rank..behind.size { @is_listed(behind, found, done) }
 
     // Each has been listed once, at its own rank.
@@ -263,7 +273,7 @@ pub fn Dependencies.choke_points(self) -> List<ChokePoint> {
           if routes.fit(@mine)
               and is_only_way_out(@mine, blockage, section)
               and routes.seconds(id) is not none {
-            any each in found { each.blockage == blockage }
+            warns_of(@mine, found, blockage, id)
           }
         }
       }

@@ -167,13 +167,27 @@ spec fn Dependencies.passes_up(self, behind: [Tally], rank: Int) -> Bool {
     or (@tree.parents.get(rank) is some(parent) and is_blocking(behind, parent))
 }
 
+spec fn people_behind(behind: [Tally], rank: Int) -> Int { behind.get(rank)?.people else 0 }
+
+spec fn Dependencies.crew_at(self, rank: Int) -> Int {
+  node = @tree.nodes.get(rank) else return 0
+  if is_junction_node(@mine, node) { @mine.junctions.value_at(node - 1).crew else 0 } else { 0 }
+}
+
+spec fn Dependencies.passes_people_up(self, behind: [Tally], rank: Int) -> Bool {
+  @tree.parents.get(rank) is some(parent)
+    and people_behind(behind, parent) >= people_behind(behind, rank) + @crew_at(rank)
+}
+
 spec fn Dependencies.is_listed(self, behind: [Tally], found: [ChokePoint], rank: Int) -> Bool {
   node = @tree.nodes.get(rank) else return true
   is_refuge =
     is_junction_node(@mine, node) and @mine.is_open_refuge(@mine.junctions.key_at(node - 1))
-  is_refuge
-    or not is_blocking(behind, rank)
-    or any each in found { node_of(@mine, each.blockage) == node }
+  is_refuge or not is_blocking(behind, rank) or any each in found {
+    node_of(@mine, each.blockage) == node
+      and each.junctions >= 1
+      and each.people == people_behind(behind, rank)
+  }
 }
 
 spec fn Dependencies.is_ranked_from(self, blockage: Blockage, lowest: Int) -> Bool {
@@ -184,10 +198,12 @@ spec fn Dependencies.is_ranked_from(self, blockage: Blockage, lowest: Int) -> Bo
 proof fn blocked_node_is_blocking(places: Dependencies, behind: [Tally], cut: Cut, rank: Int) {
   require places.is_sound(), cut.is_sealed(places.edges), places.tree.is_inside(cut, rank)
   require every each in 1..places.tree.nodes.size { places.passes_up(behind, each) }
+  require every each in 1..places.tree.nodes.size { places.passes_people_up(behind, each) }
   require places.has_junction(behind, rank), places.tree.nodes[rank] != cut.blocked
   claim places.tree.has(cut.blocked)
     and places.tree.ranks[cut.blocked] is some(top)
     and is_blocking(behind, top)
+    and people_behind(behind, top) >= people_behind(behind, rank) + places.crew_at(rank)
   decreases rank
 
   parent = places.tree.parents[rank]
@@ -213,7 +229,10 @@ proof fn choke_point_is_listed(
     places.passes_up(behind, rank) and places.is_listed(behind, found, rank)
   }
 
-  claim any each in found { each.blockage == blockage }
+  require every rank in 1..places.tree.nodes.size { places.passes_people_up(behind, rank) }
+  require every tally in behind { tally.people >= 0 }
+
+  claim warns_of(places.mine, found, blockage, id)
 
   route_is_in_tree(places.mine, routes, places.edges, places.tree, id)
   cut_is_sealed(places.mine, places.edges, blockage, section)
