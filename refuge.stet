@@ -78,6 +78,12 @@ export fn Plan.apply(edit self, change: Change) -> List<SignChange> fails Proble
   claim if succeeds { @differs_by(old self, result) }
   claim if succeeds { @has_signs_after(old self) }
 
+  // There's one repair, and it starts from just the junctions that the edit touches.
+  claim Routes.repair.calls.size <= 1
+  claim before Routes.repair(_, _, starts) {
+    every junction in starts { change.touches(old @mine, junction) }
+  }
+
   var added = Set<JunctionId>()
   for at, junction in change.junctions {
     invariant every id in added { not @mine.junctions.has(id) and change.draws_junction(id) }
