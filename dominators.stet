@@ -123,6 +123,8 @@ fn search(forward: Graph, edges: ProofOnly<List<(Int, Int)>>) -> Tree {
       }
     }
 
+    decreases (tree.ranks.count(found => found is none), stack.size)
+
     if tree.ranks[node] is not none { continue }
     rank = u32(tree.nodes.size)
     tree.ranks[node] = rank
@@ -186,7 +188,7 @@ fn Tree.nearest_dominators(self, backward: Graph, edges: ProofOnly<List<(Int, In
 
     invariant every each, next in next_waiting {
       if next is some(other) {
-        rank <= each and rank <= other < size and forest.semis[other] == forest.semis[each]
+        rank <= each < other < size and forest.semis[other] == forest.semis[each]
       }
     }
 
@@ -199,6 +201,7 @@ fn Tree.nearest_dominators(self, backward: Graph, edges: ProofOnly<List<(Int, In
 
       invariant every each in 1..=rank { proxies[each] == each }
       invariant if waiting is some(each) { rank < each < size and forest.semis[each] == rank }
+      decreases if waiting is some(each) { size - each } else { 0 }
 
       proxies[below] = forest.lowest_above(below, rank, proof_only(self), edges)
       waiting = next_waiting[below]

@@ -46,6 +46,7 @@ export fn Plan.new() -> Plan {
 // Makes an edit, repairs the routes, and returns the signs that have to change, in order of their
 // junctions' ids. An edit that's refused changes nothing.
 export fn Plan.apply(edit self, change: Change) -> List<SignChange> fails Problem {
+  claim terminates
   claim succeeds == change.is_valid(old @mine)
   claim if fails { identical(self, old self) }
   claim if succeeds { change.is_recorded(old @mine, @mine) }
@@ -202,6 +203,7 @@ fn Plan.sign_changes(self, visited: Visited, added: Set<JunctionId>) -> List<Sig
 // that points along a quickest route, and returns the others, in order of their junctions' ids.
 export fn Plan.adopt_signs(edit self, installed: [InstalledSign]) -> List<SignChange>
     fails Problem {
+  claim terminates
   claim succeeds == (old self).can_adopt(installed)
   claim if fails { identical(self, old self) }
   claim identical(@mine, old @mine)
@@ -291,6 +293,8 @@ spec fn Plan.corrects(self, installed: [InstalledSign], change: SignChange) -> B
 
 export fn Plan.signpost(self, junction: JunctionId) -> Signpost fails Problem {
   claim fails == not @mine.junctions.has(junction)
+  claim terminates
+  claim never panics
   claim if succeeds { result.junction == junction and @is_true(result) }
 
   // Nobody is told to stop where there's no chamber or a closed one, or to enter a closed tunnel.
@@ -312,6 +316,8 @@ export fn Plan.signpost(self, junction: JunctionId) -> Signpost fails Problem {
 
 // Returns every junction's signpost, in order of their ids.
 export fn Plan.signposts(self) -> List<Signpost> {
+  claim terminates
+  claim never panics
   claim result.size == @mine.junctions.size
   claim @is_signed_by(result)
 
@@ -375,6 +381,7 @@ export fn Plan.walk(self, junction: JunctionId) -> Walk? fails Problem {
 
 // Looks over the whole mine, so it takes longer than most edits do.
 export fn Plan.review(self) -> Review {
+  claim terminates
   claim @is_reviewed_by(result)
 
   dependencies = Dependencies.of(@mine)
@@ -403,6 +410,7 @@ spec fn Plan.is_reviewed_by(self, review: Review) -> Bool {
 
 // Tries closures, or any other edit, on a copy of the plan.
 export fn Plan.trial(self, change: Change) -> Trial fails Problem {
+  claim terminates
   claim succeeds == change.is_valid(@mine)
 
   // All three parts describe one plan, which is this one with the edit made.

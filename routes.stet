@@ -275,6 +275,8 @@ fn Routes.withdraw_broken(edit self, mine: Mine, edit visited: Visited) {
       @sign(each) is :cut_off or @sign(each) == (old self).sign(each)
     }
 
+    decreases (@by_junction.size, broken.size)
+
     @visit(junction, edit visited)
     if @by_junction.swap_remove(junction) is none { continue }
     tunnels = mine.tunnels_at(junction)
@@ -318,6 +320,19 @@ spec fn Routes.will_consider(
     or (mine.exit(junction, tunnel) is some(exit) and @is_queued(queue, exit.to))
 }
 
+spec fn Routes.total_seconds(self) -> Int {
+  claim result >= 0
+
+  @by_junction.values().sum(route => route.seconds)
+}
+
+// More junctions have a route than did earlier, or as many do and their walks are quicker in all.
+spec fn Routes.gains_on(self, earlier: Routes) -> Bool {
+  @by_junction.size > earlier.by_junction.size
+    or (@by_junction.size == earlier.by_junction.size
+      and @total_seconds() < earlier.total_seconds())
+}
+
 // Gives each visited junction the best route that it's offered, and passes every gain on.
 fn Routes.spread(edit self, mine: Mine, edit visited: Visited) {
   proved require every junction: JunctionId { @is_backed(mine, junction) }
@@ -355,10 +370,16 @@ fn Routes.spread(edit self, mine: Mine, edit visited: Visited) {
       every way: TunnelId { @will_consider(mine, queue, each, way) }
     }
 
+    // Each pass finds a new route or a quicker one, or else leaves the queue shorter.
+    decreases ((1 << 56) - @by_junction.size, @total_seconds(), queue.items().size)
+
     // A junction that improved again while it waited has been handled already.
     if @seconds(next.junction) != next.seconds { continue }
+    spec earlier = self
+    spec waiting = queue.items().size
     tunnels = mine.tunnels_at(next.junction)
     for tunnel in tunnels {
+      invariant @gains_on(earlier) or (identical(self, earlier) and queue.items().size == waiting)
       invariant every each: JunctionId { @is_backed(mine, each) and @knows_refuge(mine, each) }
       invariant every each: JunctionId {
         every way: TunnelId {
@@ -382,6 +403,7 @@ fn Routes.is_gain(self, junction: JunctionId, route: Route) -> Bool {
 }
 
 fn Routes.improve(edit self, junction: JunctionId, route: Route, edit queue: Heap<Improved>) {
+  claim if (old self).is_gain(junction, route) { @gains_on(old self) }
   claim @by_junction.get(junction) == route and @is_queued(queue, junction)
   claim every other: JunctionId {
     if other != junction {
