@@ -50,7 +50,7 @@ Walking times are whole seconds from 1 to 2,147,483,647, and a direction with no
 On a grid of 100,000 junctions, a load takes about 0.25 s, a typical edit 10 µs, and a review or a trial 0.1 s. An edit takes longer the more routes it changes, about 20 ms for 50,000.
 
 ## What's proved
-These hold after any series of calls, for each call that returns. No call of a plan loops forever, and `signpost`, `signposts` and `walk` never fail an internal check.
+These hold after any series of calls, for each call that returns. No call of a plan loops forever, and `signpost`, `signposts` and `walk` never fail an internal check. The only one that `apply` or `adopt_signs` could fail is that a walk's total time fits in 64 bits.
 
 **Edits**
 - An edit is accepted exactly when it's valid: its numbers are in range, it doesn't contradict itself or draw anything twice, it only removes, closes or reopens what exists, and it leaves every tunnel ending at drawn junctions.
@@ -80,7 +80,7 @@ The proofs about blockages show that no choke point or single way out is missed.
 ## What's only tested
 These are compared with a slow, plain model over random mines and edits:
 - That each single way out and choke point is a real one, which blockage a crew comes to first, and how many junctions and people are behind a choke point. The model finds these by trying every blockage. The search behind them is also compared with the graph package's.
-- That the other calls never fail an internal check. Indexes and sums that aren't proved safe are checked at run time, and a failure aborts the process.
+- That a review or a trial never fails an internal check. Indexes and sums that aren't proved safe are checked at run time, and a failure aborts the process. So would a review of a mine with more than about 250 million tunnels.
 
 Other tests cover the reason that's given for a refusal, and that a trial gives the very same answers as the real edit.
 

@@ -47,6 +47,7 @@ export fn Plan.new() -> Plan {
 // junctions' ids. An edit that's refused changes nothing.
 export fn Plan.apply(edit self, change: Change) -> List<SignChange> fails Problem {
   claim terminates
+  claim never panics except [Routes.seconds_by]  // Its sum needs over 2^32 junctions to overflow.
   claim succeeds == change.is_valid(old @mine)
   claim if fails { identical(self, old self) }
   claim if succeeds { change.is_recorded(old @mine, @mine) }
@@ -204,6 +205,7 @@ fn Plan.sign_changes(self, visited: Visited, added: Set<JunctionId>) -> List<Sig
 export fn Plan.adopt_signs(edit self, installed: [InstalledSign]) -> List<SignChange>
     fails Problem {
   claim terminates
+  claim never panics except [Routes.seconds_by]
   claim succeeds == (old self).can_adopt(installed)
   claim if fails { identical(self, old self) }
   claim identical(@mine, old @mine)
