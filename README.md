@@ -84,7 +84,7 @@ These are compared with a slow, plain model over random mines and edits:
 
 Other tests cover the reason that's given for a refusal, and that a trial gives the very same answers as the real edit.
 
-Nothing is proved of hosts/cpp/planner.hpp. test/hosts.sh runs the C++ tests and the demo, and checks mines of 100,000 junctions against a fresh calculation. It also fails if a typical edit of the large grid takes a thousandth of that calculation's time.
+Nothing is proved of hosts/cpp/planner.hpp. test/hosts.sh runs the C++ tests, which also look for leaks, and the demo, and checks mines of 100,000 junctions against a fresh calculation. It also fails if a typical edit of the large grid takes a thousandth of that calculation's time.
 
 ## The code
 | File | What it has |

@@ -5,11 +5,15 @@ set -eu
 stet build --lib c refuge.stet -o dist/c
 
 compile() {
-  c++ -std=c++20 -O2 -Wall -Wextra -Werror -iquote dist/c "hosts/cpp/$1.cpp" \
-    dist/c/librefuge.a -pthread -o "dist/$1"
+  name=$1
+  shift
+  c++ -std=c++20 -O2 -Wall -Wextra -Werror -iquote dist/c "hosts/cpp/$name.cpp" "$@" \
+    dist/c/librefuge.a -pthread -o "dist/$name"
 }
 
-compile tests
+# The tests give the library an allocator of their own, which needs refuge_rt.c.
+cc -O2 -c dist/c/refuge_rt.c -o dist/refuge_rt.o
+compile tests dist/refuge_rt.o
 dist/tests
 
 compile demo

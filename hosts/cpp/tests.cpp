@@ -1,4 +1,5 @@
 // Tests that each call and each kind of result gets across to C++. The rules are tested in Stet.
+#include <atomic>
 #include <thread>
 
 #include "expect.hpp"
@@ -199,7 +200,24 @@ static void a_number_is_taken_exactly_or_does_not_compile() {
   expect_never_taken<Seconds>();
 }
 
+// Counts the blocks of memory that the library has taken and not given back.
+static std::atomic<long> blocks_held;
+static const refuge_Allocator counting_allocator = {
+    .allocate = [](std::size_t size) { return blocks_held++, std::malloc(size); },
+    .allocate_zeros = [](std::size_t size) { return blocks_held++, std::calloc(size, 1); },
+    .resize = [](void *block, std::size_t size) { return std::realloc(block, size); },
+    .release = [](void *block) { blocks_held--, std::free(block); }};
+
+// This comes last, so that it covers every call that the other tests made.
+static void all_memory_is_given_back() {
+  EXPECT(blocks_held == 0);
+  Plan plan;
+  load(plan);
+  EXPECT(blocks_held > 0);
+}
+
 int main() {
+  refuge_use_allocator(&counting_allocator);
   an_empty_mine_has_no_signs();
   signs_point_to_the_nearest_refuge();
   edits_list_the_signs_to_change();
@@ -211,4 +229,5 @@ int main() {
   a_damaged_sign_is_refused();
   only_unknown_kinds_are_refused_and_nothing_changes();
   a_number_is_taken_exactly_or_does_not_compile();
+  all_memory_is_given_back();
 }
