@@ -4,6 +4,9 @@
 - **Is the loss of a refuge chamber "one blockage"?** Here it isn't. A blockage is one tunnel, or one junction between a place and its refuges. Otherwise every work area that has a single refuge in reach would be listed, however many ways lead to it. To see what losing a chamber does, make a trial closure of it.
 - **Should signs steer crews away from a full refuge?** They don't, since the spec says that signs lead to a nearest refuge. An overfilled refuge is reported for the officer to deal with, even if another is just as near.
 - **Which way should a sign point when two ways are equally quick?** It stays as it is if it can, so that only signs that *must* change are listed. Signs, and so the loads on refuges, can therefore depend on the order of earlier edits. Times never do. After loading a saved drawing, the tool should pass its installed signs to `adopt_signs`.
+- **Must a sign change when its tunnel is redrawn to lead somewhere else?** Here it needn't. A sign names a tunnel, so it isn't listed while that tunnel is still a quickest way, as suits one that's extended. If a redrawn tunnel can leave the junction in a new direction, the sign would be left pointing the old way. The alternative is to list a sign whenever its tunnel's far end moves. Until then, give such a tunnel a new id.
+- **Is a chamber that holds nobody an open refuge?** Here it is, so signs lead to it, and it's overfilled once anyone would walk there. The alternative is to refuse a capacity of 0, or treat it as closed. Until then, give no capacity where there's no chamber, and close one that's out of service.
+- **Should `adopt_signs` list a junction that has no installed sign?** It doesn't, so that a tool can pass a part of the mine at a time. After a load, a missing sign is therefore only found by comparing with `signposts`. The alternative is to take the list as complete, and return each junction that it leaves out as needing a sign.
 
 ## Rules that must always hold
 1. Following the signs takes me to a nearest open refuge. They never send me in a loop, through a closed tunnel, or the wrong way along a one-way tunnel.

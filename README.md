@@ -47,7 +47,7 @@ int main() {
 
 Walking times are whole seconds from 1 to 2,147,483,647, and a direction with no time can't be walked. Crews and capacities are from 0 to the same limit. A floating-point time or headcount doesn't compile, so round it first. A bad number, id or `kind` throws `Refused`, which says why. Running out of memory, or a failed internal check, aborts the process.
 
-On a grid of 100,000 junctions, a load takes about 0.25 s, a typical edit 10 µs, and a review or a trial 0.1 s. An edit takes longer the more routes it changes, about 20 ms for 50,000.
+On a grid of 100,000 junctions, a load takes about 0.25 s, a typical edit 10 µs, and a review or a trial 0.1 s. An edit takes longer the more routes it changes, about 20 ms for 50,000. It also looks at every tunnel of each junction that it visits, which takes about 10 ms where 100,000 meet.
 
 ## What's proved
 These hold after any series of calls, for each call that returns. No call of a plan loops forever, and `signpost`, `signposts` and `walk` never fail an internal check. The only one that `apply` or `adopt_signs` could fail is that a walk's total time fits in 64 bits.

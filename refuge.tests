@@ -101,6 +101,12 @@ test "a sign stays as it is when another way is only as quick" {
   expect plan.signpost(j(3)) == Signpost { junction: j(3), sign: :follow(t(23)), seconds: 130 }
 }
 
+test "a sign stays as it is when its tunnel is redrawn to lead elsewhere" {
+  var plan = two_refuges()
+  expect plan.apply(Change { tunnels: [tunnel(35, 4, 5, 30, 40)] }) == []
+  expect plan.walk(j(5)) == Walk { tunnels: [t(35)], refuge: j(4), seconds: 40 }
+}
+
 test "a sign that has to change takes the lowest id of the tunnels that tie" {
   var plan = two_refuges()
   _ = plan.apply(Change {
@@ -143,6 +149,13 @@ test "a crew that works at a refuge takes up room there" {
   var plan = two_refuges()
   _ = plan.apply(Change { junctions: [Junction { id: j(1), refuge_capacity: 10, crew: 2 }] })
   expect plan.review().overfilled.map(load => load.people) == [11]
+}
+
+test "signs lead to a chamber that holds nobody, which is then overfilled" {
+  var plan = two_refuges()
+  expect plan.apply(Change { junctions: [chamber(1, 0)] }) == []
+  expect plan.review().overfilled
+    == [Overfill { refuge: j(1), capacity: 0, people: 9, work_areas: [j(3), j(5)] }]
 }
 
 test "a trial closure shows who would be trapped, and closes nothing" {
