@@ -279,6 +279,7 @@ fn Change.set_tunnels(self, edit mine: Mine, edit affected: Set<JunctionId>) {
   }
 
   for at, tunnel in @tunnels {
+    // What has been drawn is there, and what was removed stays so.
     invariant every each in @tunnels[..at] { mine.tunnels.get(each.id) == each }
     invariant every id in @removed_tunnels { not mine.tunnels.has(id) }
     invariant every junction in affected {

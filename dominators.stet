@@ -180,6 +180,8 @@ fn Tree.nearest_dominators(self, backward: Graph, edges: ProofOnly<List<(Int, In
   for rank in reverse 1..size {
     // Every semidominator guards its rank, and every shortcut leads to an ancestor.
     invariant @is_backed_by(edges, forest, rank - 1) and forest.semis[0] == 0
+
+    // A proxy lies between its rank and that rank's semidominator.
     invariant every each in 1..size { @is_between(edges, forest.semis[each], proxies[each], each) }
     invariant every each in 1..rank { proxies[each] == each }
     invariant every semi, first in first_waiting {
@@ -194,6 +196,7 @@ fn Tree.nearest_dominators(self, backward: Graph, edges: ProofOnly<List<(Int, In
 
     var waiting = first_waiting[rank]
     while waiting is some(below) {
+      // Shortening a path leaves the forest as sound as it was.
       invariant @is_backed_by(edges, forest, rank)
       invariant every each in 1..size {
         @is_between(edges, forest.semis[each], proxies[each], each)
