@@ -1,12 +1,7 @@
 # Notes
 
 ## Open questions
-- **Is the loss of a refuge chamber "one blockage"?** Here it isn't. A blockage is one tunnel, or one junction between a place and its refuges. Otherwise every work area that has a single refuge in reach would be listed, however many ways lead to it. To see what losing a chamber does, make a trial closure of it.
-- **Should signs steer crews away from a full refuge?** They don't, since the spec says that signs lead to a nearest refuge. An overfilled refuge is reported for the officer to deal with, even if another is just as near.
-- **Which way should a sign point when two ways are equally quick?** It stays as it is if it can, so that only signs that *must* change are listed. Signs, and so the loads on refuges, can therefore depend on the order of earlier edits. Times never do. After loading a saved drawing, the tool should pass its installed signs to `adopt_signs`.
-- **Must a sign change when its tunnel is redrawn to lead somewhere else?** Here it needn't. A sign names a tunnel, so it isn't listed while that tunnel is still a quickest way, as suits one that's extended. If a redrawn tunnel can leave the junction in a new direction, the sign would be left pointing the old way. The alternative is to list a sign whenever its tunnel's far end moves. Until then, give such a tunnel a new id.
-- **Is a chamber that holds nobody an open refuge?** Here it is, so signs lead to it, and it's overfilled once anyone would walk there. The alternative is to refuse a capacity of 0, or treat it as closed. Until then, give no capacity where there's no chamber, and close one that's out of service.
-- **Should `adopt_signs` list a junction that has no installed sign?** It doesn't, so that a tool can pass a part of the mine at a time. After a load, a missing sign is therefore only found by comparing with `signposts`. The alternative is to take the list as complete, and return each junction that it leaves out as needing a sign.
+None.
 
 ## Rules that must always hold
 1. Following the signs takes me to a nearest open refuge. They never send me in a loop, through a closed tunnel, or the wrong way along a one-way tunnel.
@@ -17,6 +12,9 @@
 6. A trial closure, or an edit that's refused, leaves my plan as it was.
 7. A valid edit is accepted and recorded as I gave it, with the rest of my drawing left alone. No edit leaves a tunnel that ends at a junction which isn't drawn.
 8. An edit only reworks the routes that it bears on, however large the rest of the mine is.
+9. If a crew with an air limit wouldn't reach refuge in time, with no blockage or after meeting any one, the review lists it as cut off, having one way out, out of range or at risk.
+10. Every turning-back time is that of a real walk, with none quicker from the turning point.
+11. An air limit never changes a sign or a time.
 
 ## Other rules
 - A closed tunnel or refuge stays closed when it's redrawn. Removing it forgets the closure.
@@ -29,3 +27,23 @@
 - A second way out counts however long it is, and whether or not its refuge has room.
 - A work area that's already cut off is listed as that, and not as having one way out.
 - A blocked junction cuts off the places behind it. A crew at that junction itself isn't counted as trapped by it.
+- A blockage is one tunnel, or one junction between a place and its refuges. Losing a chamber isn't one. To see what that does, make a trial closure of it.
+- Signs lead to a nearest refuge however full it is, even one of capacity 0.
+- A sign stays while it's as quick as any other way, even if its tunnel is redrawn to lead elsewhere. So signs, and the loads on refuges, can depend on the order of earlier edits.
+- `adopt_signs` ignores the junctions that it isn't given.
+
+### Air limits
+- An edit or a trial can set, change or clear the plan's limit. A new plan has none, and other edits leave it alone.
+- A work area's own limit is used at that junction instead, whether longer or shorter. It goes if the area is redrawn without one.
+- A limit is from 1 to 2,147,483,647 whole seconds. Any other is refused, and so is one on a junction with no crew given. A crew of 0 counts as given.
+- Exactly the limit is in time.
+- A review lists each junction whose time is over its limit as *out of range*, crew or no crew, and totals the people there. One that's cut off, or has no limit, isn't listed.
+- A review lists each work area that's within its limit as *at risk* if its worst blockage catches the crew or takes it over that limit, and totals those people. It may be listed as having one way out too.
+
+### Turning back
+- People follow the signs to the last junction before a blockage, the *turning point*, which may be where they start. From there they take the quickest walk that avoids it to any open refuge, however full. Their time is both parts together.
+- Wherever ways tie on that walk, they take the lowest tunnel id, even if the sign there shows another.
+- Each tunnel on the signed walk counts as a blockage, and each junction on it but the start and the refuge. One that would cut off the start itself is left out.
+- If the start has another way out but the turning point has none, people are *caught*.
+- The *worst blockage* is one that catches them, or else the one with the longest time. Of those that tie, it's the first they meet.
+- Any junction's worst blockage can be asked for, with or without a limit. There's none if it's cut off or no blockage counts, and an unknown junction is refused.

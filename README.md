@@ -47,6 +47,11 @@ int main() {
 
 Walking times are whole seconds from 1 to 2,147,483,647, and a direction with no time can't be walked. Crews and capacities are from 0 to the same limit. A floating-point time or headcount doesn't compile, so round it first. A bad number, id or `kind` throws `Refused`, which says why. Running out of memory, or a failed internal check, aborts the process.
 
+Take care with these:
+- **A chamber of capacity 0 is still an open refuge,** so signs lead to it. Give no capacity where there's no chamber, and close one that's out of service.
+- **A redrawn tunnel keeps its signs** while it's still a quickest way, even if it now leaves the junction in another direction. Give such a tunnel a new id, so that its signs are listed.
+- **`adopt_signs` doesn't report a missing sign,** since it ignores the junctions that it isn't given. After a load, compare what's installed with `signposts`.
+
 On a grid of 100,000 junctions, a load takes about 0.25 s, a typical edit 10 µs, and a review or a trial 0.1 s. An edit takes longer the more routes it changes, about 20 ms for 50,000. It also looks at every tunnel of each junction that it visits, which takes about 10 ms where 100,000 meet.
 
 ## What's proved
