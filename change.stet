@@ -1,7 +1,8 @@
 // An edit of a mine, which is checked as a whole before any of it is made.
 
 import ./mine {
-  Closure, Junction, JunctionId, Mine, Tunnel, TunnelId, differs_only_at, max_people, max_seconds,
+  Closure, Junction, JunctionId, Mine, Tunnel, TunnelId, differs_only_at, is_time, max_people,
+  max_seconds,
 }
 
 // One edit. Its parts take effect together, so their order doesn't matter, and a tunnel can name a
@@ -16,6 +17,20 @@ pub data Change {
   removed_tunnels: [TunnelId] = [],
   close: [Closure] = [],
   reopen: [Closure] = [],
+  air_limit: AirLimitChange = :keep,
+}
+
+// What an edit does to the plan's air limit, which is in seconds. `keep` is first, so that a change
+// that C fills with zeros leaves the limit alone.
+pub type AirLimitChange = keep | clear | set(Int)
+
+// Returns the limit after the edit, given the one before it.
+fn AirLimitChange.applied_to(self, before: Int?) -> Int? {
+  match self {
+    :keep => before
+    :clear => none
+    :set(seconds) => seconds
+  }
 }
 
 // Why a call was refused.
@@ -37,6 +52,11 @@ pub type Problem =
   // library, so it's planner.hpp that refuses these two.
   | bad_sign(JunctionId)
   | bad_closure
+  // The plan's air limit, or a work area's own, isn't from 1 to max_seconds.
+  | bad_plan_limit
+  | bad_crew_limit(JunctionId)
+  // The junction is given an air limit, but no crew.
+  | limit_without_crew(JunctionId)
 
 Problem is Shown {
   fn text(self) -> Text {
@@ -51,6 +71,10 @@ Problem is Shown {
       :bad_headcount(id) => "junction {Int(id)}'s crew and capacity must be from 0 to {max_people}"
       :bad_sign(id) => "junction {Int(id)}'s sign is of no known kind"
       :bad_closure => "a closure is of neither a tunnel nor a refuge"
+      :bad_plan_limit => "the plan's air limit must be from 1 to {max_seconds} seconds"
+      :bad_crew_limit(id) =>
+        "junction {Int(id)}'s air limit must be from 1 to {max_seconds} seconds"
+      :limit_without_crew(id) => "junction {Int(id)} has an air limit but no crew"
     }
   }
 }
@@ -70,6 +94,11 @@ pub spec fn Change.draws_tunnel(self, id: TunnelId) -> Bool {
 pub spec fn Change.is_recorded(self, before: Mine, after: Mine) -> Bool {
   @has_set_junctions(before.junctions, after.junctions)
     and @has_set_tunnels(before.tunnels, after.tunnels)
+    and match @air_limit {
+      :keep => after.air_limit == before.air_limit
+      :clear => after.air_limit is none
+      :set(seconds) => after.air_limit == seconds
+    }
     and every closure: Closure {
       stays_closed =
         before.closures.has(closure) and after.can_close(closure) and not @reopen.has(closure)
@@ -124,6 +153,7 @@ pub spec fn Change.is_valid(self, mine: Mine) -> Bool {
     and every tunnel in @tunnels {
       is_within(tunnel.forward_seconds, 1) and is_within(tunnel.back_seconds, 1)
     }
+    and @has_valid_limits()
     and @removes_what_exists(mine)
     and every tunnel in @tunnels {
       @will_have(mine, tunnel.from) and @will_have(mine, tunnel.to)
@@ -131,6 +161,14 @@ pub spec fn Change.is_valid(self, mine: Mine) -> Bool {
     and every id in @removed_junctions { @frees(mine, id) }
     and every closure in @close { @can_close(mine, closure) }
     and every closure in @reopen { @can_close(mine, closure) }
+}
+
+// Each air limit is in range, and is the plan's or a work area's.
+pub spec fn Change.has_valid_limits(self) -> Bool {
+  (if @air_limit is :set(seconds) { is_within(seconds, 1) } else { true })
+    and every junction in @junctions {
+      is_within(junction.air_limit, 1) and (junction.air_limit is none or junction.crew is not none)
+    }
 }
 
 pub spec fn Change.removes_what_exists(self, mine: Mine) -> Bool {
@@ -194,6 +232,7 @@ pub fn Change.apply_to(self, edit mine: Mine) -> Set<JunctionId> fails Problem {
 
   @check(mine)
 
+  mine.set_air_limit(@air_limit.applied_to(mine.air_limit))
   var affected = Set<JunctionId>()
   @set_junctions(edit mine, edit affected)
   @set_tunnels(edit mine, edit affected)
@@ -345,6 +384,7 @@ fn Change.check(self, mine: Mine) fails Problem {
     if not tunnel.has_valid_times() { fail :bad_time(tunnel.id) }
   }
 
+  @check_limits()
   redrawn = @redrawn(mine)
   for tunnel in @tunnels {
     _ = redrawn.junction(mine, tunnel.from)
@@ -376,6 +416,17 @@ fn Change.check(self, mine: Mine) fails Problem {
 
     redrawn.check_exists(mine, closure)
     if closing.has(closure) { fail conflict_over(closure) }
+  }
+}
+
+fn Change.check_limits(self) fails Problem {
+  claim succeeds == @has_valid_limits()
+
+  if @air_limit is :set(seconds) and not is_time(seconds) { fail :bad_plan_limit }
+  for junction in @junctions {
+    if junction.air_limit is none { continue }
+    if not is_time(junction.air_limit) { fail :bad_crew_limit(junction.id) }
+    if junction.crew is none { fail :limit_without_crew(junction.id) }
   }
 }
 

@@ -1,6 +1,6 @@
 import random
 
-import ./helpers { chamber, j, junction, t, tunnel, work_area }
+import ./helpers { chamber, j, junction, limited_area, t, tunnel, work_area }
 import ./model { Model }
 
 // A refuge at junction 1, with a drive from there through junction 2 to junction 3.
@@ -37,6 +37,21 @@ test "a crew or a capacity is from zero to the limit" {
   expect refusal(Change { junctions: [chamber(9, bad)] }) == :bad_headcount(j(9))
   expect refusal(Change { junctions: [work_area(9, bad)] }) == :bad_headcount(j(9))
   expect refusal(Change { junctions: [chamber(8, 0), work_area(9, max_people)] }) is none
+}
+
+test "an air limit is from one second to the longest time, for the plan or a work area" {
+  bad = each(0, -1, 2_147_483_648, Int.min_value(), Int.max_value())
+  expect refusal(Change { air_limit: :set(bad) }) == :bad_plan_limit
+  expect refusal(Change { junctions: [limited_area(3, 4, bad)] }) == :bad_crew_limit(j(3))
+
+  good = each(1, 2_147_483_647)
+  expect refusal(Change { junctions: [limited_area(3, 4, good)], air_limit: :set(good) }) is none
+}
+
+test "only a junction with a crew, even of nobody, can have its own air limit" {
+  expect refusal(Change { junctions: [limited_area(3, none, 900)], air_limit: :set(199) })
+    == :limit_without_crew(j(3))
+  expect refusal(Change { junctions: [limited_area(2, 0, 900)] }) is none
 }
 
 test "an edit can only name what exists" {
@@ -117,5 +132,6 @@ test "an edit with slips in it is recorded or refused, just as in the model" (
     expect mine.junctions == Map.of(model.junctions, each => (each.id, each))
     expect mine.tunnels == Map.of(model.tunnels, each => (each.id, each))
     expect mine.closures == Set.of(model.closed)
+    expect mine.air_limit == model.air_limit
   }
 }

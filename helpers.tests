@@ -16,3 +16,7 @@ pub fn tunnel(id: Int, from: Int, to: Int, forward_seconds: Int?, back_seconds: 
 }
 
 pub fn work_area(id: Int, crew: Int) -> Junction { Junction { id: j(id), crew } }
+
+pub fn limited_area(id: Int, crew: Int?, air_limit: Int) -> Junction {
+  Junction { id: j(id), crew, air_limit }
+}

@@ -9,7 +9,8 @@ pub spec fn are_in_order(ids: [JunctionId]) -> Bool {
   every at in 1..ids.size { ids[at - 1] < ids[at] }
 }
 
-// The longest walking time of one tunnel. With this limit, no route's total can overflow.
+// The longest walking time of one tunnel, and the longest air limit. With this bound, no route's
+// total can overflow.
 export const max_seconds = 2_147_483_647
 
 // The largest crew or refuge. With this limit, no total of people can overflow.
@@ -22,6 +23,8 @@ pub data Junction {
   refuge_capacity: Int? = none,
   // The size of the crew that's planned for it, if it's a work area.
   crew: Int? = none,
+  // How many seconds that crew's self-rescuers last, if it isn't the plan's limit.
+  air_limit: Int? = none,
 }
 
 pub fn Junction.has_valid_headcounts(self) -> Bool {
@@ -51,7 +54,7 @@ pub spec fn Tunnel.ends_at(self, junction: JunctionId) -> Bool {
 
 // A tunnel that took no time could bring a walker no nearer to refuge, and two signs could then
 // point at each other.
-fn is_time(seconds: Int?) -> Bool {
+pub fn is_time(seconds: Int?) -> Bool {
   if seconds is some(n) { 1 <= n <= max_seconds } else { true }
 }
 
@@ -65,6 +68,8 @@ pub type Mine {
   pub readonly junctions: Map<JunctionId, Junction> = Map(),
   pub readonly tunnels: Map<TunnelId, Tunnel> = Map(),
   pub readonly closures: Set<Closure> = Set(),
+  // How many seconds a self-rescuer lasts, wherever a work area has no limit of its own.
+  pub readonly air_limit: Int? = none,
   // The tunnels that end at each junction.
   links: Map<JunctionId, Set<TunnelId>> = Map(),
 }
@@ -265,6 +270,13 @@ pub fn Mine.set_closed(
     :tunnel(id) => if @tunnels.get(id) is some(tunnel) { add_ends(edit affected, tunnel) }
     :refuge(id) => affected.add(id)
   }
+}
+
+// No route depends on this, so it affects no junction.
+pub fn Mine.set_air_limit(edit self, seconds: Int?) {
+  claim identical(self, Mine { ..old self, air_limit: seconds })
+
+  @air_limit = seconds
 }
 
 // Takes a tunnel off the drawing, but remembers whether it was closed.

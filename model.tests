@@ -3,7 +3,7 @@
 
 import random
 
-import ./change { Change }
+import ./change { AirLimitChange, Change }
 import ./helpers { j, t }
 import ./mine { Closure, Junction, JunctionId, Tunnel, TunnelId }
 
@@ -11,6 +11,7 @@ pub data Model {
   junctions: List<Junction> = [],
   tunnels: List<Tunnel> = [],
   closed: List<Closure> = [],
+  air_limit: Int? = none,
 }
 
 // One direction of a tunnel.
@@ -32,6 +33,9 @@ pub fn Model.apply(edit self, change: Change) {
   closable = @closable()
   @closed.extend(change.close)
   @closed.retain(closure => closable.has(closure) and not change.reopen.has(closure))
+
+  if change.air_limit is :clear { @air_limit = none }
+  if change.air_limit is :set(seconds) { @air_limit = seconds }
 }
 
 // Whether an edit should be accepted. It says one thing about each id, its numbers are in range,
@@ -50,8 +54,11 @@ pub fn Model.accepts(self, change: Change) -> Bool {
   (ends, closable) = (after.junctions.map(junction => junction.id), after.closable())
   is_whole = after.tunnels.all(tunnel => ends.has(tunnel.from) and ends.has(tunnel.to))
     and (change.close + change.reopen).all(closure => closable.has(closure))
+  has_good_limits = fits(after.air_limit, 1)
+    and after.junctions.all(each => fits(each.air_limit, 1))
+    and not after.junctions.any(each => each.air_limit is not none and each.crew is none)
 
-  is_unambiguous and is_in_range and removes_what_exists and is_whole
+  is_unambiguous and is_in_range and removes_what_exists and is_whole and has_good_limits
 }
 
 fn names_once<Id: Equal>(drawn: [Id], removed: [Id]) -> Bool {
@@ -113,6 +120,7 @@ pub data Edit {
   removed_tunnels: List<TunnelId> = [],
   close: List<Closure> = [],
   reopen: List<Closure> = [],
+  air_limit: AirLimitChange = :keep,
 }
 
 pub fn Edit.change(self) -> Change {
@@ -123,6 +131,7 @@ pub fn Edit.change(self) -> Change {
     removed_tunnels: @removed_tunnels,
     close: @close,
     reopen: @reopen,
+    air_limit: @air_limit,
   }
 }
 
@@ -132,10 +141,12 @@ pub fn Model.random_edit(self, edit rng: random.Rng, size: Int, odds: Int) -> Ed
   var new = Edit {}
   for id in 0..size {
     if rng.below(odds) == 0 {
+      crew = maybe(edit rng, 50, 0, 5)
       new.junctions.push(Junction {
         id: j(id),
         refuge_capacity: maybe(edit rng, 20, 0, 9),
-        crew: maybe(edit rng, 50, 0, 5),
+        crew,
+        air_limit: if crew is none { none } else { maybe(edit rng, 30, 1, 9) },
       })
     } else if rng.below(odds * 6) == 0 and @junctions.any(junction => junction.id == j(id)) {
       new.removed_junctions.push(j(id))
@@ -169,6 +180,10 @@ pub fn Model.random_edit(self, edit rng: random.Rng, size: Int, odds: Int) -> Ed
     }
   }
 
+  if rng.below(3) == 0 {
+    new.air_limit = if maybe(edit rng, 80, 1, 9) is some(seconds) { :set(seconds) } else { :clear }
+  }
+
   // The library keeps things in the order that it's given them, which mustn't show in its answers.
   rng.shuffle(edit new.junctions)
   rng.shuffle(edit new.tunnels)
@@ -180,7 +195,7 @@ pub fn Model.random_edit(self, edit rng: random.Rng, size: Int, odds: Int) -> Ed
 pub fn Edit.slip(edit self, edit rng: random.Rng, size: Int) {
   (place, other, way) = (j(rng.below(size)), j(rng.below(size)), t(rng.below(size * 2)))
   closure: Closure = if rng.below(2) == 0 { :tunnel(way) } else { :refuge(place) }
-  match rng.below(9) {
+  match rng.below(11) {
     0 => _ = @junctions.pop()
     1 => _ = @tunnels.pop()
     2 => _ = @removed_tunnels.pop()
@@ -193,6 +208,12 @@ pub fn Edit.slip(edit self, edit rng: random.Rng, size: Int) {
       refuge_capacity: near_a_limit(edit rng),
       crew: near_a_limit(edit rng),
     })
+    8 => @junctions.push(Junction {
+      id: place,
+      crew: maybe(edit rng, 50, 0, 1),
+      air_limit: near_a_limit(edit rng),
+    })
+    9 => if near_a_limit(edit rng) is some(seconds) { @air_limit = :set(seconds) }
     else => @tunnels.push(Tunnel {
       id: way,
       from: place,

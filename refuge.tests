@@ -339,6 +339,7 @@ test "a plan that's loaded again with its signs is the same plan" (seed: u32, si
       junctions: model.junctions,
       tunnels: model.tunnels,
       close: model.closed,
+      air_limit: if model.air_limit is some(seconds) { :set(seconds) } else { :keep },
     })
 
     signs = plan.signposts().map(post => InstalledSign { junction: post.junction, sign: post.sign })

@@ -110,12 +110,15 @@ struct WholeOrNone : std::optional<std::int64_t> {
 struct Contents {
   WholeOrNone refuge_capacity{};
   WholeOrNone crew{};
+  // In seconds. It's used for this crew in place of the plan's.
+  WholeOrNone air_limit{};
 };
 
 inline Junction junction(JunctionId id, Contents contents = {}) {
   return {.id = id,
           .refuge_capacity = detail::to_c(contents.refuge_capacity),
-          .crew = detail::to_c(contents.crew)};
+          .crew = detail::to_c(contents.crew),
+          .air_limit = detail::to_c(contents.air_limit)};
 }
 
 // Pass std::nullopt for a direction that can't be walked.
@@ -131,6 +134,27 @@ inline Tunnel tunnel(TunnelId id, JunctionId from, JunctionId to, WholeOrNone fo
 inline Closure the_tunnel(TunnelId id) { return {.kind = refuge_Closure_tunnel, .tunnel = id}; }
 inline Closure the_refuge(JunctionId id) { return {.kind = refuge_Closure_refuge, .refuge = id}; }
 
+inline constexpr struct NoAirLimit {
+} no_air_limit;
+
+// Whole seconds set the plan's air limit, and no_air_limit clears it. By default it stays as it is.
+// It doesn't take an optional, since an empty one could mean either of the last two.
+class AirLimitChange {
+ public:
+  AirLimitChange() = default;
+  AirLimitChange(NoAirLimit) { change_.kind = refuge_AirLimitChange_clear; }
+  template <detail::Whole Number>
+  AirLimitChange(Number seconds) {
+    change_.kind = refuge_AirLimitChange_set;
+    change_.set = seconds;
+  }
+
+  refuge_AirLimitChange view() const { return change_; }
+
+ private:
+  refuge_AirLimitChange change_{};
+};
+
 struct Change {
   std::vector<Junction> junctions{};
   std::vector<Tunnel> tunnels{};
@@ -138,6 +162,7 @@ struct Change {
   std::vector<TunnelId> removed_tunnels{};
   std::vector<Closure> close{};
   std::vector<Closure> reopen{};
+  AirLimitChange air_limit{};
 
   // The result borrows these vectors. It throws Refused if a closure's kind is unknown.
   refuge_Change view() const {
@@ -148,7 +173,8 @@ struct Change {
             .removed_junctions = {removed_junctions.data(), removed_junctions.size()},
             .removed_tunnels = {removed_tunnels.data(), removed_tunnels.size()},
             .close = {close.data(), close.size()},
-            .reopen = {reopen.data(), reopen.size()}};
+            .reopen = {reopen.data(), reopen.size()},
+            .air_limit = air_limit.view()};
   }
 };
 

@@ -200,6 +200,33 @@ static void a_number_is_taken_exactly_or_does_not_compile() {
   expect_never_taken<Seconds>();
 }
 
+// How many of the ways to give an air limit compile with this type.
+template <class Number>
+constexpr int ways_to_limit = requires(Number n) { Change{.air_limit = n}; } +
+                              requires(Number n) { junction(1, {.crew = 4, .air_limit = n}); } +
+                              requires(Number n, Change made) { made.air_limit = n; } +
+                              requires(Number n, Contents made) { made.air_limit = n; };
+
+static void an_air_limit_is_whole_seconds_in_range() {
+  EXPECT(ways_to_limit<int> == 4 && ways_to_limit<std::size_t> == 4);
+  EXPECT(ways_to_limit<double> == 0 && ways_to_limit<float> == 0);
+  EXPECT(ways_to_limit<std::optional<double>> == 0);
+
+  Plan plan;
+  load(plan);
+  for (std::int64_t bad : {0LL, -1LL, 2'147'483'648LL}) {
+    EXPECT(refusal([&] { plan.apply({.air_limit = bad}); }) ==
+           "the plan's air limit must be from 1 to 2147483647 seconds");
+    Change own{.junctions = {junction(3, {.crew = 6, .air_limit = bad})}};
+    EXPECT(refusal([&] { plan.trial(own); }) ==
+           "junction 3's air limit must be from 1 to 2147483647 seconds");
+  }
+  EXPECT(refusal([&] { plan.apply({.junctions = {junction(2, {.air_limit = 900})}}); }) ==
+         "junction 2 has an air limit but no crew");
+  EXPECT(plan.apply({.air_limit = refuge_max_seconds}).empty());
+  EXPECT(plan.apply({.air_limit = no_air_limit}).empty());
+}
+
 // Counts the blocks of memory that the library has taken and not given back.
 static std::atomic<long> blocks_held;
 static const refuge_Allocator counting_allocator = {
@@ -229,5 +256,6 @@ int main() {
   a_damaged_sign_is_refused();
   only_unknown_kinds_are_refused_and_nothing_changes();
   a_number_is_taken_exactly_or_does_not_compile();
+  an_air_limit_is_whole_seconds_in_range();
   all_memory_is_given_back();
 }
