@@ -1,6 +1,8 @@
 // Short ways to write a mine in a test.
 
+import ./change { Change }
 import ./mine { Junction, JunctionId, Tunnel, TunnelId }
+import ./refuge { Plan }
 
 pub fn j(id: Int) -> JunctionId { JunctionId(id) }
 pub fn t(id: Int) -> TunnelId { TunnelId(id) }
@@ -19,4 +21,34 @@ pub fn work_area(id: Int, crew: Int) -> Junction { Junction { id: j(id), crew } 
 
 pub fn limited_area(id: Int, crew: Int?, air_limit: Int) -> Junction {
   Junction { id: j(id), crew, air_limit }
+}
+
+// Crews of 4 at junction 4 and of 3 at junction 6. Every sign but junction 5's leads to refuge 1.
+//
+//   (1) --12-- 2 --23-- 3 --35-- (5)
+//              |        |
+//              26       34
+//              |        |
+//              6        4
+pub fn example_mine() -> Plan {
+  var plan = Plan.new()
+  _ = plan.apply(Change {
+    junctions: [
+      chamber(1, 20),
+      junction(2),
+      junction(3),
+      work_area(4, 4),
+      chamber(5, 20),
+      work_area(6, 3),
+    ],
+    tunnels: [
+      tunnel(12, 1, 2, 100, 100),
+      tunnel(23, 2, 3, 100, 100),
+      tunnel(26, 2, 6, 60, 60),
+      tunnel(34, 3, 4, 50, 50),
+      tunnel(35, 3, 5, 400, 300),
+    ],
+  })
+
+  plan
 }

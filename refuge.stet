@@ -1,5 +1,6 @@
 // Plans the walk to refuge from every junction of a mine.
 
+import ./air { OutOfRange }
 import ./blockages { ChokePoint, Dependencies, SingleExit }
 import ./change { Change, Problem }
 import ./crews { Overfill }
@@ -31,6 +32,9 @@ pub data Review {
   single_exits: List<SingleExit>,
   // Every blockage that would cut something off, with the tunnels before the junctions.
   choke_points: List<ChokePoint>,
+  // The junctions whose walk takes longer than their air limit, and the total of their crews.
+  out_of_range: List<OutOfRange>,
+  people_out_of_range: Int,
 }
 
 // How the mine would stand after an edit.
@@ -387,12 +391,15 @@ export fn Plan.review(self) -> Review {
   claim @is_reviewed_by(result)
 
   dependencies = Dependencies.of(@mine)
+  out_of_range = air.out_of_range(@mine, @routes)
   Review {
     cut_off: @mine.junctions.keys().filter(junction => @routes.sign(junction) is :cut_off).sorted(),
     stranded_people: crews.stranded(@mine, @routes),
     overfilled: crews.overfilled(@mine, @routes),
     single_exits: dependencies.single_exits(),
     choke_points: dependencies.choke_points(),
+    out_of_range,
+    people_out_of_range: air.people_out_of_range(@mine, out_of_range),
   }
 }
 

@@ -25,6 +25,7 @@ using ChokePoint = refuge_ChokePoint;
 using Closure = refuge_Closure;
 using InstalledSign = refuge_InstalledSign;
 using Junction = refuge_Junction;
+using OutOfRange = refuge_OutOfRange;
 using Sign = refuge_Sign;
 using SignChange = refuge_SignChange;
 using Signpost = refuge_Signpost;
@@ -197,12 +198,16 @@ struct Review {
   std::vector<Overfill> overfilled;
   std::vector<SingleExit> single_exits;
   std::vector<ChokePoint> choke_points;
+  std::vector<OutOfRange> out_of_range;
+  std::int64_t people_out_of_range;
 
   explicit Review(const refuge_Review &review)
       : cut_off(detail::to_vector(review.cut_off)),
         stranded_people(review.stranded_people),
         single_exits(detail::to_vector(review.single_exits)),
-        choke_points(detail::to_vector(review.choke_points)) {
+        choke_points(detail::to_vector(review.choke_points)),
+        out_of_range(detail::to_vector(review.out_of_range)),
+        people_out_of_range(review.people_out_of_range) {
     for (const auto &load : std::span(review.overfilled.data, review.overfilled.size)) {
       overfilled.push_back(
           {load.refuge, load.capacity, load.people, detail::to_vector(load.work_areas)});

@@ -227,6 +227,18 @@ static void an_air_limit_is_whole_seconds_in_range() {
   EXPECT(plan.apply({.air_limit = no_air_limit}).empty());
 }
 
+static void a_review_has_the_walks_that_are_over_their_limits() {
+  Plan plan;
+  load(plan);
+  plan.apply({.air_limit = 119});
+  plan.apply({.junctions = {junction(5, {.crew = 3, .air_limit = 160})}});
+  Review review = plan.review();
+  EXPECT(review.out_of_range.size() == 1 && review.people_out_of_range == 6);
+  OutOfRange place = review.out_of_range[0];
+  EXPECT(place.junction == 3 && place.seconds == 120 && place.limit == 119);
+  EXPECT(plan.trial({.air_limit = no_air_limit}).review.out_of_range.empty());
+}
+
 // Counts the blocks of memory that the library has taken and not given back.
 static std::atomic<long> blocks_held;
 static const refuge_Allocator counting_allocator = {
@@ -257,5 +269,6 @@ int main() {
   only_unknown_kinds_are_refused_and_nothing_changes();
   a_number_is_taken_exactly_or_does_not_compile();
   an_air_limit_is_whole_seconds_in_range();
+  a_review_has_the_walks_that_are_over_their_limits();
   all_memory_is_given_back();
 }
