@@ -54,8 +54,7 @@ test "a tunnel that can only be walked inward isn't a way out" {
 
 // Returns the junctions that a blockage would cut off, by trying it.
 fn cut_off_by(model: Model, blockage: Blockage) -> List<JunctionId> {
-  legs = model.open_legs()
-    .filter(leg => blockage != :tunnel(leg.tunnel) and blockage != :junction(leg.to))
+  legs = model.legs_avoiding(blockage)
   (before, after) = (model.times(), fresh_times(model.open_refuges(), legs))
   model.junctions.map(each => each.id).filter(id => before.has(id) and not after.has(id))
 }

@@ -3,6 +3,7 @@
 
 import random
 
+import ./blockages { Blockage }
 import ./change { AirLimitChange, Change }
 import ./helpers { j, t }
 import ./mine { Closure, Junction, JunctionId, Tunnel, TunnelId }
@@ -92,6 +93,10 @@ pub fn Model.open_legs(self) -> List<Leg> {
   }
 
   legs
+}
+
+pub fn Model.legs_avoiding(self, blockage: Blockage) -> List<Leg> {
+  @open_legs().filter(leg => blockage != :tunnel(leg.tunnel) and blockage != :junction(leg.to))
 }
 
 // Works out each junction's time to refuge from nothing, by the method of Bellman and Ford.
@@ -187,6 +192,34 @@ pub fn Model.random_edit(self, edit rng: random.Rng, size: Int, odds: Int) -> Ed
   // The library keeps things in the order that it's given them, which mustn't show in its answers.
   rng.shuffle(edit new.junctions)
   rng.shuffle(edit new.tunnels)
+  new
+}
+
+// Returns the drawing of a long, thin mine, with few refuges and few ways round. Its walks have
+// many more legs than those of `random_edit`, and their times may be even or far from it.
+pub fn random_workings(edit rng: random.Rng, size: Int) -> Edit {
+  var new = Edit {}
+  longest = 1 + rng.below(20)
+  for id in 0..size {
+    new.junctions.push(Junction {
+      id: j(id),
+      refuge_capacity: maybe(edit rng, if id == 0 { 100 } else { 3 }, 0, 9),
+      crew: maybe(edit rng, 50, 0, 5),
+    })
+  }
+
+  for id in 1..size + rng.below(size) {
+    from = if id < size { id } else { rng.below(size) }
+    to = if id < size { id - 1 - rng.below(min(id, 3)) } else { rng.below(size) }
+    new.tunnels.push(Tunnel {
+      id: t(id),
+      from: j(from),
+      to: j(to),
+      forward_seconds: maybe(edit rng, 97, 1, if id < size { longest } else { longest * 9 }),
+      back_seconds: maybe(edit rng, 85, 1, longest * 3),
+    })
+  }
+
   new
 }
 

@@ -1,0 +1,35 @@
+import random
+
+import ./model { Model, fresh_times, random_workings }
+
+type MineSize = Int where 1 <= it <= 30
+
+test "each delay is what a fresh calculation gives with that blockage" (seed: u32, size: MineSize) {
+  var rng = random.new(seed), mine = Mine.new(), routes = Routes.new(), model = Model {}
+  for step in 0..3 {
+    next = if step == 0 {
+      random_workings(edit rng, size)
+    } else {
+      model.random_edit(edit rng, size, 9)
+    }
+
+    model.apply(next.change())
+    affected = next.change().apply_to(edit mine)
+    _ = routes.repair(mine, affected)
+
+    (times, refuges) = (model.times(), model.open_refuges())
+    found = along_walks(mine, routes, model.junctions.map(each => each.id))
+    expect found.map(each => each.leg.from).sorted()
+      == times.keys().filter(id => not refuges.has(id)).sorted()
+
+    for Detours { leg, tunnel, junction } in found {
+      expect tunnel.blockage == :tunnel(leg.tunnel)
+      expect junction?.blockage == if refuges.has(leg.to) { none } else { :junction(leg.to) }
+      for turn in [tunnel, junction else tunnel] {
+        blocked = fresh_times(refuges, model.legs_avoiding(turn.blockage))
+        expect turn.turning_point == leg.from
+        expect turn.delay == blocked.get(leg.from).map(seconds => seconds - times[leg.from])
+      }
+    }
+  }
+}
