@@ -179,6 +179,14 @@ fn Dependencies.blockage_at(self, node: Int) -> Blockage? {
   if @mine.is_open_refuge(id) { none } else { :junction(id) }
 }
 
+// Of the blockages that would cut off a junction, returns the first on its way out.
+pub fn Dependencies.nearest_blockage(self, id: JunctionId) -> Blockage? {
+  proved require @is_sound() and @mine.junctions.has(id)
+
+  rank = try @tree.ranks[junction_node(@mine, id)]
+  @blockage_at(@tree.nodes[@tree.parents[rank]])
+}
+
 // Returns the work areas that have only one way out, in order of id.
 pub fn Dependencies.single_exits(self) -> List<SingleExit> {
   proved require @is_sound()
@@ -199,8 +207,7 @@ pub fn Dependencies.single_exits(self) -> List<SingleExit> {
     }
 
     crew = junction.crew else continue
-    rank = @tree.ranks[junction_node(@mine, id)] else continue
-    nearest = @blockage_at(@tree.nodes[@tree.parents[rank]]) else continue
+    nearest = @nearest_blockage(id) else continue
     found.push(SingleExit { work_area: id, crew, nearest })
   }
 

@@ -7,6 +7,7 @@ import ./blockages { Blockage }
 import ./change { AirLimitChange, Change }
 import ./helpers { j, t }
 import ./mine { Closure, Junction, JunctionId, Tunnel, TunnelId }
+import ./turning { Briefing, Escape }
 
 pub data Model {
   junctions: List<Junction> = [],
@@ -116,6 +117,45 @@ pub fn fresh_times(refuges: [JunctionId], legs: [Leg]) -> Map<JunctionId, Int> {
 }
 
 pub fn Model.times(self) -> Map<JunctionId, Int> { fresh_times(@open_refuges(), @open_legs()) }
+
+// Tries each blockage on a junction's signed walk, in the order that people would meet them.
+pub fn Model.worst_blockage(self, start: JunctionId, signed: [TunnelId]) -> Briefing? {
+  var worst: Briefing? = none, at = start, walked = 0
+  for tunnel in signed {
+    leg = @open_legs().first_where(leg => leg.tunnel == tunnel and leg.from == at)
+      else panic("the signs can be followed")
+    for blockage in [Blockage.tunnel(tunnel), Blockage.junction(leg.to)] {
+      if blockage is :junction(id) and @open_refuges().has(id) { continue }
+      if @escape(blockage, start, 0) is none { continue }
+
+      met = Briefing { blockage, turning_point: at, escape: @escape(blockage, at, walked) }
+      escape = met.escape else return met
+      if escape.total_seconds > (worst?.escape?.total_seconds else 0) { worst = met }
+    }
+
+    (at, walked) = (leg.to, walked + leg.seconds)
+  }
+
+  worst
+}
+
+// Returns the quickest walk that avoids a blockage, for people who have walked for some time
+// already.
+fn Model.escape(self, blockage: Blockage, from: JunctionId, walked: Int) -> Escape? {
+  legs = @legs_avoiding(blockage).sorted_by(leg => leg.tunnel)
+  times = fresh_times(@open_refuges(), legs)
+  var escape = Escape { tunnels: [], refuge: from, total_seconds: walked }
+  while (try times.get(escape.refuge)) > 0 {
+    at = escape.refuge
+    leg = legs.first_where(leg => leg.from == at and times.get(leg.to) == times[at] - leg.seconds)
+      else panic("some leg gave it that time")
+    escape.tunnels.push(leg.tunnel)
+    escape.refuge = leg.to
+    escape.total_seconds += leg.seconds
+  }
+
+  escape
+}
 
 // The parts of a Change, which only borrows them.
 pub data Edit {

@@ -6,6 +6,7 @@ import ./change { Change, Problem }
 import ./crews { Overfill }
 import ./mine { JunctionId, Mine, TunnelId, are_in_order }
 import ./routes { Routes, Sign, Visited, Walk }
+import ./turning { Briefing }
 
 // A mine, with the quickest route from each of its junctions.
 pub type Plan { mine: Mine, routes: Routes }
@@ -383,6 +384,15 @@ export fn Plan.walk(self, junction: JunctionId) -> Walk? fails Problem {
 
   if not @mine.junctions.has(junction) { fail :unknown_junction(junction) }
   @routes.walk(@mine, junction)
+}
+
+// Returns the worst blockage that people could meet as they follow the signs from a junction, or
+// none if it's cut off or no blockage counts. It takes about as long as a trial.
+export fn Plan.worst_blockage(self, junction: JunctionId) -> Briefing? fails Problem {
+  claim fails == not @mine.junctions.has(junction)
+
+  if not @mine.junctions.has(junction) { fail :unknown_junction(junction) }
+  turning.briefing(@mine, @routes, junction)
 }
 
 // Looks over the whole mine, so it takes longer than most edits do.

@@ -128,6 +128,19 @@ pub fn Routes.walk(self, mine: Mine, start: JunctionId) -> Walk? {
   Walk { tunnels, refuge: at, seconds }
 }
 
+// Returns a quickest walk from a junction, or none if that's cut off. Wherever ways tie, it takes
+// the lowest id, which a sign that has stayed may not.
+pub fn Routes.walk_by_lowest_ids(self, mine: Mine, start: JunctionId) -> Walk? {
+  seconds = try @seconds(start)
+  var at = start, tunnels = List<TunnelId>()
+  while @best_route(mine, at) is some(route) and route.sign is :follow(tunnel) {
+    tunnels.push(tunnel)
+    at = mine.far_end(at, tunnel)
+  }
+
+  Walk { tunnels, refuge: at, seconds }
+}
+
 // The junctions that a repair has visited, each with the sign that it had beforehand.
 pub type Visited = Map<JunctionId, Sign>
 

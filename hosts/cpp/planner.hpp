@@ -185,6 +185,21 @@ struct Walk {
   std::int64_t seconds;
 };
 
+// The quickest walk from a turning point that avoids the blockage.
+struct Escape {
+  std::vector<TunnelId> tunnels;
+  JunctionId refuge;
+  // The whole time, which includes the walk to the turning point.
+  std::int64_t total_seconds;
+};
+
+struct Briefing {
+  Blockage blockage;
+  JunctionId turning_point;
+  // There's none if people are caught.
+  std::optional<Escape> escape;
+};
+
 struct Overfill {
   JunctionId refuge;
   std::int64_t capacity;
@@ -260,6 +275,20 @@ class Plan {
     if (!result.ok.is_some) return std::nullopt;
     detail::Owned<refuge_drop_Walk, refuge_Walk> walk(result.ok.value);
     return Walk{detail::to_vector(walk.value.tunnels), walk.value.refuge, walk.value.seconds};
+  }
+
+  // Returns nothing if the junction is cut off, or no blockage counts.
+  std::optional<Briefing> worst_blockage(JunctionId junction) const {
+    auto result = refuge_Plan_worst_blockage(&plan_, junction);
+    if (result.kind == refuge_BriefingOrNoneOrProblem_failed) throw Refused(result.failed);
+    if (!result.ok.is_some) return std::nullopt;
+    detail::Owned<refuge_drop_Briefing, refuge_Briefing> worst(result.ok.value);
+    Briefing briefing{worst.value.blockage, worst.value.turning_point, std::nullopt};
+    if (worst.value.escape.is_some) {
+      const refuge_Escape &escape = worst.value.escape.value;
+      briefing.escape = {detail::to_vector(escape.tunnels), escape.refuge, escape.total_seconds};
+    }
+    return briefing;
   }
 
   Review review() const {

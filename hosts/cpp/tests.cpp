@@ -239,6 +239,21 @@ static void a_review_has_the_walks_that_are_over_their_limits() {
   EXPECT(plan.trial({.air_limit = no_air_limit}).review.out_of_range.empty());
 }
 
+static void a_briefing_has_a_way_out_unless_people_are_caught() {
+  Plan plan;
+  load(plan);
+  auto worst = plan.worst_blockage(5);
+  EXPECT(worst && worst->blockage.kind == refuge_Blockage_tunnel && worst->blockage.tunnel == 12);
+  EXPECT(worst->turning_point == 2 && worst->escape && worst->escape->tunnels == Ids{23, 34});
+  EXPECT(worst->escape->refuge == 4 && worst->escape->total_seconds == 340);
+  EXPECT(!plan.worst_blockage(1));
+  EXPECT(refusal([&] { plan.worst_blockage(99); }) == "there's no junction 99");
+
+  plan.apply({.tunnels = {tunnel(23, 2, 3, std::nullopt, 60)}});
+  worst = plan.worst_blockage(5);
+  EXPECT(worst && worst->blockage.tunnel == 12 && worst->turning_point == 2 && !worst->escape);
+}
+
 // Counts the blocks of memory that the library has taken and not given back.
 static std::atomic<long> blocks_held;
 static const refuge_Allocator counting_allocator = {
@@ -270,5 +285,6 @@ int main() {
   a_number_is_taken_exactly_or_does_not_compile();
   an_air_limit_is_whole_seconds_in_range();
   a_review_has_the_walks_that_are_over_their_limits();
+  a_briefing_has_a_way_out_unless_people_are_caught();
   all_memory_is_given_back();
 }
