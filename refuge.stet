@@ -1,6 +1,6 @@
 // Plans the walk to refuge from every junction of a mine.
 
-import ./air { OutOfRange }
+import ./air { AtRisk, OutOfRange }
 import ./blockages { ChokePoint, Dependencies, SingleExit }
 import ./change { Change, Problem }
 import ./crews { Overfill }
@@ -36,6 +36,10 @@ pub data Review {
   // The junctions whose walk takes longer than their air limit, and the total of their crews.
   out_of_range: List<OutOfRange>,
   people_out_of_range: Int,
+  // The work areas that are within their air limit, but not after their worst blockage, and the
+  // total of their crews.
+  at_risk: List<AtRisk>,
+  people_at_risk: Int,
 }
 
 // How the mine would stand after an edit.
@@ -402,6 +406,7 @@ export fn Plan.review(self) -> Review {
 
   dependencies = Dependencies.of(@mine)
   out_of_range = air.out_of_range(@mine, @routes)
+  at_risk = air.at_risk(dependencies, @routes)
   Review {
     cut_off: @mine.junctions.keys().filter(junction => @routes.sign(junction) is :cut_off).sorted(),
     stranded_people: crews.stranded(@mine, @routes),
@@ -410,6 +415,8 @@ export fn Plan.review(self) -> Review {
     choke_points: dependencies.choke_points(),
     out_of_range,
     people_out_of_range: air.people_out_of_range(@mine, out_of_range),
+    at_risk,
+    people_at_risk: at_risk.sum(area => area.crew),
   }
 }
 

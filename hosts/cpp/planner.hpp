@@ -20,6 +20,7 @@ namespace refuge {
 
 using JunctionId = std::int64_t;
 using TunnelId = std::int64_t;
+using AtRisk = refuge_AtRisk;
 using Blockage = refuge_Blockage;
 using ChokePoint = refuge_ChokePoint;
 using Closure = refuge_Closure;
@@ -215,6 +216,8 @@ struct Review {
   std::vector<ChokePoint> choke_points;
   std::vector<OutOfRange> out_of_range;
   std::int64_t people_out_of_range;
+  std::vector<AtRisk> at_risk;
+  std::int64_t people_at_risk;
 
   explicit Review(const refuge_Review &review)
       : cut_off(detail::to_vector(review.cut_off)),
@@ -222,7 +225,9 @@ struct Review {
         single_exits(detail::to_vector(review.single_exits)),
         choke_points(detail::to_vector(review.choke_points)),
         out_of_range(detail::to_vector(review.out_of_range)),
-        people_out_of_range(review.people_out_of_range) {
+        people_out_of_range(review.people_out_of_range),
+        at_risk(detail::to_vector(review.at_risk)),
+        people_at_risk(review.people_at_risk) {
     for (const auto &load : std::span(review.overfilled.data, review.overfilled.size)) {
       overfilled.push_back(
           {load.refuge, load.capacity, load.people, detail::to_vector(load.work_areas)});

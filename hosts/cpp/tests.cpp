@@ -236,6 +236,11 @@ static void a_review_has_the_walks_that_are_over_their_limits() {
   EXPECT(review.out_of_range.size() == 1 && review.people_out_of_range == 6);
   OutOfRange place = review.out_of_range[0];
   EXPECT(place.junction == 3 && place.seconds == 120 && place.limit == 119);
+  EXPECT(review.at_risk.size() == 1 && review.people_at_risk == 3);
+  AtRisk area = review.at_risk[0];
+  EXPECT(area.work_area == 5 && area.crew == 3 && area.limit == 160 && area.turning_point == 2);
+  EXPECT(area.blockage.kind == refuge_Blockage_tunnel && area.blockage.tunnel == 12);
+  EXPECT(area.total_seconds.is_some && area.total_seconds.value == 340);
   EXPECT(plan.trial({.air_limit = no_air_limit}).review.out_of_range.empty());
 }
 
