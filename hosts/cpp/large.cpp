@@ -39,14 +39,55 @@ static Drawing draw(int size, int refuge_spacing, Joins joins) {
   return drawing;
 }
 
+// Where a mine's ladderway runs, and which ways it can be climbed.
+struct Ladderway {
+  // It's joined to every so many levels, and to the last.
+  int level_spacing = 1;
+  WholeOrNone up_seconds = 300;
+  WholeOrNone down_seconds = 200;
+};
+
+// A decline and a ladderway run down from a refuge. Each level is a drive from the decline, with
+// dead ends off it, and its far end is where it may join the ladderway.
+static Drawing draw_levels(int size, int levels, Ladderway ladderway) {
+  Drawing drawing{.junctions = {junction(0, {.refuge_capacity = 20})}, .tunnels{}, .is_closed{}};
+  auto join = [&](JunctionId from, JunctionId to, WholeOrNone forward, WholeOrNone back) {
+    drawing.tunnels.push_back(tunnel(drawing.tunnels.size(), from, to, forward, back));
+  };
+  auto extend = [&](JunctionId from, WholeOrNone out, WholeOrNone in) {
+    JunctionId id = drawing.junctions.size();
+    drawing.junctions.push_back(junction(id));
+    if (rng() % 11 == 0) drawing.junctions.back() = junction(id, {.crew = 4});
+    join(id, from, out, in);
+    return id;
+  };
+  auto drive = [&](JunctionId from) { return extend(from, 20 + rng() % 20, 20 + rng() % 20); };
+
+  JunctionId decline = 0, ladder = 0;
+  for (int level = 1; level <= levels; level++) {
+    decline = extend(decline, 60, 40);
+    ladder = extend(ladder, ladderway.up_seconds, ladderway.down_seconds);
+    JunctionId far_end = decline;
+    auto has_room = [&] { return std::ssize(drawing.junctions) < 1L * size * level / levels; };
+    while (has_room()) {
+      JunctionId face = far_end = drive(far_end);
+      for (int length = rng() % 12; length > 0 && has_room(); length--) face = drive(face);
+    }
+    if (level % ladderway.level_spacing == 0 || level == levels) join(ladder, far_end, 30, 30);
+  }
+  drawing.is_closed.resize(drawing.tunnels.size());
+  return drawing;
+}
+
 // Dijkstra's algorithm. A junction that's cut off gets -1.
 static std::vector<std::int64_t> fresh_times(const Drawing &drawing) {
   using Arrival = std::pair<std::int64_t, JunctionId>;
   std::vector<std::vector<Arrival>> ways_in(drawing.junctions.size());
   for (const Tunnel &each : drawing.tunnels) {
     if (drawing.is_closed[each.id]) continue;
-    ways_in[each.to].push_back({each.forward_seconds.value, each.from});
-    ways_in[each.from].push_back({each.back_seconds.value, each.to});
+    auto [forward, back] = std::pair(each.forward_seconds, each.back_seconds);
+    if (forward.is_some) ways_in[each.to].push_back({forward.value, each.from});
+    if (back.is_some) ways_in[each.from].push_back({back.value, each.to});
   }
 
   std::priority_queue<Arrival, std::vector<Arrival>, std::greater<>> queue;
@@ -181,6 +222,56 @@ static void exercise(const char *name, Drawing drawing) {
               edits / (rounds * 3), reviewing, trial);
 }
 
+// Expects that a crew's time after turning back is what a fresh calculation gives, and that its
+// briefing agrees with the review.
+static void expect_true_risk(const Plan &plan, Drawing drawing, const AtRisk &area) {
+  auto open = fresh_times(drawing);
+  for (const Tunnel &each : drawing.tunnels) {
+    Blockage at = area.blockage;
+    drawing.is_closed[each.id] = at.kind == refuge_Blockage_tunnel
+                                     ? each.id == at.tunnel
+                                     : each.from == at.junction || each.to == at.junction;
+  }
+  auto blocked = fresh_times(drawing);
+  auto briefing = plan.worst_blockage(area.work_area);
+  EXPECT(blocked[area.work_area] >= 0 && briefing->turning_point == area.turning_point);
+  EXPECT(area.total_seconds.is_some == (blocked[area.turning_point] >= 0));
+  EXPECT(area.total_seconds.is_some == briefing->escape.has_value());
+  if (!briefing->escape) return;
+
+  auto total = open[area.work_area] - open[area.turning_point] + blocked[area.turning_point];
+  EXPECT(area.total_seconds.value == total && briefing->escape->total_seconds == total);
+}
+
+// Gives each crew just the air for its signed walk, so that each has to be checked and any delay
+// puts it at risk. Expects that the review takes at most 30 times as long as it does with no limits.
+// It's about 3 times, and would be hundreds if each blockage had a search of the mine.
+static void check_air(const char *name, Drawing drawing) {
+  Plan plan;
+  plan.apply({.junctions = drawing.junctions, .tunnels = drawing.tunnels});
+  double unlimited = milliseconds([&] { plan.review(); });
+
+  auto times = fresh_times(drawing);
+  Change limits{.air_limit = 600};
+  for (const Junction &each : drawing.junctions) {
+    if (!each.crew.is_some || times[each.id] < 1) continue;
+    Contents contents{.crew = each.crew.value, .air_limit = times[each.id]};
+    limits.junctions.push_back(junction(each.id, contents));
+  }
+  EXPECT(limits.junctions.size() >= drawing.junctions.size() * 8 / 100);
+  EXPECT(plan.apply(limits).empty());
+
+  std::optional<Review> review;
+  double limited = milliseconds([&] { review = plan.review(); });
+  std::printf("%-24s review %4.0f ms, with limits %5.0f ms, %zu of %zu crews at risk\n", name,
+              unlimited, limited, review->at_risk.size(), limits.junctions.size());
+  EXPECT(limited < unlimited * 30 && review->people_out_of_range == 0);
+  EXPECT(!review->at_risk.empty());
+  for (int round = 0; round < 3; round++) {
+    expect_true_risk(plan, drawing, review->at_risk[rng() % review->at_risk.size()]);
+  }
+}
+
 int main(int argc, char **argv) {
   int size = argc > 1 ? std::atoi(argv[1]) : 100'000;
   EXPECT(size >= 1000);
@@ -200,4 +291,13 @@ int main(int argc, char **argv) {
   auto to_hub = [](int id) { return std::vector{id == 1 ? 0 : 1}; };
   exercise("hub", draw(size, size, to_hub));
   expect_cheap_repeats(draw(10'000, 10'000, to_hub));
+
+  check_air("grid", grid);
+  check_air("a few large levels", draw_levels(size, 20, {}));
+  check_air("many small levels", draw_levels(size, size / 10, {}));
+  int levels = size / 100;
+  check_air("ladders only go up", draw_levels(size, levels, {.down_seconds = std::nullopt}));
+
+  // Each way round goes down to the last level, and then up the whole ladderway.
+  check_air("ladder from the bottom", draw_levels(size, size / 10, {.level_spacing = size}));
 }
