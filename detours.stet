@@ -6,7 +6,7 @@
 // walk would search the same ground, so each one carries on with a search from the junction behind
 // it.
 
-import ./blockages { Blockage }
+import ./blockages { Blockage, Dependencies }
 import ./mine { JunctionId, Mine, TunnelId }
 import ./routes { Routes }
 
@@ -32,11 +32,16 @@ pub data Turn {
 pub data Detours { leg: Leg, tunnel: Turn, junction: Turn? }
 
 // Returns the detours for each leg of the signed walks from these junctions, furthest first.
-pub fn along_walks(mine: Mine, routes: Routes, starts: [JunctionId]) -> List<Detours> {
+pub fn along_walks(
+  dependencies: Dependencies,
+  routes: Routes,
+  starts: [JunctionId],
+) -> List<Detours> {
+  mine = dependencies.mine
   var found = List<Detours>(), handed_on = Map<JunctionId, Search>()
   for leg in legs_of_walks(mine, routes, starts) {
     var search = handed_on.swap_remove(leg.from) else Search.new(leg.from, leg.seconds)
-    found.push(search.try_blocking(mine, routes, leg))
+    found.push(search.try_blocking(mine, routes, leg, dependencies.nearest_blockage(leg.from)))
     if mine.is_open_refuge(leg.to) { continue }
 
     // Where walks join, the largest search is kept, so that the least ground is searched again.
@@ -106,40 +111,56 @@ fn Search.move_start(edit self, leg: Leg, back_seconds: Int) {
   @reach(Lead { junction: leg.to, time: -@head_start, rest: leg.rest })
 }
 
-fn Search.try_blocking(edit self, mine: Mine, routes: Routes, leg: Leg) -> Detours {
-  tunnel = @turn(mine, routes, leg, :tunnel(leg.tunnel), leg.seconds)
+// `choke` is the nearest blockage that would cut off the leg's start. There's no search for a way
+// round that, which would only give up after trying all that lies behind it.
+fn Search.try_blocking(
+  edit self,
+  mine: Mine,
+  routes: Routes,
+  leg: Leg,
+  choke: Blockage?,
+) -> Detours {
+  var tunnel = Turn { blockage: :tunnel(leg.tunnel), turning_point: leg.from, delay: none }
+  if choke != tunnel.blockage {
+    tunnel.delay = @delay(mine, routes, leg, tunnel.blockage, leg.seconds)
+  }
+
   if mine.is_open_refuge(leg.to) { return Detours { leg, tunnel, junction: none } }
 
   // The search never went on from the leg's end, so all that it found elsewhere still stands.
   @times.swap_remove(leg.to)
-  Detours { leg, tunnel, junction: @turn(mine, routes, leg, :junction(leg.to), leg.rest) }
+  var junction = Turn { blockage: :junction(leg.to), turning_point: leg.from, delay: none }
+  if choke != tunnel.blockage and choke != junction.blockage {
+    junction.delay = @delay(mine, routes, leg, junction.blockage, leg.rest)
+  }
+
+  Detours { leg, tunnel, junction }
 }
 
-// Searches for the quickest way round a blockage. Any junction whose time to refuge is below
-// `clear_below` has to be past it.
-fn Search.turn(
+// Returns how much longer the quickest way round a blockage takes, if there is one. Any junction
+// whose time to refuge is below `clear_below` has to be past it.
+fn Search.delay(
   edit self,
   mine: Mine,
   routes: Routes,
   leg: Leg,
   blockage: Blockage,
   clear_below: Int,
-) -> Turn {
+) -> Int? {
   while @queue.peek() is some(next) {
     lead = copy next
     is_current = @times.get(lead.junction) == lead.time
 
     // This one stays in the queue, for when the search is carried on with.
     if is_current and lead.rest < clear_below {
-      delay = @head_start + lead.time + lead.rest - leg.seconds
-      return Turn { blockage, turning_point: leg.from, delay }
+      return @head_start + lead.time + lead.rest - leg.seconds
     }
 
     @queue.pop(is_more_promising)
     if is_current { @try_exits(mine, routes, blockage, lead) }
   }
 
-  Turn { blockage, turning_point: leg.from, delay: none }
+  none
 }
 
 fn Search.try_exits(edit self, mine: Mine, routes: Routes, blockage: Blockage, lead: Lead) {

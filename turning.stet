@@ -50,7 +50,9 @@ pub fn worst_blockages(
 ) -> Map<JunctionId, Turn> {
   mine = dependencies.mine
   var outlooks = Map<JunctionId, Outlook>(), worst = Map<JunctionId, Turn>()
-  for Detours { leg, tunnel, junction } in reverse detours.along_walks(mine, routes, starts) {
+  for Detours { leg, tunnel, junction } in reverse detours.along_walks(
+    dependencies, routes, starts,
+  ) {
     var outlook = copy outlook_from(mine, outlooks, leg.to)
     if junction is some(turn) { outlook.meet_first(turn) }
     outlook.meet_first(tunnel)

@@ -300,4 +300,7 @@ int main(int argc, char **argv) {
 
   // Each way round goes down to the last level, and then up the whole ladderway.
   check_air("ladder from the bottom", draw_levels(size, size / 10, {.level_spacing = size}));
+
+  // A blockage of the decline cuts off all of the levels below, which are still linked together.
+  check_air("ladders only go down", draw_levels(size, levels, {.up_seconds = std::nullopt}));
 }
