@@ -1,4 +1,4 @@
-// A small planning session: loads a mine, extends it, and tries a closure.
+// A small planning session: loads a mine, extends it, tries a closure, and checks the crews' air.
 #include <iostream>
 #include <map>
 
@@ -58,6 +58,41 @@ static void print(const Review &review) {
     std::cout << "  ! A blockage at the " << describe(point.blockage) << " would trap "
               << point.people << " people\n";
   }
+  for (const OutOfRange &place : review.out_of_range) {
+    std::cout << "  ! " << places.at(place.junction) << " is " << place.seconds
+              << " s from refuge, with air for " << place.limit << " s\n";
+  }
+  if (review.people_out_of_range > 0) {
+    std::cout << "  ! " << review.people_out_of_range << " people are out of range\n";
+  }
+  for (const AtRisk &area : review.at_risk) {
+    std::cout << "  ! " << places.at(area.work_area) << " has air for " << area.limit
+              << " s, but a blockage at the " << describe(area.blockage);
+    if (area.total_seconds.is_some) {
+      std::cout << " would make its walk " << area.total_seconds.value << " s\n";
+    } else {
+      std::cout << " would catch its crew at the " << places.at(area.turning_point) << "\n";
+    }
+  }
+  if (review.people_at_risk > 0) {
+    std::cout << "  ! " << review.people_at_risk << " people are at risk\n";
+  }
+}
+
+static void print(const std::optional<Briefing> &briefing) {
+  if (!briefing) {
+    std::cout << "  There's no blockage to turn back from\n";
+    return;
+  }
+  std::cout << "  If the " << describe(briefing->blockage) << " is blocked, turn at the "
+            << places.at(briefing->turning_point) << "\n";
+  if (!briefing->escape) {
+    std::cout << "  ! There's no way out from there\n";
+    return;
+  }
+  for (TunnelId id : briefing->escape->tunnels) std::cout << "  Take the " << tunnels.at(id) << "\n";
+  std::cout << "  Reach " << places.at(briefing->escape->refuge) << " after "
+            << briefing->escape->total_seconds << " s in all\n";
 }
 
 int main() {
@@ -79,5 +114,19 @@ int main() {
 
   std::cout << "With a ladderway from Stope 12 up to the workshop\n";
   print(plan.apply({.tunnels = {tunnel(15, 6, 2, 150, std::nullopt)}}));
+  print(plan.review());
+
+  std::cout << "With self-rescuers that last 400 s\n";
+  plan.apply({.air_limit = 400});
+  print(plan.review());
+
+  std::cout << "A briefing for Stope 12\n";
+  print(plan.worst_blockage(6));
+
+  std::cout << "If they only lasted 250 s\n";
+  print(plan.trial({.air_limit = 250}).review);
+
+  std::cout << "With sets that last 600 s at Stope 12\n";
+  plan.apply({.junctions = {junction(6, {.crew = 6, .air_limit = 600})}});
   print(plan.review());
 }

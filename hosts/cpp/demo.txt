@@ -23,3 +23,18 @@ If the upper decline were closed
   ! A blockage at the Ore drive would trap 6 people
 With a ladderway from Stope 12 up to the workshop
   Change the sign at Stope 12: take the stope access -> take the escape ladderway
+With self-rescuers that last 400 s
+  ! Stope 12 has air for 400 s, but a blockage at the upper decline would make its walk 470 s
+  ! 6 people are at risk
+A briefing for Stope 12
+  If the upper decline is blocked, turn at the Workshop
+  Take the lower decline
+  Take the south access
+  Reach South refuge after 470 s in all
+If they only lasted 250 s
+  ! Ore drive is 260 s from refuge, with air for 250 s
+  ! Stope 12 is 290 s from refuge, with air for 250 s
+  ! 6 people are out of range
+  ! Workshop has air for 250 s, but a blockage at the upper decline would make its walk 320 s
+  ! 4 people are at risk
+With sets that last 600 s at Stope 12
