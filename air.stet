@@ -3,7 +3,7 @@
 import ./blockages { Blockage, Dependencies }
 import ./mine { Junction, JunctionId, Mine }
 import ./routes { Routes }
-import ./turning
+import ./turning { Outlooks }
 
 // A junction whose walk to refuge takes longer than its air limit.
 pub data OutOfRange { junction: JunctionId, seconds: Int, limit: Int }
@@ -59,10 +59,10 @@ fn in_range(mine: Mine, routes: Routes) -> List<InRange> {
 // Returns the work areas that are at risk, in order of id.
 pub fn at_risk(dependencies: Dependencies, routes: Routes) -> List<AtRisk> {
   areas = in_range(dependencies.mine, routes)
-  worst = turning.worst_blockages(dependencies, routes, areas.map(area => area.id))
+  outlooks = Outlooks.of(dependencies, routes, areas.map(area => area.id))
   var found = List<AtRisk>()
   for area in areas {
-    turn = worst.get(area.id) else continue
+    turn = outlooks.worst_blockage(dependencies.mine, area.id) else continue
     total_seconds = turn.delay.map(delay => area.seconds + delay)
     if total_seconds is some(total) and total <= area.limit { continue }
     found.push(AtRisk {

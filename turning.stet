@@ -3,7 +3,7 @@
 import ./blockages { Blockage, Dependencies }
 import ./detours { Detours, Turn }
 import ./mine { JunctionId, Mine, TunnelId }
-import ./routes { Routes }
+import ./routes { Routes, Walk }
 
 // A junction's worst blockage, and what people who start there have to do if they meet it.
 pub data Briefing {
@@ -41,60 +41,73 @@ fn Outlook.meet_first(edit self, turn: Turn) {
   }
 }
 
-// Returns the worst blockage of these junctions, and of the others on their walks. One that has
-// none is left out.
-pub fn worst_blockages(
-  dependencies: Dependencies,
-  routes: Routes,
-  starts: [JunctionId],
-) -> Map<JunctionId, Turn> {
-  mine = dependencies.mine
-  var outlooks = Map<JunctionId, Outlook>(), worst = Map<JunctionId, Turn>()
-  for Detours { leg, tunnel, junction } in reverse detours.along_walks(
-    dependencies, routes, starts,
-  ) {
-    var outlook = copy outlook_from(mine, outlooks, leg.to)
-    if junction is some(turn) { outlook.meet_first(turn) }
-    outlook.meet_first(tunnel)
+// What lies ahead of some junctions, and of the others on their walks.
+pub type Outlooks { by_junction: Map<JunctionId, Outlook> = Map() }
 
-    // If the first trap would cut off the start, then every way out passes the end of the trap's
-    // leg. So a later blockage catches people from here just if it catches those from there.
-    outlook.catching = outlook.first_trap
-    if outlook.first_trap is some(trap)
-        and trap.blockage == dependencies.nearest_blockage(leg.from) {
-      trapped = detours.leg_from(mine, routes, trap.turning_point) else panic("it's on a walk")
-      outlook.catching = outlook_from(mine, outlooks, trapped.to).catching
-    }
-
-    outlooks[leg.from] = outlook
-    if (outlook.catching else outlook.slowest) is some(turn) { worst[leg.from] = turn }
+pub fn Outlooks.of(dependencies: Dependencies, routes: Routes, starts: [JunctionId]) -> Outlooks {
+  var outlooks = Outlooks {}
+  for each in reverse detours.along_walks(dependencies, routes, starts) {
+    outlook = outlooks.before(dependencies, routes, each)
+    outlooks.by_junction[each.leg.from] = outlook
   }
 
-  worst
+  outlooks
 }
 
-fn outlook_from(mine: Mine, outlooks: Map<JunctionId, Outlook>, junction: JunctionId) -> Outlook {
+// Returns the outlook from the beginning of a leg, given the one from its end.
+fn Outlooks.before(self, dependencies: Dependencies, routes: Routes, next: Detours) -> Outlook {
+  mine = dependencies.mine
+  var outlook = @from(mine, next.leg.to)
+  if next.junction is some(turn) { outlook.meet_first(turn) }
+  outlook.meet_first(next.tunnel)
+
+  // If the first trap would cut off the start, then every way out passes the end of the trap's leg.
+  // So a later blockage catches people from here just if it catches those from there.
+  outlook.catching = outlook.first_trap
+  choke = dependencies.nearest_blockage(next.leg.from)
+  if outlook.first_trap is some(trap) and choke == trap.blockage {
+    trapped = detours.leg_from(mine, routes, trap.turning_point) else panic("it's on a walk")
+    outlook.catching = @from(mine, trapped.to).catching
+  }
+
+  outlook
+}
+
+fn Outlooks.from(self, mine: Mine, junction: JunctionId) -> Outlook {
   if mine.is_open_refuge(junction) { return Outlook {} }
-  outlooks.get(junction) else panic("the junctions that are nearer to refuge come first")
+  @by_junction.get(junction) else panic("the junction is on one of the walks")
+}
+
+// Returns the worst blockage of one of the starts, which mustn't be cut off, if any counts.
+pub fn Outlooks.worst_blockage(self, mine: Mine, start: JunctionId) -> Turn? {
+  outlook = @from(mine, start)
+  outlook.catching else outlook.slowest
 }
 
 // Returns none if the junction is cut off, or no blockage counts.
 pub fn briefing(mine: Mine, routes: Routes, start: JunctionId) -> Briefing? {
-  worst = worst_blockages(Dependencies.of(mine), routes, [start])
-  Turn { blockage, turning_point, delay } = try worst.get(start)
-  if delay is none { return Briefing { blockage, turning_point, escape: none } }
+  seconds = try routes.seconds(start)
+  worst = try Outlooks.of(Dependencies.of(mine), routes, [start]).worst_blockage(mine, start)
+  (blockage, turning_point) = (worst.blockage, worst.turning_point)
+  walk = walk_around(mine, routes, blockage, turning_point)
+    else return Briefing { blockage, turning_point, escape: none }
+  walked = seconds - (routes.seconds(turning_point) else panic("it's on a walk"))
+  escape = Escape {
+    tunnels: walk.tunnels,
+    refuge: walk.refuge,
+    total_seconds: walked + walk.seconds,
+  }
 
-  // A search keeps times and not walks, so the walk comes from a trial of this one blockage.
+  Briefing { blockage, turning_point, escape }
+}
+
+// Returns the quickest walk that avoids a blockage, if there is one. A search keeps times and not
+// walks, so this makes a trial of the blockage.
+fn walk_around(mine: Mine, routes: Routes, blockage: Blockage, start: JunctionId) -> Walk? {
   var blocked = copy mine, rerouted = copy routes
   affected = close_off(edit blocked, blockage)
   _ = rerouted.repair(blocked, affected)
-  walk = rerouted.walk_by_lowest_ids(blocked, turning_point) else panic("there's a way on")
-  total_seconds = (try routes.seconds(start)) + try delay
-  Briefing {
-    blockage,
-    turning_point,
-    escape: Escape { tunnels: walk.tunnels, refuge: walk.refuge, total_seconds },
-  }
+  rerouted.walk_by_lowest_ids(blocked, start)
 }
 
 // Closes the tunnels that a blockage puts out of use, and returns the junctions that this affects.
