@@ -48,6 +48,30 @@ pub spec fn can_block(mine: Mine, blockage: Blockage) -> Bool {
   }
 }
 
+// The blockage is this tunnel, or a junction at one of its ends.
+pub spec fn Blockage.shuts(self, mine: Mine, tunnel: TunnelId) -> Bool {
+  match self {
+    :tunnel(id) => id == tunnel
+    :junction(id) => mine.is_end(id, tunnel)
+  }
+}
+
+pub spec fn Blockage.spares(self, mine: Mine, tunnels: [TunnelId]) -> Bool {
+  every tunnel in tunnels { not @shuts(mine, tunnel) }
+}
+
+// The time of a walk through these tunnels, if it can be made, avoids the blockage and ends at an
+// open refuge.
+pub spec fn escape_time(
+  mine: Mine,
+  blockage: Blockage,
+  start: JunctionId,
+  tunnels: [TunnelId],
+) -> Int? {
+  end = try mine.arrival(start, tunnels)
+  if blockage.spares(mine, tunnels) and mine.is_open_refuge(end.at) { end.seconds } else { none }
+}
+
 // Every work area that has a route, but that one blockage would trap, is among these.
 pub spec fn lists_trapped_crews(mine: Mine, routes: Routes, found: [SingleExit]) -> Bool {
   every blockage: Blockage {
@@ -182,6 +206,8 @@ fn Dependencies.blockage_at(self, node: Int) -> Blockage? {
 // Of the blockages that would cut off a junction, returns the first on its way out.
 pub fn Dependencies.nearest_blockage(self, id: JunctionId) -> Blockage? {
   proved require @is_sound() and @mine.junctions.has(id)
+  claim (result is not none) == @has_blockable_parent(id)
+  claim if result is some(blockage) { can_block(@mine, blockage) }
 
   rank = try @tree.ranks[junction_node(@mine, id)]
   @blockage_at(@tree.nodes[@tree.parents[rank]])
@@ -191,6 +217,12 @@ pub fn Dependencies.nearest_blockage(self, id: JunctionId) -> Blockage? {
 pub fn Dependencies.single_exits(self) -> List<SingleExit> {
   proved require @is_sound()
   claim names_work_areas_in_order(@mine, result)
+  claim every area, drawn in @mine.junctions {
+    if drawn.crew is not none and @has_blockable_parent(area) {
+      any each in result { each.work_area == area }
+    }
+  }
+
   claim every routes: Routes {
     if routes.fit(@mine) { lists_trapped_crews(@mine, routes, result) }
   }

@@ -6,7 +6,9 @@
 // walk would search the same ground, so each one carries on with a search from the junction behind
 // it.
 
-import ./blockages { Blockage, Dependencies }
+part proofs/detours
+
+import ./blockages { Blockage, Dependencies, escape_time }
 import ./mine { JunctionId, Mine, TunnelId }
 import ./routes { Routes }
 
@@ -31,15 +33,72 @@ pub data Turn {
 // What happens if a leg's tunnel is blocked, or the junction at its end. A refuge can't be.
 pub data Detours { leg: Leg, tunnel: Turn, junction: Turn? }
 
+// A walk of any length.
+pub spec data Trail { tunnels: List<TunnelId> }
+
+// Some walk from the start avoids the blockage, and gets to an open refuge in at most this time.
+pub spec fn can_escape(mine: Mine, blockage: Blockage, start: JunctionId, seconds: Int) -> Bool {
+  opaque
+  any trail: Trail {
+    escape_time(mine, blockage, start, trail.tunnels) is some(taken) and taken <= seconds
+  }
+}
+
+// No such walk takes less than this time.
+pub spec fn needs(mine: Mine, blockage: Blockage, start: JunctionId, seconds: Int) -> Bool {
+  opaque
+  every trail: Trail {
+    if escape_time(mine, blockage, start, trail.tunnels) is some(taken) { seconds <= taken }
+  }
+}
+
+// If the turn has a delay, it's that of a real walk from the turning point, and none is quicker.
+pub spec fn Turn.is_true(self, mine: Mine, routes: Routes) -> Bool {
+  delay = @delay else return true
+  routes.seconds(@turning_point) is some(seconds)
+    and can_escape(mine, @blockage, @turning_point, seconds + delay)
+    and needs(mine, @blockage, @turning_point, seconds + delay)
+}
+
+pub spec fn Leg.is_signed(self, mine: Mine, routes: Routes) -> Bool {
+  routes.sign(@from) == :follow(@tunnel)
+    and routes.seconds(@from) == @seconds
+    and routes.seconds(@to) == @rest
+    and mine.exit(@from, @tunnel) is some(exit)
+    and exit.to == @to
+    and 0 <= @rest < @seconds
+}
+
+pub spec fn Detours.are_true(self, mine: Mine, routes: Routes) -> Bool {
+  @leg.is_signed(mine, routes)
+    and @tunnel.blockage == :tunnel(@leg.tunnel)
+    and @tunnel.turning_point == @leg.from
+    and @tunnel.is_true(mine, routes)
+    and (@junction is none) == mine.is_open_refuge(@leg.to)
+    and if @junction is some(turn) {
+      turn.blockage == :junction(@leg.to)
+        and turn.turning_point == @leg.from
+        and turn.is_true(mine, routes)
+    } else {
+      true
+    }
+}
+
 // Returns the detours for each leg of the signed walks from these junctions, furthest first.
 pub fn along_walks(
   dependencies: Dependencies,
   routes: Routes,
   starts: [JunctionId],
 ) -> List<Detours> {
+  proved require dependencies.is_sound() and routes.fit(dependencies.mine)
+  claim every each in result { each.are_true(dependencies.mine, routes) }
+
   mine = dependencies.mine
   var found = List<Detours>(), handed_on = Map<JunctionId, Search>()
   for leg in legs_of_walks(mine, routes, starts) {
+    invariant every each in found { each.are_true(mine, routes) }
+    invariant every start, search in handed_on { search.is_ready(mine, routes, start) }
+
     var search = handed_on.swap_remove(leg.from) else Search.new(leg.from, leg.seconds)
     found.push(search.try_blocking(mine, routes, leg, dependencies.nearest_blockage(leg.from)))
     if mine.is_open_refuge(leg.to) { continue }
@@ -47,7 +106,9 @@ pub fn along_walks(
     // Where walks join, the largest search is kept, so that the least ground is searched again.
     if handed_on.get(leg.to) is some(other) and other.times.size >= search.times.size { continue }
     back = mine.exit(leg.to, leg.tunnel) else continue
+    spec earlier = search
     search.move_start(leg, back.seconds)
+    proof moved_search_is_ready(earlier, search, mine, routes, leg)
     handed_on[leg.to] = search
   }
 
@@ -56,10 +117,15 @@ pub fn along_walks(
 
 // Returns the legs of the signed walks from these junctions, once each and furthest first.
 fn legs_of_walks(mine: Mine, routes: Routes, starts: [JunctionId]) -> List<Leg> {
+  proved require routes.fit(mine)
+  claim every leg in result { leg.is_signed(mine, routes) }
+
   var legs = List<Leg>(), seen = Set<JunctionId>()
   for start in starts {
     var at = start
     while leg_from(mine, routes, at) is some(leg) and seen.add(at) {
+      decreases routes.seconds(at) else 0
+
       legs.push(leg)
       at = leg.to
     }
@@ -71,6 +137,9 @@ fn legs_of_walks(mine: Mine, routes: Routes, starts: [JunctionId]) -> List<Leg> 
 
 // Returns the leg that a junction's sign points along, if it points along any.
 pub fn leg_from(mine: Mine, routes: Routes, from: JunctionId) -> Leg? {
+  proved require routes.fit(mine)
+  claim if result is some(leg) { leg.from == from and leg.is_signed(mine, routes) }
+
   :follow(tunnel) = routes.sign(from) else return none
   to = (try mine.exit(from, tunnel)).to
   Leg { from, tunnel, to, seconds: try routes.seconds(from), rest: try routes.seconds(to) }
@@ -90,16 +159,21 @@ data Lead { junction: JunctionId, time: Int, rest: Int }
 
 // Of two that tie, the one nearer to refuge goes first, since it may end the search.
 fn is_more_promising(a: Lead, b: Lead) -> Bool {
-  (a.time + a.rest, a.rest) < (b.time + b.rest, b.rest)
+  (i128(a.time) + i128(a.rest), a.rest) < (i128(b.time) + i128(b.rest), b.rest)
 }
 
 fn Search.new(start: JunctionId, rest: Int) -> Search {
+  claim result.is_new(start, rest)
+
   var search = Search {}
   search.reach(Lead { junction: start, time: 0, rest })
   search
 }
 
 fn Search.reach(edit self, lead: Lead) {
+  claim @has_reached(old self, lead) and @head_start == old @head_start
+  claim if (old self).is_gain(lead) { @gains_on(old self) }
+
   @times[lead.junction] = lead.time
   @queue.push(lead, is_more_promising)
 }
@@ -107,6 +181,9 @@ fn Search.reach(edit self, lead: Lead) {
 // Moves the start from the beginning of a leg to its end. The walks that have been found now begin
 // by going back along it.
 fn Search.move_start(edit self, leg: Leg, back_seconds: Int) {
+  claim @head_start == old @head_start + back_seconds
+  claim @has_reached(old self, Lead { junction: leg.to, time: -@head_start, rest: leg.rest })
+
   @head_start += back_seconds
   @reach(Lead { junction: leg.to, time: -@head_start, rest: leg.rest })
 }
@@ -120,6 +197,12 @@ fn Search.try_blocking(
   leg: Leg,
   choke: Blockage?,
 ) -> Detours {
+  proved require routes.fit(mine)
+    and leg.is_signed(mine, routes)
+    and @is_ready(mine, routes, leg.from)
+  claim result.are_true(mine, routes)
+  claim mine.is_open_refuge(leg.to) or @is_sound(mine, routes, leg.junction_goal())
+
   var tunnel = Turn { blockage: :tunnel(leg.tunnel), turning_point: leg.from, delay: none }
   if choke != tunnel.blockage {
     tunnel.delay = @delay(mine, routes, leg, tunnel.blockage, leg.seconds)
@@ -128,7 +211,9 @@ fn Search.try_blocking(
   if mine.is_open_refuge(leg.to) { return Detours { leg, tunnel, junction: none } }
 
   // The search never went on from the leg's end, so all that it found elsewhere still stands.
+  spec earlier = self
   @times.swap_remove(leg.to)
+  proof search_can_avoid_junction(earlier, self, mine, routes, leg)
   var junction = Turn { blockage: :junction(leg.to), turning_point: leg.from, delay: none }
   if choke != tunnel.blockage and choke != junction.blockage {
     junction.delay = @delay(mine, routes, leg, junction.blockage, leg.rest)
@@ -147,29 +232,74 @@ fn Search.delay(
   blockage: Blockage,
   clear_below: Int,
 ) -> Int? {
+  spec goal = Goal { start: leg.from, blockage, clear_below }
+  proved require routes.fit(mine) and goal.is_clear(mine, routes) and @is_sound(mine, routes, goal)
+  claim @is_sound(mine, routes, goal)
+  claim if result is some(delay) {
+    can_escape(mine, blockage, leg.from, leg.seconds + delay)
+      and needs(mine, blockage, leg.from, leg.seconds + delay)
+  }
+
   while @queue.peek() is some(next) {
+    invariant @is_sound(mine, routes, goal)
+
+    // Each pass finds a new junction or a quicker walk, or else leaves the queue shorter.
+    decreases ((1 << 56) - @times.size, @total_time(), @queue.items().size)
+
     lead = copy next
     is_current = @times.get(lead.junction) == lead.time
 
     // This one stays in the queue, for when the search is carried on with.
     if is_current and lead.rest < clear_below {
+      proof first_lead_is_quickest(self, mine, routes, goal, lead)
       return @head_start + lead.time + lead.rest - leg.seconds
     }
 
     @queue.pop(is_more_promising)
-    if is_current { @try_exits(mine, routes, blockage, lead) }
+    if is_current { @try_exits(mine, routes, blockage, lead, proof_only(goal)) }
   }
 
   none
 }
 
-fn Search.try_exits(edit self, mine: Mine, routes: Routes, blockage: Blockage, lead: Lead) {
-  for tunnel in mine.tunnels_at(lead.junction) {
+fn Search.try_exits(
+  edit self,
+  mine: Mine,
+  routes: Routes,
+  blockage: Blockage,
+  lead: Lead,
+  goal: ProofOnly<Goal>,
+) {
+  proved require goal.blockage == blockage and goal.clear_below >= 1 and routes.fit(mine)
+  proved require @times.get(lead.junction) == lead.time and goal.is_behind(routes, lead.junction)
+  proved require @is_real(mine, routes, goal) and @is_orderly(routes, goal)
+  proved require every junction, _ in @times {
+    junction == lead.junction or @is_handled(mine, routes, goal, junction)
+  }
+
+  claim @is_sound(mine, routes, goal) and @head_start == old @head_start
+  claim @gains_on(old self) or identical(self, old self)
+
+  tunnels = mine.tunnels_at(lead.junction)
+  for tunnel in tunnels {
+    invariant @head_start == old @head_start and @times.get(lead.junction) == lead.time
+    invariant @gains_on(old self) or identical(self, old self)
+    invariant @is_real(mine, routes, goal)
+    invariant @is_orderly(routes, goal)
+    invariant every junction, _ in @times {
+      junction == lead.junction or @is_handled(mine, routes, goal, junction)
+    }
+
+    invariant every way: TunnelId {
+      _rest.has(way) or @has_tried(mine, routes, goal, lead.junction, way)
+    }
+
     exit = mine.exit(lead.junction, tunnel) else continue
     if blockage == :tunnel(tunnel) or blockage == :junction(exit.to) { continue }
     time = lead.time + exit.seconds
     if @times.get(exit.to) is some(known) and known <= time { continue }
     rest = routes.seconds(exit.to) else continue
+    proof goes_on(mine, routes, goal, lead.junction, @head_start + lead.time, tunnel)
     @reach(Lead { junction: exit.to, time, rest })
   }
 }

@@ -394,6 +394,8 @@ export fn Plan.walk(self, junction: JunctionId) -> Walk? fails Problem {
 // none if it's cut off or no blockage counts. It takes about as long as a trial.
 export fn Plan.worst_blockage(self, junction: JunctionId) -> Briefing? fails Problem {
   claim fails == not @mine.junctions.has(junction)
+  claim terminates
+  claim if succeeds and result is some(briefing) { briefing.is_true(@mine, @routes, junction) }
 
   if not @mine.junctions.has(junction) { fail :unknown_junction(junction) }
   turning.briefing(@mine, @routes, junction)
@@ -432,6 +434,24 @@ spec fn Plan.is_reviewed_by(self, review: Review) -> Bool {
     and blockages.names_work_areas_in_order(@mine, review.single_exits)
     and blockages.lists_choke_points(@mine, @routes, review.choke_points)
     and blockages.names_blockages_in_order(@mine, review.choke_points)
+    and air.are_out_of_range(@mine, @routes, review.out_of_range)
+    and review.people_out_of_range == air.people_at(@mine, review.out_of_range)
+    and air.are_at_risk(@mine, @routes, review.at_risk)
+    and review.people_at_risk == review.at_risk.sum(area => area.crew)
+    and @lists_crews_short_of_air(review)
+}
+
+// No crew runs out of air without warning.
+spec fn Plan.lists_crews_short_of_air(self, review: Review) -> Bool {
+  every id, junction in @mine.junctions {
+    if junction.crew is not none and air.limit_of(@mine, id) is some(limit) {
+      air.has_enough_air(@mine, @routes, id, limit)
+        or review.cut_off.has(id)
+        or any each in review.single_exits { each.work_area == id }
+        or any each in review.out_of_range { each.junction == id }
+        or any each in review.at_risk { each.work_area == id }
+    }
+  }
 }
 
 // Tries closures, or any other edit, on a copy of the plan.

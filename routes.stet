@@ -131,9 +131,31 @@ pub fn Routes.walk(self, mine: Mine, start: JunctionId) -> Walk? {
 // Returns a quickest walk from a junction, or none if that's cut off. Wherever ways tie, it takes
 // the lowest id, which a sign that has stayed may not.
 pub fn Routes.walk_by_lowest_ids(self, mine: Mine, start: JunctionId) -> Walk? {
+  proved require @fit(mine)
+  claim if result is some(walk) {
+    mine.is_open_refuge(walk.refuge)
+      and mine.arrival(start, walk.tunnels) is some(end)
+      and end.at == walk.refuge
+      and end.seconds == walk.seconds
+  }
+
+  claim every other: List<TunnelId> {
+    if mine.arrival(start, other) is some(end) and mine.is_open_refuge(end.at) {
+      result is some(walk) and walk.seconds <= end.seconds
+    }
+  } by {
+    no_walk_is_quicker(self, mine, start, other)
+  }
+
   seconds = try @seconds(start)
   var at = start, tunnels = List<TunnelId>()
   while @best_route(mine, at) is some(route) and route.sign is :follow(tunnel) {
+    invariant mine.arrival(start, tunnels) is some(end)
+      and end.at == at
+      and @seconds(at) == seconds - end.seconds
+    decreases @seconds(at) else 0
+
+    prove @is_backed(mine, at) and @is_no_shortcut(mine, at, tunnel)
     tunnels.push(tunnel)
     at = mine.far_end(at, tunnel)
   }

@@ -141,7 +141,7 @@ proof fn trapped_has_blockable_parent(
   }
 }
 
-spec fn Dependencies.has_blockable_parent(self, id: JunctionId) -> Bool {
+pub spec fn Dependencies.has_blockable_parent(self, id: JunctionId) -> Bool {
   node = node_of(@mine, :junction(id))
   @tree.has(node)
     and @tree.ranks[node] is some(rank)
