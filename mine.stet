@@ -191,6 +191,15 @@ pub spec fn Mine.is_same_as(self, other: Mine) -> Bool {
   @junctions == other.junctions and @tunnels == other.tunnels and @closures == other.closures
 }
 
+// The two are the same in all but their air limits, whether the plan's or a work area's.
+pub spec fn Mine.differs_only_in_limits(self, other: Mine) -> Bool {
+  @tunnels == other.tunnels and @closures == other.closures and every id: JunctionId {
+    @junctions.has(id) == other.junctions.has(id)
+      and @junctions.get(id)?.refuge_capacity == other.junctions.get(id)?.refuge_capacity
+      and @junctions.get(id)?.crew == other.junctions.get(id)?.crew
+  }
+}
+
 // The two are the same, except that this one has that closure whether or not the other does.
 pub spec fn Mine.has_one_more_closure(self, other: Mine, closure: Closure) -> Bool {
   @junctions == other.junctions and @tunnels == other.tunnels and every each: Closure {

@@ -485,6 +485,37 @@ pub proof fn times_match_a_fresh_plan(edited: Plan, fresh: Plan, junction: Junct
   routes.is_no_slower(fresh.routes, fresh.mine, edited.routes, edited.mine, junction)
 }
 
+// Air limits change no time and no sign. `limited` is a plan as an edit has left it, and `plain` is
+// that plan before the edit, or after the same edit with other limits or none.
+pub proof fn limits_change_no_sign_or_time(
+  earlier: Plan,
+  limited: Plan,
+  plain: Plan,
+  junction: JunctionId,
+) {
+  require limited.mine.differs_only_in_limits(plain.mine), limited.has_signs_after(earlier)
+  require identical(plain, earlier) or plain.has_signs_after(earlier)
+  claim limited.routes.seconds(junction) == plain.routes.seconds(junction)
+  claim limited.hanging_sign(junction) == plain.hanging_sign(junction)
+
+  prove every each: JunctionId { limited.routes.seconds(each) == plain.routes.seconds(each) } by {
+    routes.is_no_slower(limited.routes, limited.mine, plain.routes, plain.mine, each)
+    routes.is_no_slower(plain.routes, plain.mine, limited.routes, limited.mine, each)
+  }
+
+  prove every tunnel: TunnelId {
+    limited.mine.exit(junction, tunnel) == plain.mine.exit(junction, tunnel)
+  }
+
+  prove every sign: Sign {
+    limited.routes.may_show(limited.mine, junction, sign)
+      == plain.routes.may_show(plain.mine, junction, sign)
+  }
+
+  prove limited.routes.may_show(limited.mine, junction, limited.routes.sign(junction))
+  prove plain.routes.may_show(plain.mine, junction, plain.routes.sign(junction))
+}
+
 // No crew is trapped without warning. If closing one tunnel would cut off a work area, a review
 // beforehand lists that area as having one way out, or as cut off already.
 pub proof fn no_closure_traps_a_crew_unwarned(

@@ -16,7 +16,7 @@ proof fn no_walk_is_quicker(routes: Routes, mine: Mine, start: JunctionId, tunne
 
 // A mine has only one set of right times, however they were found.
 pub proof fn is_no_slower(a: Routes, a_mine: Mine, b: Routes, b_mine: Mine, junction: JunctionId) {
-  require a.fit(a_mine), b.fit(b_mine), a_mine.is_same_as(b_mine)
+  require a.fit(a_mine), b.fit(b_mine), a_mine.differs_only_in_limits(b_mine)
   claim if b.seconds(junction) is some(limit) {
     a.seconds(junction) is some(seconds) and seconds <= limit
   }
