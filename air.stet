@@ -70,12 +70,14 @@ pub spec fn AtRisk.is_true(self, mine: Mine, routes: Routes) -> Bool {
 }
 
 pub spec fn are_at_risk(mine: Mine, routes: Routes, found: [AtRisk]) -> Bool {
+  opaque
   every each in found { each.is_true(mine, routes) }
     and every at in 1..found.size { found[at - 1].work_area < found[at].work_area }
 }
 
 // People can get from here to refuge within the limit, with no blockage or after meeting any one.
 pub spec fn has_enough_air(mine: Mine, routes: Routes, start: JunctionId, limit: Int) -> Bool {
+  opaque
   routes.seconds(start) is some(seconds)
     and seconds <= limit
     and loses_at_most(mine, routes, start, limit - seconds)

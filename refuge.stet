@@ -409,7 +409,7 @@ export fn Plan.review(self) -> Review {
   dependencies = Dependencies.of(@mine)
   out_of_range = air.out_of_range(@mine, @routes)
   at_risk = air.at_risk(dependencies, @routes)
-  Review {
+  review = Review {
     cut_off: @mine.junctions.keys().filter(junction => @routes.sign(junction) is :cut_off).sorted(),
     stranded_people: crews.stranded(@mine, @routes),
     overfilled: crews.overfilled(@mine, @routes),
@@ -420,14 +420,15 @@ export fn Plan.review(self) -> Review {
     at_risk,
     people_at_risk: at_risk.sum(area => area.crew),
   }
+
+  // These steps keep the proof quick.
+  prove @lists_cut_off(review)
+  prove @lists_crews_short_of_air(review)
+  review
 }
 
 spec fn Plan.is_reviewed_by(self, review: Review) -> Bool {
-  every junction: JunctionId {
-    review.cut_off.has(junction)
-      == (@mine.junctions.has(junction) and @routes.seconds(junction) is none)
-  }
-    and are_in_order(review.cut_off)
+  @lists_cut_off(review)
     and review.stranded_people == crews.people_cut_off(@mine, @routes)
     and crews.are_overfilled(@mine, @routes, review.overfilled)
     and blockages.lists_trapped_crews(@mine, @routes, review.single_exits)
@@ -439,6 +440,13 @@ spec fn Plan.is_reviewed_by(self, review: Review) -> Bool {
     and air.are_at_risk(@mine, @routes, review.at_risk)
     and review.people_at_risk == review.at_risk.sum(area => area.crew)
     and @lists_crews_short_of_air(review)
+}
+
+spec fn Plan.lists_cut_off(self, review: Review) -> Bool {
+  are_in_order(review.cut_off) and every junction: JunctionId {
+    review.cut_off.has(junction)
+      == (@mine.junctions.has(junction) and @routes.seconds(junction) is none)
+  }
 }
 
 // No crew runs out of air without warning.
