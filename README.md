@@ -1,6 +1,6 @@
 # Mine refuge route planner
 
-A library for a C++ planning tool. Give it a mine's tunnels, refuge chambers and crews, and it keeps the quickest walk to refuge from every junction as tunnels are extended and closed. It says which way each sign should point, which signs an edit changes, which refuges would be overfilled, and where one blockage would leave no way out.
+A library for a C++ planning tool. Give it a mine's tunnels, refuge chambers and crews, and it keeps the quickest walk to refuge from every junction as tunnels are extended and closed. It says which way each sign should point, which signs an edit changes, which refuges would be overfilled, where one blockage would leave no way out, and whose self-rescuers wouldn't last the walk.
 
 NOTES.md has the decisions that the brief (SPEC.md) left open.
 
@@ -33,6 +33,9 @@ int main() {
 
   Trial trial = plan.trial({.close = {the_tunnel(7)}});
   std::cout << "Closing it would trap " << trial.review.stranded_people << " people\n";
+
+  plan.apply({.air_limit = 120});
+  std::cout << plan.review().people_out_of_range << " people would run out of air\n";
 }
 ```
 
@@ -42,10 +45,13 @@ int main() {
 | `trial(change)` | Returns the sign changes, signposts and review that an edit would give, without making it. |
 | `signpost(id)`, `signposts()` | A junction's sign (follow a tunnel, at refuge, or cut off) and its time to refuge. |
 | `walk(id)` | The tunnels that the signs lead through, and the refuge at the end. |
-| `review()` | Places that are cut off, overfilled refuges, work areas with one way out, and each tunnel or junction whose blockage would cut something off. |
+| `review()` | Places that are cut off, overfilled refuges, work areas with one way out, and each tunnel or junction whose blockage would cut something off. With air limits, also the junctions that are out of range and the work areas that are at risk. |
+| `worst_blockage(id)` | A briefing: the worst blockage on a junction's signed walk, where people would turn back, and their way from there with the whole time. It has no `escape` if they'd be caught. |
 | `adopt_signs(installed)` | After a load, keeps the installed signs that are as quick as any, and returns those that must change. |
 
-Walking times are whole seconds from 1 to 2,147,483,647, and a direction with no time can't be walked. Crews and capacities are from 0 to the same limit. A floating-point time or headcount doesn't compile, so round it first. A bad number, id or `kind` throws `Refused`, which says why. Running out of memory, or a failed internal check, aborts the process.
+An edit or a trial sets the plan's air limit with `{.air_limit = 1800}`, and clears it with `{.air_limit = no_air_limit}`. A work area has its own with `junction(2, {.crew = 4, .air_limit = 3600})`. A junction is *out of range* if its signed walk is over its limit. A work area is *at risk* if that walk is in time, but turning back from one blockage wouldn't be. Its `total_seconds` is then the whole time, or none if the crew would be caught with no way on.
+
+Air limits and walking times are whole seconds from 1 to 2,147,483,647, and a direction with no time can't be walked. Crews and capacities are from 0 to the same limit. A floating-point time, limit or headcount doesn't compile, so round it first. A bad number, id or `kind` throws `Refused`, which says why. Running out of memory, or a failed internal check, aborts the process.
 
 Take care with these:
 - **A chamber of capacity 0 is still an open refuge,** so signs lead to it. Give no capacity where there's no chamber, and close one that's out of service.
@@ -54,11 +60,13 @@ Take care with these:
 
 On a grid of 100,000 junctions, a load takes about 0.25 s, a typical edit 10 µs, and a review or a trial 0.1 s. An edit takes longer the more routes it changes, about 20 ms for 50,000. It also looks at every tunnel of each junction that it visits, which takes about 10 ms where 100,000 meet.
 
+With air limits for 9,000 crews, a review of that grid takes about 0.2 s, and so does one of a decline and ladderway with up to 10,000 levels. It's slower where many separate walks each have a way round that crosses most of the mine. With 1,000 levels, it took 6 s when the ladderway only joined the last and each had a bypass, and 27 s when each ladder took 1,000 times as long to climb as to descend. A briefing looks over the whole mine, and takes up to 0.2 s in one of this size.
+
 ## What's proved
 These hold after any series of calls, for each call that returns. No call of a plan loops forever, and `signpost`, `signposts` and `walk` never fail an internal check. The only one that `apply` or `adopt_signs` could fail is that a walk's total time fits in 64 bits.
 
 **Edits**
-- An edit is accepted exactly when it's valid: its numbers are in range, it doesn't contradict itself or draw anything twice, it only removes, closes or reopens what exists, and it leaves every tunnel ending at drawn junctions.
+- An edit is accepted exactly when it's valid: its numbers are in range, a junction with an air limit has a crew, it doesn't contradict itself or draw anything twice, it only removes, closes or reopens what exists, and it leaves every tunnel ending at drawn junctions.
 - An accepted edit is recorded as it was given. All else stays as it was, except that a closure goes when its tunnel or refuge does.
 - A refused edit changes nothing. Nor can a trial, which only has read access to the plan.
 - A repair only visits the junctions that the edit names, the ends of the tunnels that it names, those whose sign led to a junction that it visits, and those whose walk gets quicker. How long that takes is only tested.
@@ -80,16 +88,29 @@ These hold after any series of calls, for each call that returns. No call of a p
 - Each of a review's lists is in order, and has nothing twice. The junctions listed as cut off are just those that are, and a work area with one way out is given its true crew.
 - A trial is refused exactly when the edit would be. Its sign changes, signposts and review keep the rules above, for the mine as the edit would leave it.
 
+**Air limits**
+- If a crew with a limit wouldn't reach refuge in time, with no blockage or after meeting any one, the review lists it as cut off, having one way out, out of range or at risk.
+- The junctions listed as out of range are just those whose time is over their limit, with the true time and limit.
+- A work area that's listed as at risk is within its limit, and has its true crew and limit. The blockage is on its signed walk, just after the turning point. A time that's given is over the limit, and is that of a real walk which avoids the blockage, with none quicker from the turning point.
+- The totals of people are those of the places listed.
+- A briefing's blockage is on the signed walk too. Its tunnels can be walked from the turning point to its open refuge, avoid the blockage and give the time shown, and no such walk is quicker. It says that people are caught exactly when there's no such walk.
+- A limit never changes a sign or a time.
+
+That no junction on a crew's walk was skipped is checked on every call, and not proved.
+
 The proofs about blockages show that no choke point or single way out is missed. That there are no false alarms, and that a choke point's counts are the full totals, is only tested. The proofs also rely on the claims of `Graph.from_edges`, in Stet's graph package.
 
 ## What's only tested
 These are compared with a slow, plain model over random mines and edits:
 - That each single way out and choke point is a real one, which blockage a crew comes to first, and how many junctions and people are behind a choke point. The model finds these by trying every blockage. The search behind them is also compared with the graph package's.
-- That a review or a trial never fails an internal check. Indexes and sums that aren't proved safe are checked at run time, and a failure aborts the process. So would a review of a mine with more than about 250 million tunnels.
+- That the blockage in a briefing or an at-risk entry is the worst one, and the first of those that tie. That those which would cut off the start are left out, and that a briefing is given whenever another counts.
+- That a crew which a review calls caught really is, and that a work area with one way out is also listed as at risk when it should be.
+- That a briefing's walk takes the lowest id wherever ways tie.
+- That a review, a trial or a briefing never fails an internal check. Indexes and sums that aren't proved safe are checked at run time, and a failure aborts the process. So would a review of a mine with more than about 250 million tunnels.
 
 Other tests cover the reason that's given for a refusal, and that a trial gives the very same answers as the real edit.
 
-Nothing is proved of hosts/cpp/planner.hpp. test/hosts.sh runs the C++ tests, which also look for leaks, and the demo, and checks mines of 100,000 junctions against a fresh calculation. It also fails if a typical edit of the large grid takes a thousandth of that calculation's time.
+Nothing is proved of hosts/cpp/planner.hpp. test/hosts.sh runs the C++ tests, which also look for leaks, and the demo, and checks mines of 100,000 junctions against a fresh calculation. It also fails if a typical edit of the large grid takes a thousandth of that calculation's time, or if air limits make the review of a large grid or decline 30 times as slow.
 
 ## The code
 | File | What it has |
@@ -99,5 +120,7 @@ Nothing is proved of hosts/cpp/planner.hpp. test/hosts.sh runs the C++ tests, wh
 | routes.stet | The repair of the routes. Its lemmas are in proofs/routes.stet |
 | crews.stet | Refuge loads |
 | blockages.stet, dominators.stet | Single ways out and choke points, and the search that finds them. Their lemmas are in proofs/ |
+| air.stet | Who is out of range or at risk |
+| turning.stet, detours.stet | Worst blockages and briefings, and the search for a way round each blockage. Their lemmas are in proofs/ |
 | model.tests | The plain model, and the random edits, valid or not |
 | hosts/cpp/ | The C++ header, the demo and the C++ tests |
