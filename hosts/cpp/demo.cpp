@@ -90,9 +90,10 @@ static void print(const std::optional<Briefing> &briefing) {
     std::cout << "  ! There's no way out from there\n";
     return;
   }
-  for (TunnelId id : briefing->escape->tunnels) std::cout << "  Take the " << tunnels.at(id) << "\n";
-  std::cout << "  Reach " << places.at(briefing->escape->refuge) << " after "
-            << briefing->escape->total_seconds << " s in all\n";
+  const Escape &escape = *briefing->escape;
+  for (TunnelId id : escape.tunnels) std::cout << "  Take the " << tunnels.at(id) << "\n";
+  std::cout << "  Reach " << places.at(escape.refuge) << " after " << escape.total_seconds
+            << " s in all\n";
 }
 
 int main() {

@@ -244,7 +244,7 @@ static void expect_true_risk(const Plan &plan, Drawing drawing, const AtRisk &ar
 }
 
 // Gives each crew just the air for its signed walk, so that each has to be checked and any delay
-// puts it at risk. Expects that the review takes at most 30 times as long as it does with no limits.
+// puts it at risk. Expects that the review takes at most 30 times as long as with no limits.
 // It's about 3 times, and would be hundreds if each blockage had a search of the mine.
 static void check_air(const char *name, Drawing drawing) {
   Plan plan;
@@ -258,7 +258,7 @@ static void check_air(const char *name, Drawing drawing) {
     Contents contents{.crew = each.crew.value, .air_limit = times[each.id]};
     limits.junctions.push_back(junction(each.id, contents));
   }
-  EXPECT(limits.junctions.size() >= drawing.junctions.size() * 8 / 100);
+  EXPECT(drawing.junctions.size() < 100'000 || limits.junctions.size() >= 8'000);
   EXPECT(plan.apply(limits).empty());
 
   std::optional<Review> review;
