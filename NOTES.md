@@ -1,7 +1,7 @@
 # Notes
 
 ## Open questions
-None.
+1. **Should both parts of a closed tunnel be closed when it's split?** The ticket doesn't say. They are, since the plan can't tell which part is unsafe, and rule 1 says that no sign leads through a closed tunnel. So the new junction is cut off, and reopening the old id only reopens the first part.
 
 ## Rules that must always hold
 1. Following the signs takes me to a nearest open refuge. They never send me in a loop, through a closed tunnel, or the wrong way along a one-way tunnel.
@@ -9,12 +9,13 @@ None.
 3. After any edit, every time is what a fresh calculation would give, to the second.
 4. I'm told of every sign that has to change, and of no other.
 5. If one blockage would trap a crew, or more people would walk to a refuge than it holds, the review says so.
-6. A trial closure, or an edit that's refused, leaves my plan as it was.
+6. A trial closure, or an edit or a split that's refused, leaves my plan as it was.
 7. A valid edit is accepted and recorded as I gave it, with the rest of my drawing left alone. No edit leaves a tunnel that ends at a junction which isn't drawn.
 8. An edit only reworks the routes that it bears on, however large the rest of the mine is.
 9. If a crew with an air limit wouldn't reach refuge in time, with no blockage or after meeting any one, the review lists it as cut off, having one way out, out of range or at risk.
 10. Every turning-back time is that of a real walk, with none quicker from the turning point.
 11. An air limit never changes a sign or a time.
+12. A split never changes an existing junction's time, or the refuge that its signs lead to.
 
 ## Other rules
 - A closed tunnel or refuge stays closed when it's redrawn. Removing it forgets the closure.
@@ -22,7 +23,7 @@ None.
 - Closing what's closed, or reopening what's open, is accepted and does nothing.
 - A junction has at most one refuge and one crew. For two chambers or crews in one place, give their total.
 - Tunnels may run side by side between two junctions, or loop back to where they began.
-- A sign that's new or has to change takes the lowest id among the tunnels that tie.
+- A sign that's new or has to change takes the lowest id among the tunnels that tie, unless it pointed into a tunnel that's being split.
 - A whole crew walks to the one refuge that the signs lead to. A refuge that's exactly full isn't overfilled.
 - A second way out counts however long it is, and whether or not its refuge has room.
 - A work area that's already cut off is listed as that, and not as having one way out.
@@ -31,6 +32,14 @@ None.
 - Signs lead to a nearest refuge however full it is, even one of capacity 0.
 - A sign stays while it's as quick as any other way, even if its tunnel is redrawn to lead elsewhere. So signs, and the loads on refuges, can depend on the order of earlier edits.
 - `adopt_signs` ignores the junctions that it isn't given.
+
+### Splitting a tunnel
+- A split is an edit of its own, with no trial. It names a tunnel, a new junction, a new tunnel, and a whole percentage from 1 to 99 that's measured from the tunnel's *from* end.
+- The first part keeps the tunnel's id, and runs from its *from* end to the new junction. The second has the new id, and runs from there to its *to* end. The new junction has no chamber or crew.
+- In each direction, the first part takes that percentage of the time, rounded down, and the second takes the rest. A direction with no time has none in either part.
+- Both parts of a closed tunnel are closed, and each is then reopened by its own id.
+- A sign that pointed into the tunnel goes on pointing the same way. So one at the *to* end shows the new id, even if a lower id ties, and is listed along with the new junction's.
+- A split is refused for an unknown tunnel, a new id that's in use, a percentage out of range, or a part that would take 0 s in either direction.
 
 ### Air limits
 - An edit or a trial can set, change or clear the plan's limit. A new plan has none, and other edits leave it alone.
