@@ -57,6 +57,13 @@ pub type Problem =
   | bad_crew_limit(JunctionId)
   // The junction is given an air limit, but no crew.
   | limit_without_crew(JunctionId)
+  // A split's new junction or new tunnel has an id that's in use.
+  | junction_exists(JunctionId)
+  | tunnel_exists(TunnelId)
+  // A split's percentage isn't from 1 to 99.
+  | bad_percentage
+  // The split would give a part of this tunnel a time of 0 s.
+  | part_too_short(TunnelId)
 
 Problem is Shown {
   fn text(self) -> Text {
@@ -75,6 +82,10 @@ Problem is Shown {
       :bad_crew_limit(id) =>
         "junction {Int(id)}'s air limit must be from 1 to {max_seconds} seconds"
       :limit_without_crew(id) => "junction {Int(id)} has an air limit but no crew"
+      :junction_exists(id) => "there's already a junction {Int(id)}"
+      :tunnel_exists(id) => "there's already a tunnel {Int(id)}"
+      :bad_percentage => "a split's percentage must be from 1 to 99"
+      :part_too_short(id) => "the split would give part of tunnel {Int(id)} a time of 0 seconds"
     }
   }
 }

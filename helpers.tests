@@ -3,6 +3,7 @@
 import ./change { Change }
 import ./mine { Junction, JunctionId, Tunnel, TunnelId }
 import ./refuge { Plan }
+import ./split { Split }
 
 pub fn j(id: Int) -> JunctionId { JunctionId(id) }
 pub fn t(id: Int) -> TunnelId { TunnelId(id) }
@@ -21,6 +22,10 @@ pub fn work_area(id: Int, crew: Int) -> Junction { Junction { id: j(id), crew } 
 
 pub fn limited_area(id: Int, crew: Int?, air_limit: Int) -> Junction {
   Junction { id: j(id), crew, air_limit }
+}
+
+pub fn split_at(tunnel: Int, percent: Int, new_junction: Int = 7, new_tunnel: Int = 70) -> Split {
+  Split { tunnel: t(tunnel), new_junction: j(new_junction), new_tunnel: t(new_tunnel), percent }
 }
 
 // Crews of 4 at junction 4 and of 3 at junction 6. Every sign but junction 5's leads to refuge 1.
