@@ -7,6 +7,7 @@ import ./blockages { Blockage }
 import ./change { AirLimitChange, Change }
 import ./helpers { j, t }
 import ./mine { Closure, Junction, JunctionId, Tunnel, TunnelId }
+import ./split { Split }
 import ./turning { Briefing, Escape }
 
 pub data Model {
@@ -68,6 +69,42 @@ fn names_once<Id: Equal>(drawn: [Id], removed: [Id]) -> Bool {
 }
 
 fn fits(number: Int?, least: Int) -> Bool { least <= (number else least) <= 2_147_483_647 }
+
+// Returns the edit that draws a split by hand, or none if the split should be refused.
+pub fn Model.by_hand(self, split: Split) -> Edit? {
+  whole = try @tunnels.first_where(each => each.id == split.tunnel)
+  is_in_use = @junctions.any(each => each.id == split.new_junction)
+    or @tunnels.any(each => each.id == split.new_tunnel)
+  if is_in_use or split.percent < 1 or split.percent > 99 { return none }
+
+  forward = shares(whole.forward_seconds, split.percent)
+  back = shares(whole.back_seconds, split.percent)
+  if forward.0 == 0 or forward.1 == 0 or back.0 == 0 or back.1 == 0 { return none }
+
+  (from, middle, to) = (whole.from, split.new_junction, whole.to)
+  Edit {
+    junctions: [Junction { id: middle }],
+    tunnels: [
+      Tunnel { id: whole.id, from, to: middle, forward_seconds: forward.0, back_seconds: back.0 },
+      Tunnel {
+        id: split.new_tunnel,
+        from: middle,
+        to,
+        forward_seconds: forward.1,
+        back_seconds: back.1,
+      },
+    ],
+    close: if @closed.has(:tunnel(whole.id)) { [:tunnel(split.new_tunnel)] } else { [] },
+  }
+}
+
+// Counts out the whole seconds that fit in a percentage of a time, and those that are left.
+fn shares(time: Int?, percent: Int) -> (Int?, Int?) {
+  seconds = time else return (none, none)
+  var first = 0
+  while (first + 1) * 100 <= seconds * percent { first += 1 }
+  (first, seconds - first)
+}
 
 fn Model.closable(self) -> List<Closure> {
   refuges = @junctions.filter(junction => junction.refuge_capacity is not none)
@@ -233,6 +270,25 @@ pub fn Model.random_edit(self, edit rng: random.Rng, size: Int, odds: Int) -> Ed
   rng.shuffle(edit new.junctions)
   rng.shuffle(edit new.tunnels)
   new
+}
+
+// Returns a split that's often valid, and may not be. Its ids are among those of `random_edit`.
+pub fn Model.random_split(self, edit rng: random.Rng, size: Int) -> Split {
+  junctions = List.filled_by(size, id => j(id))
+  tunnels = List.filled_by(size * 2, id => t(id))
+  is_drawn = Set.of(@tunnels.map(tunnel => tunnel.id))
+  Split {
+    tunnel: mostly(edit rng, tunnels, id => is_drawn.has(id)),
+    new_junction: mostly(edit rng, junctions, id => @junctions.all(each => each.id != id)),
+    new_tunnel: mostly(edit rng, tunnels, id => not is_drawn.has(id)),
+    percent: if rng.below(2) == 0 { 50 } else { rng.below(103) - 1 },
+  }
+}
+
+// Chooses an id, which is usually one that suits.
+fn mostly<Id: Plain>(edit rng: random.Rng, ids: [Id], suits: fn(Id) -> Bool) -> Id {
+  if rng.below(10) > 0 and rng.choice(ids.filter(id => suits(id))) is some(id) { return id }
+  ids[rng.below(ids.size)]
 }
 
 // Returns the drawing of a long, thin mine, with few refuges and few ways round. Its walks have

@@ -6,6 +6,7 @@ import ./change { Change, Problem }
 import ./crews { Overfill }
 import ./mine { JunctionId, Mine, TunnelId, are_in_order }
 import ./routes { Routes, Sign, Visited, Walk }
+import ./split { Split }
 import ./turning { Briefing }
 
 // A mine, with the quickest route from each of its junctions.
@@ -207,6 +208,14 @@ fn Plan.sign_changes(self, visited: Visited, added: Set<JunctionId>) -> List<Sig
 
   changes.sort_by(each => each.junction)
   changes
+}
+
+// Splits a tunnel at a new junction, and returns the signs that have to change, in order of their
+// junctions' ids. Both parts of a closed tunnel are closed. A split that's refused changes nothing.
+export fn Plan.split(edit self, split: Split) -> List<SignChange> fails Problem {
+  whole = split.apply_to(edit @mine)
+  visited = @routes.split(@mine, split, whole.to)
+  @sign_changes(visited, Set.of([split.new_junction]))
 }
 
 // Tells the plan which signs are installed, as after loading a saved drawing. It keeps each one

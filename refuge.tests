@@ -375,3 +375,68 @@ test "any installed signs are kept if they're right, and listed if they aren't" 
     expect plan.signposts() == posts
   })
 }
+
+// Expects that a split has kept its rules. The model is as it is afterward.
+fn expect_split(earlier: Plan, plan: Plan, model: Model, split: Split, changes: [SignChange]) {
+  expect plan.mine.junctions == Map.of(model.junctions, each => (each.id, each))
+  expect plan.mine.tunnels == Map.of(model.tunnels, each => (each.id, each))
+  expect plan.mine.closures == Set.of(model.closed) and plan.mine.air_limit == model.air_limit
+
+  times = model.times()
+  to_end = earlier.mine.tunnels[split.tunnel].to
+  var expected = List<SignChange>()
+  for Signpost { junction, sign, seconds } in plan.signposts() {
+    expect seconds == times.get(junction) and is_right(model, times, junction, sign)
+    if junction == split.new_junction {
+      if sign is :follow(chosen) {
+        for lower in 0..Int(chosen) {
+          expect not is_right(model, times, junction, :follow(t(lower)))
+        }
+      }
+
+      expected.push(SignChange { junction, before: none, after: sign })
+      continue
+    }
+
+    before = earlier.signpost(junction)
+    expect seconds == before.seconds
+    expect plan.walk(junction)?.refuge == earlier.walk(junction)?.refuge
+    if junction == to_end and before.sign == :follow(split.tunnel) {
+      expected.push(SignChange { junction, before: before.sign, after: :follow(split.new_tunnel) })
+    } else {
+      expect sign == before.sign
+    }
+  }
+
+  expect changes == expected
+}
+
+test "splits among other edits are drawn as by hand, and send nobody another way" (
+  seed: u32,
+  size: MineSize,
+) {
+  var rng = random.new(seed), plan = Plan.new(), model = Model {}
+  for step in 0..8 {
+    // The first edit leaves half of the ids free. Longer tunnels can be split, and still often tie.
+    var next = model.random_edit(edit rng, if step == 0 { size } else { size * 2 }, 1 + step * 3)
+    for edit way in next.tunnels {
+      way.forward_seconds = way.forward_seconds.map(seconds => max(seconds, 2))
+      way.back_seconds = way.back_seconds.map(seconds => max(seconds, 2))
+    }
+
+    model.apply(next.change())
+    _ = plan.apply(next.change())
+    for _ in 0..6 {
+      split = model.random_split(edit rng, size * 2)
+      earlier = copy plan
+      if model.by_hand(split) is some(drawn) {
+        model.apply(drawn.change())
+        changes = plan.split(split)
+        expect_split(earlier, plan, model, split, changes)
+      } else {
+        expect plan.split(split) fails _
+        expect plan == earlier
+      }
+    }
+  }
+}

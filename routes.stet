@@ -7,6 +7,7 @@
 part proofs/routes
 
 import ./mine { JunctionId, Mine, TunnelId }
+import ./split { Split }
 
 // What the sign at a junction shows.
 pub type Sign = cut_off | at_refuge | follow(TunnelId)
@@ -244,6 +245,20 @@ pub fn Routes.repair(edit self, mine: Mine, affected: Set<JunctionId>) -> Visite
   @withdraw_broken(mine, edit visited)
   @spread(mine, edit visited)
   @settle_ties(mine, visited)
+  visited
+}
+
+// Brings the routes up to date after the split of a tunnel that ended at `to_end`. Every walk takes
+// as long as it did, so there's nothing to repair, and a repair might turn a sign where ways tie.
+pub fn Routes.split(edit self, mine: Mine, split: Split, to_end: JunctionId) -> Visited {
+  var visited = Visited()
+  @visit(split.new_junction, edit visited)
+  @visit(to_end, edit visited)
+  if @sign(to_end) == :follow(split.tunnel) { @set_sign(to_end, :follow(split.new_tunnel)) }
+  if @best_route(mine, split.new_junction) is some(route) {
+    @by_junction[split.new_junction] = route
+  }
+
   visited
 }
 

@@ -1,6 +1,9 @@
+import ./air { AtRisk }
 import ./change { Change }
-import ./helpers { j, junction, split_at, t, tunnel }
+import ./helpers { example_mine, j, junction, split_at, t, tunnel, work_area }
 import ./mine { Closure }
+import ./refuge { Plan, SignChange }
+import ./routes { Sign, Walk }
 
 // Tunnel 35 runs from junction 3 to junction 5, and tunnel 53 runs back beside it.
 fn two_tunnels(forward_seconds: Int?, back_seconds: Int?) -> Mine {
@@ -73,4 +76,116 @@ test "both parts of a closed tunnel are closed" {
   _ = split_at(35, 40).apply_to(edit mine)
   _ = split_at(53, 40, 8, 80).apply_to(edit mine)
   expect mine.closures == Set.of([Closure.tunnel(t(35)), Closure.tunnel(t(70))])
+}
+
+fn new_sign(junction: Int, tunnel: Int) -> SignChange {
+  SignChange { junction: j(junction), before: none, after: :follow(t(tunnel)) }
+}
+
+fn changed_sign(junction: Int, before: Int, after: Int) -> SignChange {
+  SignChange { junction: j(junction), before: :follow(t(before)), after: :follow(t(after)) }
+}
+
+fn walk(tunnels: [Int], refuge: Int, seconds: Int) -> Walk {
+  Walk { tunnels: tunnels.map(id => t(id)), refuge: j(refuge), seconds }
+}
+
+test "a new drive can start from a split" {
+  var plan = example_mine()
+  expect plan.split(split_at(23, 40)) == [changed_sign(3, 23, 70), new_sign(7, 23)]
+  expect plan.signpost(j(7)).seconds == 140
+  expect plan.walk(j(4)) == walk([34, 70, 23, 12], 1, 250)
+
+  _ = plan.apply(Change { junctions: [work_area(8, 2)], tunnels: [tunnel(78, 7, 8, 30, 30)] })
+  expect plan.signpost(j(8)).seconds == 170
+}
+
+test "a new junction between two refuges is signed to the nearer" {
+  var plan = example_mine()
+  expect plan.split(split_at(35, 25)) == [new_sign(7, 35)]
+  expect plan.walk(j(7)) == walk([35, 23, 12], 1, 275)
+  expect plan.split(split_at(70, 50, 8, 80)) == [new_sign(8, 80)]
+  expect plan.walk(j(8)) == walk([80], 5, 150)
+}
+
+test "rounding loses no time, even from the longest tunnel" {
+  var plan = example_mine()
+  _ = plan.apply(Change { tunnels: [tunnel(35, 3, 5, 401, 299)] })
+  expect plan.split(split_at(35, 33)) == [new_sign(7, 70)]
+  expect plan.signpost(j(7)).seconds == 269
+
+  _ = plan.apply(Change { tunnels: [tunnel(26, 2, 6, 2_147_483_647, 2_147_483_647)] })
+  _ = plan.split(split_at(26, 99, 8, 80))
+  expect plan.signpost(j(8)).seconds == 2_126_008_910
+  expect plan.signpost(j(6)).seconds == 2_147_483_747
+}
+
+test "a new junction in a one-way tunnel is signed onward, however near its start" {
+  var plan = example_mine()
+  _ = plan.apply(Change { tunnels: [tunnel(35, 3, 5, 400, none)] })
+  expect plan.split(split_at(35, 10)) == [new_sign(7, 70)]
+  expect plan.walk(j(7)) == walk([70], 5, 360)
+}
+
+test "a sign that pointed into the tunnel points the same way, though a lower id ties" {
+  var plan = example_mine()
+  expect plan.apply(Change { tunnels: [tunnel(53, 5, 3, 200, 200)] }) == []
+  expect plan.split(split_at(23, 40)) == [changed_sign(3, 23, 70), new_sign(7, 23)]
+  expect plan.walk(j(4))?.refuge == j(1)
+}
+
+test "a new junction whose two ways tie takes the lower id" {
+  var plan = example_mine()
+  _ = plan.apply(Change { tunnels: [tunnel(15, 1, 5, 80, 80)] })
+  id = each(14, 16)
+  expect plan.split(split_at(15, 50, new_tunnel: id)) == [new_sign(7, min(id, 15))]
+}
+
+test "a tunnel that loops back can be split" {
+  var plan = example_mine()
+  _ = plan.apply(Change { tunnels: [tunnel(22, 2, 2, 100, 200)] })
+  expect plan.split(split_at(22, 40)) == [new_sign(7, 70)]
+  expect plan.walk(j(7)) == walk([70, 12], 1, 160)
+}
+
+test "a new junction in a closed tunnel is cut off, until a part is reopened" {
+  var plan = example_mine()
+  _ = plan.apply(Change { close: [:tunnel(t(35))] })
+  expect plan.split(split_at(35, 90))
+    == [SignChange { junction: j(7), before: none, after: :cut_off }]
+  _ = plan.apply(Change { reopen: [:tunnel(t(35))] })
+  expect plan.walk(j(7)) == walk([35, 23, 12], 1, 470)
+  _ = plan.apply(Change { reopen: [:tunnel(t(70))] })
+  expect plan.walk(j(7)) == walk([70], 5, 40)
+}
+
+test "people may turn back at a new junction, which can put them at risk" {
+  var plan = example_mine()
+  _ = plan.apply(Change { air_limit: :set(700) })
+  expect plan.review().at_risk == []
+  expect plan.split(split_at(12, 30)) == [changed_sign(2, 12, 70), new_sign(7, 12)]
+  expect plan.review().at_risk == [
+    AtRisk {
+      work_area: j(4),
+      crew: 4,
+      limit: 700,
+      blockage: :tunnel(t(12)),
+      turning_point: j(7),
+      total_seconds: 790,
+    },
+  ]
+  expect plan.worst_blockage(j(6))?.escape?.total_seconds == 700
+}
+
+test "a split that's refused leaves the signposts and the review as they were" {
+  var plan = example_mine()
+  expect plan.split(split_at(99, 40)) fails :unknown_tunnel(_)
+  expect plan.split(split_at(23, 40, new_junction: 4)) fails :junction_exists(_)
+  expect plan.split(split_at(23, 40, new_tunnel: each(23, 35))) fails :tunnel_exists(_)
+  expect plan.split(split_at(23, each(0, 100, -1))) fails :bad_percentage
+  expect plan.split(split_at(34, 1)) fails :part_too_short(_)
+  expect plan.signposts() == example_mine().signposts() and plan.review() == example_mine().review()
+
+  _ = plan.split(split_at(34, 2))
+  expect plan.signpost(j(7)).seconds == 201
 }
