@@ -222,6 +222,38 @@ static void exercise(const char *name, Drawing drawing) {
               edits / (rounds * 3), reviewing, trial);
 }
 
+// Halves a tunnel in the drawing, and returns how long the plan takes to do the same.
+static double split_in_half(Plan &plan, Drawing &drawing, TunnelId id) {
+  JunctionId middle = drawing.junctions.size();
+  TunnelId rest = drawing.tunnels.size();
+  Tunnel whole = drawing.tunnels[id];
+  auto [forward, back] = std::pair(whole.forward_seconds.value, whole.back_seconds.value);
+  drawing.junctions.push_back(junction(middle));
+  drawing.tunnels[id] = tunnel(id, whole.from, middle, forward / 2, back / 2);
+  drawing.tunnels.push_back(tunnel(rest, middle, whole.to, forward - forward / 2, back - back / 2));
+  drawing.is_closed.push_back(false);
+  return milliseconds([&] { plan.split(id, middle, rest, 50); });
+}
+
+// Splits every hundredth tunnel. Expects that a typical split does no work in proportion to the
+// mine's size, however many walks pass through its tunnel or however many tunnels meet at its ends.
+static void check_splits(const char *name, Drawing drawing) {
+  Plan plan;
+  plan.apply({.junctions = drawing.junctions, .tunnels = drawing.tunnels});
+  std::vector<double> splits;
+  for (TunnelId id = 0, count = drawing.tunnels.size(); id < count; id += 100) {
+    splits.push_back(split_in_half(plan, drawing, id));
+  }
+  expect_fresh_times(plan, drawing);
+
+  std::ranges::sort(splits);
+  double typical = splits[splits.size() / 2];
+  double fresh = best_milliseconds([&] { EXPECT(!fresh_times(drawing).empty()); });
+  std::printf("%-8s a typical split takes %.4f ms, the slowest %.3f ms, and a fresh calculation "
+              "%.0f ms\n", name, typical, splits.back(), fresh);
+  EXPECT(drawing.junctions.size() < 100'000 || typical < fresh / 100);
+}
+
 // Expects that a crew's time after turning back is what a fresh calculation gives, and that its
 // briefing agrees with the review.
 static void expect_true_risk(const Plan &plan, Drawing drawing, const AtRisk &area) {
@@ -285,7 +317,8 @@ int main(int argc, char **argv) {
   if (size >= 100'000) expect_local_edits(grid);
 
   // The deepest mine there can be, where any edit touches about half of the routes.
-  exercise("decline", draw(size, size, [](int id) { return std::vector{id - 1}; }));
+  Drawing decline = draw(size, size, [](int id) { return std::vector{id - 1}; });
+  exercise("decline", decline);
 
   // Every tunnel meets at junction 1.
   auto to_hub = [](int id) { return std::vector{id == 1 ? 0 : 1}; };
@@ -303,4 +336,8 @@ int main(int argc, char **argv) {
 
   // A blockage of the decline cuts off all of the levels below, which are still linked together.
   check_air("ladders only go down", draw_levels(size, levels, {.up_seconds = std::nullopt}));
+
+  check_splits("grid", grid);
+  check_splits("decline", decline);
+  check_splits("hub", draw(size, size, to_hub));
 }

@@ -256,6 +256,19 @@ class Plan {
     return detail::take_list<refuge_drop_SignChangeList>(result.ok);
   }
 
+  // Puts a new junction a whole `percent` of the way along a tunnel, from its `from` end. The part
+  // beyond that junction becomes the new tunnel.
+  std::vector<SignChange> split(TunnelId tunnel, JunctionId new_junction, TunnelId new_tunnel,
+                                detail::Whole auto percent) {
+    refuge_Split given{.tunnel = tunnel,
+                       .new_junction = new_junction,
+                       .new_tunnel = new_tunnel,
+                       .percent = static_cast<std::int64_t>(percent)};
+    auto result = refuge_Plan_split(&plan_, &given);
+    if (result.kind == refuge_SignChangeListOrProblem_failed) throw Refused(result.failed);
+    return detail::take_list<refuge_drop_SignChangeList>(result.ok);
+  }
+
   std::vector<SignChange> adopt_signs(const std::vector<InstalledSign> &installed) {
     detail::check_kinds(installed);
     auto result = refuge_Plan_adopt_signs(&plan_, {installed.data(), installed.size()});

@@ -259,6 +259,37 @@ static void a_briefing_has_a_way_out_unless_people_are_caught() {
   EXPECT(worst && worst->blockage.tunnel == 12 && worst->turning_point == 2 && !worst->escape);
 }
 
+static void a_split_lists_the_signs_to_change() {
+  Plan plan;
+  load(plan);
+  auto changes = plan.split(23, 7, 70, 40);
+  EXPECT(changes.size() == 2 && changes[0].junction == 3 && changes[1].junction == 7);
+  EXPECT(follows(changes[0].before.value, 23) && follows(changes[0].after.value, 70));
+  EXPECT(!changes[1].before.is_some && follows(changes[1].after.value, 23));
+  EXPECT(plan.signpost(7).seconds.value == 84 && plan.walk(5)->tunnels == Ids{35, 70, 23, 12});
+}
+
+template <class Number>
+constexpr bool can_split_at = requires(Plan plan, Number n) { plan.split(23, 7, 70, n); };
+
+static void a_split_takes_a_whole_percentage_and_says_why_it_is_refused() {
+  EXPECT(can_split_at<int> && can_split_at<short> && can_split_at<std::size_t>);
+  EXPECT(!can_split_at<double> && !can_split_at<float> && !can_split_at<long double>);
+
+  Plan plan;
+  load(plan);
+  EXPECT(refusal([&] { plan.split(99, 7, 70, 40); }) == "there's no tunnel 99");
+  EXPECT(refusal([&] { plan.split(23, 4, 70, 40); }) == "there's already a junction 4");
+  EXPECT(refusal([&] { plan.split(23, 7, 35, 40); }) == "there's already a tunnel 35");
+  for (std::int64_t bad : {0LL, 100LL, -1LL, (1LL << 32) + 40}) {
+    EXPECT(refusal([&] { plan.split(23, 7, 70, bad); }) ==
+           "a split's percentage must be from 1 to 99");
+  }
+  EXPECT(refusal([&] { plan.split(35, 7, 70, 3); }) ==
+         "the split would give part of tunnel 35 a time of 0 seconds");
+  EXPECT(plan.signposts().size() == 5);
+}
+
 // Counts the blocks of memory that the library has taken and not given back.
 static std::atomic<long> blocks_held;
 static const refuge_Allocator counting_allocator = {
@@ -291,5 +322,7 @@ int main() {
   an_air_limit_is_whole_seconds_in_range();
   a_review_has_the_walks_that_are_over_their_limits();
   a_briefing_has_a_way_out_unless_people_are_caught();
+  a_split_lists_the_signs_to_change();
+  a_split_takes_a_whole_percentage_and_says_why_it_is_refused();
   all_memory_is_given_back();
 }
