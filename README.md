@@ -36,6 +36,11 @@ int main() {
 
   plan.apply({.air_limit = 120});
   std::cout << plan.review().people_out_of_range << " people would run out of air\n";
+
+  // A new drive will start 40% of the way along tunnel 7, at junction 3. The rest becomes tunnel 8.
+  for (SignChange change : plan.split(7, 3, 8, 40)) {
+    std::cout << "Junction " << change.junction << " needs a new sign\n";
+  }
 }
 ```
 
@@ -43,6 +48,7 @@ int main() {
 |-|-|
 | `apply(change)` | Adds, replaces, removes, closes or reopens any number of things as one edit, and returns the signs that must change. Load a drawing with one of these. |
 | `trial(change)` | Returns the sign changes, signposts and review that an edit would give, without making it. |
+| `split(tunnel, new_junction, new_tunnel, percent)` | Puts a new junction part-way along a tunnel, as an edit of its own, and returns the signs that must change. |
 | `signpost(id)`, `signposts()` | A junction's sign (follow a tunnel, at refuge, or cut off) and its time to refuge. |
 | `walk(id)` | The tunnels that the signs lead through, and the refuge at the end. |
 | `review()` | Places that are cut off, overfilled refuges, work areas with one way out, and each tunnel or junction whose blockage would cut something off. With air limits, also the junctions that are out of range and the work areas that are at risk. |
@@ -51,14 +57,18 @@ int main() {
 
 An edit or a trial sets the plan's air limit with `{.air_limit = 1800}`, and clears it with `{.air_limit = no_air_limit}`. A work area has its own with `junction(2, {.crew = 4, .air_limit = 3600})`. A junction is *out of range* if its signed walk is over its limit. A work area is *at risk* if that walk is in time, but turning back from one blockage wouldn't be. Its `total_seconds` is then the whole time, or none if the crew would be caught with no way on.
 
-Air limits and walking times are whole seconds from 1 to 2,147,483,647, and a direction with no time can't be walked. Crews and capacities are from 0 to the same limit. A floating-point time, limit or headcount doesn't compile, so round it first. A bad number, id or `kind` throws `Refused`, which says why. Running out of memory, or a failed internal check, aborts the process.
+A split's percentage is a whole number from 1 to 99, measured from the tunnel's *from* end. The first part keeps the tunnel's id and takes that percentage of each time, rounded down, and the new tunnel takes the rest. So the split above leaves tunnel 7 with 36 s forward and 56 s back, and tunnel 8 with 54 s and 84 s. A sign that pointed into the tunnel goes on pointing the same way, so junction 2's now shows 8. A split is refused if the tunnel is unknown, a new id is in use, or a part would take 0 s.
+
+Air limits and walking times are whole seconds from 1 to 2,147,483,647, and a direction with no time can't be walked. Crews and capacities are from 0 to the same limit. A floating-point time, limit, headcount or percentage doesn't compile, so round it first. A bad number, id or `kind` throws `Refused`, which says why. Running out of memory, or a failed internal check, aborts the process.
 
 Take care with these:
 - **A chamber of capacity 0 is still an open refuge,** so signs lead to it. Give no capacity where there's no chamber, and close one that's out of service.
 - **A redrawn tunnel keeps its signs** while it's still a quickest way, even if it now leaves the junction in another direction. Give such a tunnel a new id, so that its signs are listed.
+- **Splitting a closed tunnel closes both parts,** so the new junction is cut off. Reopen each part by its own id.
+- **A split can put a crew at risk,** though it changes no existing junction's time, since people may now walk on to the new junction before they turn back. Review the plan afterward.
 - **`adopt_signs` doesn't report a missing sign,** since it ignores the junctions that it isn't given. After a load, compare what's installed with `signposts`.
 
-On a grid of 100,000 junctions, a load takes about 0.25 s, a typical edit 10 µs, and a review or a trial 0.1 s. An edit takes longer the more routes it changes, about 20 ms for 50,000. It also looks at every tunnel of each junction that it visits, which takes about 10 ms where 100,000 meet.
+On a grid of 100,000 junctions, a load takes about 0.25 s, a typical edit 10 µs, and a review or a trial 0.1 s. An edit takes longer the more routes it changes, about 20 ms for 50,000. It also looks at every tunnel of each junction that it visits, which takes about 10 ms where 100,000 meet. A split typically takes 2 µs, however many routes pass through the tunnel.
 
 With air limits for 9,000 crews, a review of that grid takes about 0.2 s, and so does one of a decline and ladderway with up to 10,000 levels. It's slower where many separate walks each have a way round that crosses most of the mine. With 1,000 levels, it took 6 s when the ladderway only joined the last and each had a bypass, and 27 s when each ladder took 1,000 times as long to climb as to descend. A briefing looks over the whole mine, and takes up to 0.2 s in one of this size.
 
@@ -117,6 +127,7 @@ Nothing is proved of hosts/cpp/planner.hpp. test/hosts.sh runs the C++ tests, wh
 |-|-|
 | refuge.stet | The calls that C++ makes, and the main claims |
 | mine.stet, change.stet | The drawing and its closures, and the checking of an edit |
+| split.stet | The checking and drawing of a split |
 | routes.stet | The repair of the routes. Its lemmas are in proofs/routes.stet |
 | crews.stet | Refuge loads |
 | blockages.stet, dominators.stet | Single ways out and choke points, and the search that finds them. Their lemmas are in proofs/ |

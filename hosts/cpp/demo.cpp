@@ -1,4 +1,5 @@
-// A small planning session: loads a mine, extends it, tries a closure, and checks the crews' air.
+// A small planning session: loads a mine, extends it, tries a closure, checks the crews' air, and
+// starts a new drive part-way along a tunnel.
 #include <iostream>
 #include <map>
 
@@ -9,10 +10,12 @@ using namespace refuge;
 // The tool keeps the names. The library only sees ids.
 static const std::map<JunctionId, std::string> places = {
     {1, "North refuge"}, {2, "Workshop"},  {3, "Level 5 junction"},
-    {4, "South refuge"}, {5, "Ore drive"}, {6, "Stope 12"}};
+    {4, "South refuge"}, {5, "Ore drive"}, {6, "Stope 12"},
+    {7, "East turn-off"}, {8, "East heading"}};
 static const std::map<TunnelId, std::string> tunnels = {
     {10, "upper decline"}, {11, "lower decline"}, {12, "south access"},
-    {13, "crosscut"},      {14, "stope access"},  {15, "escape ladderway"}};
+    {13, "crosscut"},      {14, "stope access"},  {15, "escape ladderway"},
+    {16, "inner crosscut"}, {17, "east drive"}};
 
 static std::string describe(Sign sign) {
   if (sign.kind == refuge_Sign_follow) return "take the " + tunnels.at(sign.follow);
@@ -130,4 +133,12 @@ int main() {
   std::cout << "With sets that last 600 s at Stope 12\n";
   plan.apply({.junctions = {junction(6, {.crew = 6, .air_limit = 600})}});
   print(plan.review());
+
+  std::cout << "With a turn-off 40% of the way along the crosscut\n";
+  print(plan.split(13, 7, 16, 40));
+
+  std::cout << "With a new drive from there\n";
+  print(plan.apply({.junctions = {junction(8, {.crew = 2})},
+                    .tunnels = {tunnel(17, 7, 8, 30, 30)}}));
+  print(plan.signposts());
 }

@@ -38,3 +38,16 @@ If they only lasted 250 s
   ! Workshop has air for 250 s, but a blockage at the upper decline would make its walk 320 s
   ! 4 people are at risk
 With sets that last 600 s at Stope 12
+With a turn-off 40% of the way along the crosscut
+  Change the sign at Ore drive: take the crosscut -> take the inner crosscut
+  Change the sign at East turn-off: no sign -> take the crosscut
+With a new drive from there
+  Change the sign at East heading: no sign -> take the east drive
+  North refuge: refuge here
+  Workshop: take the upper decline, 140 s
+  Level 5 junction: take the south access, 200 s
+  South refuge: refuge here
+  Ore drive: take the inner crosscut, 260 s
+  Stope 12: take the escape ladderway, 290 s
+  East turn-off: take the crosscut, 224 s
+  East heading: take the east drive, 254 s
