@@ -213,8 +213,41 @@ fn Plan.sign_changes(self, visited: Visited, added: Set<JunctionId>) -> List<Sig
 // Splits a tunnel at a new junction, and returns the signs that have to change, in order of their
 // junctions' ids. Both parts of a closed tunnel are closed. A split that's refused changes nothing.
 export fn Plan.split(edit self, split: Split) -> List<SignChange> fails Problem {
+  claim terminates
+  claim never panics except [Routes.seconds_by]
+  claim succeeds == split.is_valid(old @mine)
+  claim if fails { identical(self, old self) }
+  claim if succeeds { split.is_recorded(old @mine, @mine) }
+
+  // Nobody's walk gets longer or shorter, or ends at another refuge.
+  claim every junction, _ in old @mine.junctions {
+    @routes.seconds(junction) == (old @routes).seconds(junction)
+      and @routes.end_of_walk(@mine, junction) == (old @routes).end_of_walk(old @mine, junction)
+  }
+
+  // A sign that pointed into the tunnel from its `to` end shows the new id, and the others stay.
+  claim every junction, _ in old @mine.junctions {
+    if succeeds {
+      before = (old @routes).sign(junction)
+      is_renamed =
+        before == :follow(split.tunnel) and junction == (old @mine).tunnels[split.tunnel].to
+      @routes.sign(junction) == if is_renamed { :follow(split.new_tunnel) } else { before }
+    }
+  }
+
+  claim if succeeds { @routes.has_lowest_id(@mine, split.new_junction) }
+  claim if succeeds { @differs_by(old self, result) }
+
   whole = split.apply_to(edit @mine)
+  prove (old @routes).is_backed(old @mine, split.new_junction)
   visited = @routes.split(@mine, split, whole.to)
+  proof routes.split_keeps_fit(old @routes, old @mine, @routes, @mine, split)
+  prove every junction, _ in old @mine.junctions {
+    @routes.end_of_walk(@mine, junction) == (old @routes).end_of_walk(old @mine, junction)
+  } by {
+    routes.split_keeps_refuge(old @routes, old @mine, @routes, @mine, split, junction)
+  }
+
   @sign_changes(visited, Set.of([split.new_junction]))
 }
 

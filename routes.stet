@@ -248,9 +248,39 @@ pub fn Routes.repair(edit self, mine: Mine, affected: Set<JunctionId>) -> Visite
   visited
 }
 
+// These routes are the earlier ones, except that a sign into the split tunnel from its `to` end
+// shows the new id, and the new junction has the best route that its neighbours offer.
+pub spec fn Routes.have_taken(
+  self,
+  earlier: Routes,
+  mine: Mine,
+  split: Split,
+  to_end: JunctionId,
+) -> Bool {
+  every junction: JunctionId {
+    if junction != split.new_junction {
+      was = earlier.sign(junction)
+      is_renamed = junction == to_end and was == :follow(split.tunnel)
+      @seconds(junction) == earlier.seconds(junction)
+        and @sign(junction) == if is_renamed { :follow(split.new_tunnel) } else { was }
+    }
+  }
+    and @is_backed(mine, split.new_junction)
+    and @is_unbeaten(mine, split.new_junction)
+    and @has_lowest_id(mine, split.new_junction)
+}
+
 // Brings the routes up to date after the split of a tunnel that ended at `to_end`. Every walk takes
 // as long as it did, so there's nothing to repair, and a repair might turn a sign where ways tie.
 pub fn Routes.split(edit self, mine: Mine, split: Split, to_end: JunctionId) -> Visited {
+  proved require to_end != split.new_junction and @seconds(split.new_junction) is none
+  proved require every id: TunnelId { mine.exit(split.new_junction, id)?.to != split.new_junction }
+  claim @have_taken(old self, mine, split, to_end)
+  claim every junction: JunctionId {
+    result.has(junction) == (junction == to_end or junction == split.new_junction)
+      and @earlier_sign(result, junction) == (old self).sign(junction)
+  }
+
   var visited = Visited()
   @visit(split.new_junction, edit visited)
   @visit(to_end, edit visited)

@@ -41,3 +41,47 @@ pub proof fn walk_ends_at_refuge(routes: Routes, mine: Mine, start: JunctionId) 
     walk_ends_at_refuge(routes, mine, exit.to)
   }
 }
+
+// Routes that fitted a mine still do once both have been split.
+pub proof fn split_keeps_fit(was: Routes, before: Mine, now: Routes, after: Mine, split: Split) {
+  require before.is_whole(), was.fit(before), split.is_valid(before)
+  require split.is_recorded(before, after)
+  require now.have_taken(was, after, split, before.tunnels[split.tunnel].to)
+  claim now.fit(after)
+
+  prove every junction: JunctionId { now.is_backed(after, junction) } by {
+    prove was.is_backed(before, junction)
+  }
+
+  prove every junction: JunctionId {
+    every tunnel: TunnelId { now.is_no_shortcut(after, junction, tunnel) }
+  }
+}
+
+// A walk that passes the new junction of a split goes on to where it went before.
+pub proof fn split_keeps_refuge(
+  was: Routes,
+  before: Mine,
+  now: Routes,
+  after: Mine,
+  split: Split,
+  start: JunctionId,
+) {
+  require before.is_whole(), was.fit(before), split.is_valid(before), start != split.new_junction
+  require split.is_recorded(before, after), now.fit(after)
+  require now.have_taken(was, after, split, before.tunnels[split.tunnel].to)
+  claim now.end_of_walk(after, start) == was.end_of_walk(before, start)
+  decreases was.seconds(start) else 0
+
+  prove was.is_backed(before, start) and now.is_backed(after, start)
+
+  if was.sign(start) is :follow(tunnel) and before.exit(start, tunnel) is some(exit) {
+    split_keeps_refuge(was, before, now, after, split, exit.to)
+    if tunnel == split.tunnel {
+      prove now.is_backed(after, split.new_junction)
+      prove now.sign(split.new_junction) is :follow(onward)
+        and after.exit(split.new_junction, onward)?.to == exit.to
+      prove now.end_of_walk(after, split.new_junction) == now.end_of_walk(after, exit.to)
+    }
+  }
+}
