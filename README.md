@@ -73,9 +73,9 @@ On a grid of 100,000 junctions, a load takes about 0.25 s, a typical edit 10 µs
 With air limits for 9,000 crews, a review of that grid takes about 0.2 s, and so does one of a decline and ladderway with up to 10,000 levels. It's slower where many separate walks each have a way round that crosses most of the mine. With 1,000 levels, it took 6 s when the ladderway only joined the last and each had a bypass, and 27 s when each ladder took 1,000 times as long to climb as to descend. A briefing looks over the whole mine, and takes up to 0.2 s in one of this size.
 
 ## What's proved
-These hold after any series of calls, for each call that returns. No call of a plan loops forever, and `signpost`, `signposts` and `walk` never fail an internal check. The only one that `apply` or `adopt_signs` could fail is that a walk's total time fits in 64 bits.
+These hold after any series of calls, for each call that returns. No call of a plan loops forever, and `signpost`, `signposts` and `walk` never fail an internal check. The only one that `apply`, `split` or `adopt_signs` could fail is that a walk's total time fits in 64 bits.
 
-**Edits**
+**Edits by `apply`**
 - An edit is accepted exactly when it's valid: its numbers are in range, a junction with an air limit has a crew, it doesn't contradict itself or draw anything twice, it only removes, closes or reopens what exists, and it leaves every tunnel ending at drawn junctions.
 - An accepted edit is recorded as it was given. All else stays as it was, except that a closure goes when its tunnel or refuge does.
 - A refused edit changes nothing. Nor can a trial, which only has read access to the plan.
@@ -85,11 +85,17 @@ These hold after any series of calls, for each call that returns. No call of a p
 - Following the signs always ends at an open refuge, in exactly the time shown. It never loops, enters a closed tunnel or goes the wrong way along a one-way tunnel.
 - No walk to any open refuge is quicker. A junction is reported as cut off exactly when there's no such walk.
 - Two plans with the same drawing and closures have the same times, so an edited plan matches a fresh one.
-- An edit lists each sign that's no longer right, and those of new and removed junctions, once each and in order. It lists no other, and the others stay as they were.
-- A sign that's new or has to change takes the lowest id of the tunnels that tie.
+- `apply` lists each sign that's no longer right, and those of new and removed junctions, once each and in order. It lists no other, and the others stay as they were.
+- A sign that it lists takes the lowest id of the tunnels that tie.
 - After an edit, no sign points into a tunnel that it closed, or tells people to stop at a refuge that it closed.
 - `signposts` has every junction once, in order.
 - `adopt_signs` keeps each installed sign that's right, and lists just the others. It changes no time and no other sign. It refuses a list exactly when that has an unknown junction, or one junction twice.
+
+**Splits**
+- A split never changes an existing junction's time, or the refuge that its signs lead to.
+- A split is accepted exactly when its tunnel is drawn, its new ids are free, its percentage is from 1 to 99, and no part would take 0 s. One that's refused changes nothing.
+- The new junction and the two parts are drawn as described above, and the parts are closed just if the tunnel was. The rest of the drawing stays as it was.
+- A sign that pointed into the tunnel from its *to* end shows the new id, and no other existing sign changes. The new junction's takes the lowest id if its ways tie. Just the signs that change and the new one are listed, once each and in order.
 
 **Reviews and trials**
 - A refuge is listed as overfilled exactly when the signs send more people to it than it holds, with the true capacity, total and work areas. The total of stranded people is exact too.
@@ -120,7 +126,7 @@ These are compared with a slow, plain model over random mines and edits:
 
 Other tests cover the reason that's given for a refusal, and that a trial gives the very same answers as the real edit.
 
-Nothing is proved of hosts/cpp/planner.hpp. test/hosts.sh runs the C++ tests, which also look for leaks, and the demo, and checks mines of 100,000 junctions against a fresh calculation. It also fails if a typical edit of the large grid takes a thousandth of that calculation's time, or if air limits make the review of a large grid or decline 30 times as slow.
+Nothing is proved of hosts/cpp/planner.hpp. test/hosts.sh runs the C++ tests, which also look for leaks, and the demo, and checks mines of 100,000 junctions against a fresh calculation. It also fails if a typical edit of the large grid takes a thousandth of that calculation's time or a typical split a hundredth, or if air limits make the review of a large grid or decline 30 times as slow.
 
 ## The code
 | File | What it has |
@@ -128,10 +134,10 @@ Nothing is proved of hosts/cpp/planner.hpp. test/hosts.sh runs the C++ tests, wh
 | refuge.stet | The calls that C++ makes, and the main claims |
 | mine.stet, change.stet | The drawing and its closures, and the checking of an edit |
 | split.stet | The checking and drawing of a split |
-| routes.stet | The repair of the routes. Its lemmas are in proofs/routes.stet |
+| routes.stet | The repair of the routes, and their update after a split. Its lemmas are in proofs/routes.stet |
 | crews.stet | Refuge loads |
 | blockages.stet, dominators.stet | Single ways out and choke points, and the search that finds them. Their lemmas are in proofs/ |
 | air.stet | Who is out of range or at risk |
 | turning.stet, detours.stet | Worst blockages and briefings, and the search for a way round each blockage. Their lemmas are in proofs/ |
-| model.tests | The plain model, and the random edits, valid or not |
+| model.tests | The plain model, and the random edits and splits, valid or not |
 | hosts/cpp/ | The C++ header, the demo and the C++ tests |
