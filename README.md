@@ -73,18 +73,18 @@ On a grid of 100,000 junctions, a load takes about 0.25 s, a typical edit 10 µs
 With air limits for 9,000 crews, a review of that grid takes about 0.2 s, and so does one of a decline and ladderway with up to 10,000 levels. It's slower where many separate walks each have a way round that crosses most of the mine. With 1,000 levels, it took 6 s when the ladderway only joined the last and each had a bypass, and 27 s when each ladder took 1,000 times as long to climb as to descend. A briefing looks over the whole mine, and takes up to 0.2 s in one of this size.
 
 ## What's proved
-These hold after any series of calls, for each call that returns. No call of a plan loops forever, and `signpost`, `signposts` and `walk` never fail an internal check. The only one that `apply`, `split` or `adopt_signs` could fail is that a walk's total time fits in 64 bits.
+These hold after any series of calls, for each call that returns. No call of a plan loops forever, and `signpost`, `signposts` and `walk` never fail an internal check. The only check that `apply`, `split` or `adopt_signs` could fail is that a walk's total time fits in 64 bits.
 
 **Edits by `apply`**
 - An edit is accepted exactly when it's valid: its numbers are in range, a junction with an air limit has a crew, it doesn't contradict itself or draw anything twice, it only removes, closes or reopens what exists, and it leaves every tunnel ending at drawn junctions.
 - An accepted edit is recorded as it was given. All else stays as it was, except that a closure goes when its tunnel or refuge does.
 - A refused edit changes nothing. Nor can a trial, which only has read access to the plan.
-- A repair only visits the junctions that the edit names, the ends of the tunnels that it names, those whose sign led to a junction that it visits, and those whose walk gets quicker. How long that takes is only tested.
+- An edit only reworks the routes from the junctions that it names, the ends of the tunnels that it names, junctions whose walk gets quicker, and junctions whose signs led through any of those. How long that takes is only tested.
 
 **Signs and times**
 - Following the signs always ends at an open refuge, in exactly the time shown. It never loops, enters a closed tunnel or goes the wrong way along a one-way tunnel.
 - No walk to any open refuge is quicker. A junction is reported as cut off exactly when there's no such walk.
-- Two plans with the same drawing and closures have the same times, so an edited plan matches a fresh one.
+- Two plans with the same drawing and closures have the same times, so an edited plan's times match a fresh one's. Where ways tie, their signs may differ, and so may the refuges that are overfilled.
 - `apply` lists each sign that's no longer right, and those of new and removed junctions, once each and in order. It lists no other, and the others stay as they were.
 - A sign that it lists takes the lowest id of the tunnels that tie.
 - After an edit, no sign points into a tunnel that it closed, or tells people to stop at a refuge that it closed.
@@ -98,21 +98,25 @@ These hold after any series of calls, for each call that returns. No call of a p
 - A sign that pointed into the tunnel from its *to* end shows the new id, and no other existing sign changes. The new junction's takes the lowest id if its ways tie. Just the signs that change and the new one are listed, once each and in order.
 
 **Reviews and trials**
+
+Here and under air limits, a *blockage* is one tunnel, or one junction that isn't an open refuge. So a review doesn't warn of what losing a chamber would do. Make a trial closure of it to see that.
 - A refuge is listed as overfilled exactly when the signs send more people to it than it holds, with the true capacity, total and work areas. The total of stranded people is exact too.
 - If one blockage would trap a crew that now has a route, its work area is listed as having one way out. So no closure of one tunnel cuts off a crew without a review having warned of it.
 - Every blockage that would cut off a junction is listed as a choke point. Its count of people is at least as large as any one crew that it would trap.
 - Each of a review's lists is in order, and has nothing twice. The junctions listed as cut off are just those that are, and a work area with one way out is given its true crew.
-- A trial is refused exactly when the edit would be. Its sign changes, signposts and review keep the rules above, for the mine as the edit would leave it.
+- A trial is refused exactly when the edit would be. Its sign changes, signposts and review keep these rules, and those on air limits, for the mine as the edit would leave it.
 
 **Air limits**
+
+These rules assume that people turn back at the last junction before a blockage, the *turning point*, and then take the quickest way to any open refuge, however full. **No time is counted for walking into a blocked tunnel and out again,** so a crew may need more air than a review shows. Splitting long tunnels narrows that gap.
 - If a crew with a limit wouldn't reach refuge in time, with no blockage or after meeting any one, the review lists it as cut off, having one way out, out of range or at risk.
 - The junctions listed as out of range are just those whose time is over their limit, with the true time and limit.
-- A work area that's listed as at risk is within its limit, and has its true crew and limit. The blockage is on its signed walk, just after the turning point. A time that's given is over the limit, and is that of a real walk which avoids the blockage, with none quicker from the turning point.
-- The totals of people are those of the places listed.
-- A briefing's blockage is on the signed walk too. Its tunnels can be walked from the turning point to its open refuge, avoid the blockage and give the time shown, and no such walk is quicker. It says that people are caught exactly when there's no such walk.
+- A work area that's listed as at risk would be in time with no blockage, and has its true crew and limit. The blockage is on its signed walk, just after the turning point. Its `total_seconds`, if it has one, is over the limit, and is that of a real walk which avoids the blockage, with none quicker from the turning point.
+- The totals of people out of range and at risk add up the crews of the places listed.
+- When a briefing is given, its blockage is on the signed walk too. Its tunnels can be walked from the turning point to its open refuge, avoid the blockage and give the time shown, and no such walk is quicker. It says that people are caught exactly when there's no such walk. That its blockage is the worst one is only tested.
 - A limit never changes a sign or a time.
 
-That no junction on a crew's walk was skipped is checked on every call, and not proved.
+That a review or a briefing has looked for blockages along the whole of a walk is checked on every call, and not proved. If it skipped a junction, the process would abort.
 
 The proofs about blockages show that no choke point or single way out is missed. That there are no false alarms, and that a choke point's counts are the full totals, is only tested. The proofs also rely on the claims of `Graph.from_edges`, in Stet's graph package.
 
