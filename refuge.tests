@@ -1,6 +1,6 @@
 import random
 
-import ./helpers { chamber, j, junction, t, tunnel, work_area }
+import ./helpers { chamber, example_mine, j, junction, t, tunnel, work_area }
 import ./mine { Junction, TunnelId }
 import ./model { Model }
 
@@ -47,6 +47,52 @@ test "closing a tunnel or a refuge lengthens routes, and reopening it restores t
   expect plan.times() == [330, 240, 150, 0, 190]
   _ = plan.apply(Change { reopen: [:refuge(j(1))] })
   expect plan.signposts() == two_refuges().signposts()
+}
+
+// Makes an edit, and returns the junctions whose signs it lists.
+fn Plan.turned_by(edit self, change: Change) -> List<JunctionId> {
+  @apply(change).map(each => each.junction)
+}
+
+fn Plan.sends(self, from: Int, refuge: Int, seconds: Int) -> Bool {
+  @walk(j(from)) is some(walk) and walk.refuge == j(refuge) and walk.seconds == seconds
+}
+
+test "a closed chamber stays closed when its capacity is left out and put back" {
+  var plan = example_mine()
+  _ = plan.apply(Change { close: [:refuge(j(1))] })
+  expect plan.turned_by(Change { junctions: [work_area(1, 2)] }) == []
+  expect plan.turned_by(Change { junctions: [Junction { ..chamber(1, 20), crew: 2 }] }) == []
+  expect plan.sends(4, 5, 450) and plan.sends(6, 5, 560) and plan.sends(1, 5, 600)
+
+  expect plan.turned_by(Change { reopen: [:refuge(j(1))] }) == [j(1), j(2), j(3)]
+  expect plan.sends(4, 1, 250)
+}
+
+test "a closed chamber that's left out can only be reopened once it's drawn again" {
+  var plan = example_mine()
+  _ = plan.apply(Change { close: [:refuge(j(1))] })
+  _ = plan.apply(Change { junctions: [junction(1)] })
+  expect plan.apply(Change { reopen: [:refuge(j(1))] }) fails :no_refuge(_)
+  expect plan.apply(Change { close: [:refuge(j(1))] }) fails :no_refuge(_)
+  expect plan.turned_by(Change { junctions: [chamber(1, 20)], reopen: [:refuge(j(1))] })
+    == [j(1), j(2), j(3)]
+}
+
+test "removing a junction forgets that its chamber was closed" {
+  var plan = example_mine()
+  _ = plan.apply(Change { close: [:refuge(j(1))] })
+  _ = plan.apply(Change { junctions: [junction(1)] })
+  _ = plan.apply(Change { removed_junctions: [j(1)], removed_tunnels: [t(12)] })
+  _ = plan.apply(Change { junctions: [chamber(1, 20)], tunnels: [tunnel(12, 1, 2, 100, 100)] })
+  expect plan.sends(4, 1, 250)
+}
+
+test "an open chamber is still open when its capacity is left out and put back" {
+  var plan = example_mine()
+  _ = plan.apply(Change { junctions: [junction(1)] })
+  _ = plan.apply(Change { junctions: [chamber(1, 20)] })
+  expect plan.sends(4, 1, 250)
 }
 
 test "junctions that can only reach each other are cut off" {
