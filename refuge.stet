@@ -14,6 +14,9 @@ pub type Plan { mine: Mine, routes: Routes }
   claim @mine.is_whole()
   claim @routes.fit(@mine)
 
+  // Only `apply` can end a closure, and it says when it does.
+  claim every pub method except [apply] { @mine.closures.has_all(old @mine.closures) }
+
 // A junction's sign, and the time of the walk from there to refuge. It has no time if it's cut off.
 pub data Signpost { junction: JunctionId, sign: Sign, seconds: Int? }
 
@@ -70,6 +73,15 @@ export fn Plan.apply(edit self, change: Change) -> List<SignChange> fails Proble
         :at_refuge => not change.close.has(:refuge(junction))
         :cut_off => true
       }
+    }
+  }
+
+  // A chamber stays closed, and nobody is told to stop there, until an edit reopens it or removes
+  // its junction.
+  claim every id: JunctionId {
+    is_ended = change.reopen.has(:refuge(id)) or change.removed_junctions.has(id)
+    if (old @mine).closures.has(:refuge(id)) and not is_ended {
+      @mine.closures.has(:refuge(id)) and @routes.sign(id) is not :at_refuge
     }
   }
 
