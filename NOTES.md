@@ -16,9 +16,11 @@
 10. Every turning-back time is that of a real walk, with none quicker from the turning point.
 11. An air limit never changes a sign or a time.
 12. A split never changes an existing junction's time, or the refuge that its signs lead to.
+13. Nobody is sent to a chamber that I closed, until I reopen it or remove its junction.
 
 ## Other rules
-- A closed tunnel or refuge stays closed when it's redrawn. Removing it forgets the closure.
+- A closed tunnel stays closed when it's redrawn. Removing it forgets the closure.
+- A chamber's closure stays with its junction, even while that's drawn with no chamber, and one that's drawn there meanwhile is closed. Closing or reopening a chamber where the edit leaves none is refused.
 - People can walk past a closed refuge.
 - Closing what's closed, or reopening what's open, is accepted and does nothing.
 - A junction has at most one refuge and one crew. For two chambers or crews in one place, give their total.

@@ -63,6 +63,7 @@ Air limits and walking times are whole seconds from 1 to 2,147,483,647, and a di
 
 Take care with these:
 - **A chamber of capacity 0 is still an open refuge,** so signs lead to it. Give no capacity where there's no chamber, and close one that's out of service.
+- **A chamber's closure stays with its junction,** even while that's drawn with no capacity. It can't be closed or reopened until it has one again, so to load such a closure, draw and close a chamber there and then redraw the junction.
 - **A redrawn tunnel keeps its signs** while it's still a quickest way, even if it now leaves the junction in another direction. Give such a tunnel a new id, so that its signs are listed.
 - **Splitting a closed tunnel closes both parts,** so the new junction is cut off. Reopen each part by its own id.
 - **A split can put a crew at risk,** though it changes no existing junction's time, since people may now walk on to the new junction before they turn back. Review the plan afterward.
@@ -77,7 +78,8 @@ These hold after any series of calls, for each call that returns. No call of a p
 
 **Edits by `apply`**
 - An edit is accepted exactly when it's valid: its numbers are in range, a junction with an air limit has a crew, it doesn't contradict itself or draw anything twice, it only removes, closes or reopens what exists, and it leaves every tunnel ending at drawn junctions.
-- An accepted edit is recorded as it was given. All else stays as it was, except that a closure goes when its tunnel or refuge does.
+- An accepted edit is recorded as it was given. All else stays as it was, except that a closure goes when its tunnel or junction does.
+- A closed chamber stays closed, and nobody is sent to it, until an edit reopens it or removes its junction. No other call ends a closure.
 - A refused edit changes nothing. Nor can a trial, which only has read access to the plan.
 - An edit only reworks the routes from the junctions that it names, the ends of the tunnels that it names, junctions whose walk gets quicker, and junctions whose signs led through any of those. How long that takes is only tested.
 

@@ -112,7 +112,7 @@ pub spec fn Change.is_recorded(self, before: Mine, after: Mine) -> Bool {
     }
     and every closure: Closure {
       stays_closed =
-        before.closures.has(closure) and after.can_close(closure) and not @reopen.has(closure)
+        before.closures.has(closure) and after.can_keep(closure) and not @reopen.has(closure)
       after.closures.has(closure) == (@close.has(closure) or stays_closed)
     }
 }
@@ -262,11 +262,8 @@ fn Change.set_junctions(self, edit mine: Mine, edit affected: Set<JunctionId>) {
   claim @has_set_junctions(old mine.junctions, mine.junctions)
   claim identical(mine.tunnels, old mine.tunnels)
   claim every closure: Closure {
-    if (old mine).can_close(closure) {
-      mine.closures.has(closure) == ((old mine).closures.has(closure) and mine.can_close(closure))
-    } else {
-      not mine.closures.has(closure) or (old mine).closures.has(closure)
-    }
+    is_removed = closure is :refuge(id) and @removed_junctions.has(id)
+    mine.closures.has(closure) == ((old mine).closures.has(closure) and not is_removed)
   }
 
   for at, id in @removed_junctions {
@@ -279,7 +276,6 @@ fn Change.set_junctions(self, edit mine: Mine, edit affected: Set<JunctionId>) {
     mine.remove_junction(id, edit affected)
   }
 
-  spec kept = mine.closures
   for at, junction in @junctions {
     // What has been drawn is there, and the rest is as the first loop left it.
     invariant every each in @junctions[..at] { mine.junctions.get(each.id) == each }
@@ -288,15 +284,6 @@ fn Change.set_junctions(self, edit mine: Mine, edit affected: Set<JunctionId>) {
       @draws_junction(id)
         or @removed_junctions.has(id)
         or mine.junctions.get(id) == (old mine).junctions.get(id)
-    }
-
-    // Drawing only forgets the closure of a refuge that it takes away.
-    invariant every closure: Closure {
-      is_gone = any each in @junctions[..at] {
-        closure == :refuge(each.id) and each.refuge_capacity is none
-      }
-
-      mine.closures.has(closure) == (kept.has(closure) and not is_gone)
     }
 
     mine.draw_junction(junction, edit affected)

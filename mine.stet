@@ -144,10 +144,19 @@ pub spec fn Mine.can_close(self, closure: Closure) -> Bool {
   }
 }
 
+// There's such a tunnel, or such a junction. A chamber's closure stays with its junction, even
+// while no chamber is drawn there.
+pub spec fn Mine.can_keep(self, closure: Closure) -> Bool {
+  match closure {
+    :tunnel(id) => @tunnels.has(id)
+    :refuge(id) => @junctions.has(id)
+  }
+}
+
 // Nothing refers to what isn't drawn. This may be false partway through an edit.
 pub spec fn Mine.is_whole(self) -> Bool {
   every _, tunnel in @tunnels { @junctions.has(tunnel.from) and @junctions.has(tunnel.to) }
-    and every closure in @closures { @can_close(closure) }
+    and every closure in @closures { @can_keep(closure) }
 }
 
 // Returns the walk along a tunnel from a junction, or none if that can't be made now.
@@ -220,13 +229,12 @@ pub spec fn differs_only_at(before: Mine, after: Mine, affected: Set<JunctionId>
   }
 }
 
-// Adds a junction, or replaces the one that has its id. A closed refuge stays closed.
+// Adds a junction, or replaces the one that has its id. Its closure stays, chamber or no chamber.
 pub fn Mine.draw_junction(edit self, junction: Junction, edit affected: Set<JunctionId>) {
   proved require junction.has_valid_headcounts()
   claim differs_only_at(old self, self, affected) and affected.has_all(old affected)
 
   @junctions[junction.id] = junction
-  if junction.refuge_capacity is none { @closures.swap_remove(:refuge(junction.id)) }
   affected.add(junction.id)
 }
 

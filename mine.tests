@@ -33,7 +33,7 @@ test "a closed tunnel stays closed when it's redrawn, but not once it has been r
   expect mine.exit(j(1), t(7)) is not none
 }
 
-test "a closed refuge stays closed when it's resized, but not once it has been taken away" {
+test "a closed refuge stays closed however it's redrawn, but not once its junction is removed" {
   var mine = Mine.new(), affected = Set<JunctionId>()
   mine.draw_junction(chamber(1, 12), edit affected)
   mine.set_closed(:refuge(j(1)), true, edit affected)
@@ -42,6 +42,10 @@ test "a closed refuge stays closed when it's resized, but not once it has been t
 
   mine.draw_junction(junction(1), edit affected)
   expect not mine.is_open_refuge(j(1))
+  mine.draw_junction(chamber(1, 20), edit affected)
+  expect not mine.is_open_refuge(j(1))
+
+  mine.remove_junction(j(1), edit affected)
   mine.draw_junction(chamber(1, 20), edit affected)
   expect mine.is_open_refuge(j(1))
 }

@@ -33,9 +33,11 @@ pub fn Model.apply(edit self, change: Change) {
   )
   @tunnels.extend(change.tunnels)
 
-  closable = @closable()
+  ended = change.reopen
+    + change.removed_junctions.map(id => Closure.refuge(id))
+    + change.removed_tunnels.map(id => Closure.tunnel(id))
   @closed.extend(change.close)
-  @closed.retain(closure => closable.has(closure) and not change.reopen.has(closure))
+  @closed.retain(closure => not ended.has(closure))
 
   if change.air_limit is :clear { @air_limit = none }
   if change.air_limit is :set(seconds) { @air_limit = seconds }

@@ -380,11 +380,19 @@ test "a trial foretells what the edit does" (seed: u32, size: MineSize) {
 test "a plan that's loaded again with its signs is the same plan" (seed: u32, size: MineSize) {
   with_random_edits(seed, size, (edit plan, change, model) => {
     _ = plan.apply(change)
+
+    // A junction needs a chamber while it's being closed, though it may not keep it.
     var loaded = Plan.new()
+    chambers = model.junctions.map(each => Junction { ..each, refuge_capacity: 0 })
+    _ = loaded.apply(Change {
+      junctions: chambers,
+      close: model.closed.filter(each => each is :refuge(_)),
+    })
+
     _ = loaded.apply(Change {
       junctions: model.junctions,
       tunnels: model.tunnels,
-      close: model.closed,
+      close: model.closed.filter(each => each is :tunnel(_)),
       air_limit: if model.air_limit is some(seconds) { :set(seconds) } else { :keep },
     })
 
