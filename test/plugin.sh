@@ -1,13 +1,43 @@
 #!/bin/sh
 set -eu
-# Builds a tool and its plug-in, with and without optimisation, and has them share plans.
+# Builds tools and their plug-in, with and without optimisation, and has them share plans. Each side
+# links either the shared library, as README.md shows, or a copy of its own.
 
 out=dist/plugin
 stet build --lib c refuge.stet -o $out/own
-flags="-std=c++20 -Wall -Wextra -Werror -iquote $out/own -pthread"
+stet build --lib c refuge.stet --shared -o $out/shared
+
+compile() {
+  c++ -std=c++20 $level -Wall -Wextra -Werror -fPIC -iquote "$out/$2" -c "hosts/cpp/$1.cpp" \
+    -o "$out/$1-$2.o"
+}
+
+library() {
+  if [ "$1" = own ]; then
+    echo $out/own/librefuge.a
+  else
+    echo $out/shared/librefuge.so '-Wl,-rpath,$ORIGIN/shared'
+  fi
+}
 
 for level in -O0 -O2; do
-  c++ $flags $level -fPIC -shared hosts/cpp/plugin.cpp $out/own/librefuge.a -o $out/plugin.so
-  c++ $flags $level hosts/cpp/tool.cpp $out/plugin.so $out/own/librefuge.a -o $out/tool
-  $out/tool
+  for name in plugin tool sharing; do
+    compile $name shared
+    compile $name own
+  done
+
+  for in_plugin in shared own; do
+    c++ -shared $out/plugin-$in_plugin.o $(library $in_plugin) -pthread -o $out/plugin.so
+    for in_tool in shared own; do
+      echo "$level, the plug-in's library: $in_plugin, the tool's: $in_tool"
+      c++ $out/tool-$in_tool.o $out/plugin.so $(library $in_tool) -pthread -o $out/tool
+      $out/tool
+
+      # With -rdynamic, the tool's inline functions take the place of the plug-in's.
+      for exports in "" -rdynamic; do
+        c++ $exports $out/sharing-$in_tool.o $(library $in_tool) -pthread -o $out/sharing
+        $out/sharing $out/plugin.so
+      done
+    done
+  done
 done
