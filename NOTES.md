@@ -17,6 +17,7 @@
 11. An air limit never changes a sign or a time.
 12. A split never changes an existing junction's time, or the refuge that its signs lead to.
 13. Nobody is sent to a chamber that I closed, until I reopen it or remove its junction.
+14. A plan gives the same answers in my tool and in its plug-in, or I'm clearly refused. It never gives a wrong one.
 
 ## Other rules
 - A closed tunnel stays closed when it's redrawn. Removing it forgets the closure.

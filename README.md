@@ -11,7 +11,7 @@ Build the library, and then the demo, which is a short planning session:
     c++ -std=c++20 -iquote dist/c hosts/cpp/demo.cpp dist/c/librefuge.a -pthread -o dist/demo
     dist/demo
 
-Your own program includes hosts/cpp/planner.hpp, and is built in the same way, with `-iquote hosts/cpp` added. The generated dist/c/refuge.h describes each field.
+Your own program includes hosts/cpp/planner.hpp, and is built in the same way, with `-iquote hosts/cpp` added, and `-ldl` if your glibc is older than 2.34. The generated dist/c/refuge.h describes each field.
 
 ```cpp
 #include <iostream>
@@ -72,6 +72,19 @@ Take care with these:
 On a grid of 100,000 junctions, a load takes about 0.25 s, a typical edit 10 µs, and a review or a trial 0.1 s. An edit takes longer the more routes it changes, about 20 ms for 50,000. It also looks at every tunnel of each junction that it visits, which takes about 10 ms where 100,000 meet. A split typically takes 2 µs, however many routes pass through the tunnel.
 
 With air limits for 9,000 crews, a review of that grid takes about 0.2 s, and so does one of a decline and ladderway with up to 10,000 levels. It's slower where many separate walks each have a way round that crosses most of the mine. With 1,000 levels, it took 6 s when the ladderway only joined the last and each had a bypass, and 27 s when each ladder took 1,000 times as long to climb as to descend. A briefing looks over the whole mine, and takes up to 0.2 s in one of this size.
+
+### With a plug-in
+Build one shared library, and link both the plug-in and the tool to it:
+
+    stet release refuge.stet --lib c --shared -o dist/shared
+    flags="-std=c++20 -iquote dist/shared -pthread -Wl,-rpath,\$ORIGIN/shared"
+    c++ $flags -fPIC -shared hosts/cpp/plugin.cpp dist/shared/librefuge.so -o dist/plugin.so
+    c++ $flags hosts/cpp/tool.cpp dist/plugin.so dist/shared/librefuge.so -o dist/tool
+    dist/tool
+
+Either side can then make, edit, read or free any plan. That also works if each links its own librefuge.a, since a `Plan` sends every call to the copy that made it. The functions of refuge.h don't, so don't share a bare `refuge_Plan` between copies. A plug-in that has made a plan stays loaded until the tool ends.
+
+When the planner changes, rebuild both sides. With the shared library, the loader refuses a side that was compiled with a refuge.h that doesn't fit it. With two copies, nothing checks that.
 
 ## What's proved
 These hold after any series of calls, for each call that returns. No call of a plan loops forever, and `signpost`, `signposts` and `walk` never fail an internal check. The only check that `apply`, `split` or `adopt_signs` could fail is that a walk's total time fits in 64 bits.

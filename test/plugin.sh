@@ -7,6 +7,9 @@ out=dist/plugin
 stet build --lib c refuge.stet -o $out/own
 stet build --lib c refuge.stet --shared -o $out/shared
 
+# sharing.cpp gives its library an allocator, which needs refuge_rt.c.
+for kind in shared own; do cc -O2 -c $out/$kind/refuge_rt.c -o $out/rt-$kind.o; done
+
 compile() {
   c++ -std=c++20 $level -Wall -Wextra -Werror -fPIC -iquote "$out/$2" -c "hosts/cpp/$1.cpp" \
     -o "$out/$1-$2.o"
@@ -35,7 +38,8 @@ for level in -O0 -O2; do
 
       # With -rdynamic, the tool's inline functions take the place of the plug-in's.
       for exports in "" -rdynamic; do
-        c++ $exports $out/sharing-$in_tool.o $(library $in_tool) -pthread -o $out/sharing
+        c++ $exports $out/sharing-$in_tool.o $out/rt-$in_tool.o $(library $in_tool) -pthread \
+          -o $out/sharing
         $out/sharing $out/plugin.so
       done
     done

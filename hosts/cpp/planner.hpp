@@ -2,6 +2,7 @@
 // library's memory for you, and throws Refused when a call is refused.
 #pragma once
 
+#include <atomic>
 #include <concepts>
 #include <cstdint>
 #include <optional>
@@ -9,6 +10,10 @@
 #include <stdexcept>
 #include <string>
 #include <vector>
+
+#if __has_include(<dlfcn.h>)
+#include <dlfcn.h>
+#endif
 
 // Otherwise the library's types are hidden, and GCC warns of each class that has one as a field.
 #ifndef STET_HIDES_NOTHING
@@ -44,10 +49,11 @@ inline refuge_IntOrNone to_c(std::optional<std::int64_t> number) {
 }
 
 // Frees a result at the end of its scope, even if copying it throws.
-template <auto drop, class T>
+template <class T>
 struct Owned {
   T value;
-  explicit Owned(T result) : value(result) {}
+  void (*drop)(T *);
+  Owned(T result, void (*how)(T *)) : value(result), drop(how) {}
   Owned(const Owned &) = delete;
   ~Owned() { drop(&value); }
 };
@@ -58,13 +64,13 @@ auto to_vector(const List &list) {
 }
 
 // Copies a list that the library returned, and frees it.
-template <auto drop, class List>
-auto take_list(List list) {
-  return to_vector(Owned<drop, List>(list).value);
+template <class List>
+auto take_list(List list, void (*drop)(List *)) {
+  return to_vector(Owned(list, drop).value);
 }
 
 inline std::string message(const refuge_Problem &problem) {
-  Owned<refuge_drop_Text, refuge_Text> text(refuge_Problem_message(&problem));
+  Owned text(refuge_Problem_message(&problem), refuge_drop_Text);
   return {text.value.data, text.value.size};
 }
 
@@ -241,19 +247,81 @@ struct Trial {
   Review review;
 };
 
+namespace detail {
+
+// One copy of the library. A tool and its plug-in may each link their own, and each copy seeds its
+// hash tables differently. So every call of a plan has to go to the copy that made it.
+struct Library {
+  decltype(&refuge_Plan_new) make;
+  decltype(&refuge_drop_Plan) drop;
+  decltype(&refuge_Plan_apply) apply;
+  decltype(&refuge_Plan_split) split;
+  decltype(&refuge_Plan_adopt_signs) adopt_signs;
+  decltype(&refuge_Plan_signpost) signpost;
+  decltype(&refuge_Plan_signposts) signposts;
+  decltype(&refuge_Plan_walk) walk;
+  decltype(&refuge_Plan_worst_blockage) worst_blockage;
+  decltype(&refuge_Plan_review) review;
+  decltype(&refuge_Plan_trial) trial;
+
+  // A copy may have its own allocator too.
+  decltype(&refuge_drop_SignChangeList) drop_sign_changes;
+  decltype(&refuge_drop_SignpostList) drop_signposts;
+  decltype(&refuge_drop_Walk) drop_walk;
+  decltype(&refuge_drop_Briefing) drop_briefing;
+  decltype(&refuge_drop_Review) drop_review;
+  decltype(&refuge_drop_Trial) drop_trial;
+};
+
+// If this is in a plug-in, it stops that from being unloaded, since its plans may outlive it.
+static void stay_loaded() {
+#ifdef RTLD_NODELETE
+  static std::atomic_flag is_done;
+  Dl_info file;
+  if (!is_done.test_and_set() && dladdr(&is_done, &file)) {
+    dlopen(file.dli_fname, RTLD_LAZY | RTLD_NOLOAD | RTLD_NODELETE);
+  }
+#endif
+}
+
+// This is static, so that the linker can't put another copy's functions in place of any of these.
+static constexpr Library this_library{
+    .make = [](refuge_Plan *plan) {
+      stay_loaded();
+      refuge_Plan_new(plan);
+    },
+    .drop = refuge_drop_Plan,
+    .apply = refuge_Plan_apply,
+    .split = refuge_Plan_split,
+    .adopt_signs = refuge_Plan_adopt_signs,
+    .signpost = refuge_Plan_signpost,
+    .signposts = refuge_Plan_signposts,
+    .walk = refuge_Plan_walk,
+    .worst_blockage = refuge_Plan_worst_blockage,
+    .review = refuge_Plan_review,
+    .trial = refuge_Plan_trial,
+    .drop_sign_changes = refuge_drop_SignChangeList,
+    .drop_signposts = refuge_drop_SignpostList,
+    .drop_walk = refuge_drop_Walk,
+    .drop_briefing = refuge_drop_Briefing,
+    .drop_review = refuge_drop_Review,
+    .drop_trial = refuge_drop_Trial};
+
+}  // namespace detail
+
 // Several threads may call the const methods at once, but only while none is in another method.
 class Plan {
  public:
-  Plan() { refuge_Plan_new(&plan_); }
+  Plan() { library_->make(&plan_); }
   Plan(const Plan &) = delete;
   Plan &operator=(const Plan &) = delete;
-  ~Plan() { refuge_drop_Plan(&plan_); }
+  ~Plan() { library_->drop(&plan_); }
 
   std::vector<SignChange> apply(const Change &change) {
     refuge_Change view = change.view();
-    auto result = refuge_Plan_apply(&plan_, &view);
+    auto result = library_->apply(&plan_, &view);
     if (result.kind == refuge_SignChangeListOrProblem_failed) throw Refused(result.failed);
-    return detail::take_list<refuge_drop_SignChangeList>(result.ok);
+    return detail::take_list(result.ok, library_->drop_sign_changes);
   }
 
   // Puts a new junction a whole `percent` of the way along a tunnel, from its `from` end. The part
@@ -264,43 +332,43 @@ class Plan {
                        .new_junction = new_junction,
                        .new_tunnel = new_tunnel,
                        .percent = static_cast<std::int64_t>(percent)};
-    auto result = refuge_Plan_split(&plan_, &given);
+    auto result = library_->split(&plan_, &given);
     if (result.kind == refuge_SignChangeListOrProblem_failed) throw Refused(result.failed);
-    return detail::take_list<refuge_drop_SignChangeList>(result.ok);
+    return detail::take_list(result.ok, library_->drop_sign_changes);
   }
 
   std::vector<SignChange> adopt_signs(const std::vector<InstalledSign> &installed) {
     detail::check_kinds(installed);
-    auto result = refuge_Plan_adopt_signs(&plan_, {installed.data(), installed.size()});
+    auto result = library_->adopt_signs(&plan_, {installed.data(), installed.size()});
     if (result.kind == refuge_SignChangeListOrProblem_failed) throw Refused(result.failed);
-    return detail::take_list<refuge_drop_SignChangeList>(result.ok);
+    return detail::take_list(result.ok, library_->drop_sign_changes);
   }
 
   Signpost signpost(JunctionId junction) const {
-    auto result = refuge_Plan_signpost(&plan_, junction);
+    auto result = library_->signpost(&plan_, junction);
     if (result.kind == refuge_SignpostOrProblem_failed) throw Refused(result.failed);
     return result.ok;
   }
 
   std::vector<Signpost> signposts() const {
-    return detail::take_list<refuge_drop_SignpostList>(refuge_Plan_signposts(&plan_));
+    return detail::take_list(library_->signposts(&plan_), library_->drop_signposts);
   }
 
   // Returns nothing if the junction is cut off.
   std::optional<Walk> walk(JunctionId junction) const {
-    auto result = refuge_Plan_walk(&plan_, junction);
+    auto result = library_->walk(&plan_, junction);
     if (result.kind == refuge_WalkOrNoneOrProblem_failed) throw Refused(result.failed);
     if (!result.ok.is_some) return std::nullopt;
-    detail::Owned<refuge_drop_Walk, refuge_Walk> walk(result.ok.value);
+    detail::Owned walk(result.ok.value, library_->drop_walk);
     return Walk{detail::to_vector(walk.value.tunnels), walk.value.refuge, walk.value.seconds};
   }
 
   // Returns nothing if the junction is cut off, or no blockage counts.
   std::optional<Briefing> worst_blockage(JunctionId junction) const {
-    auto result = refuge_Plan_worst_blockage(&plan_, junction);
+    auto result = library_->worst_blockage(&plan_, junction);
     if (result.kind == refuge_BriefingOrNoneOrProblem_failed) throw Refused(result.failed);
     if (!result.ok.is_some) return std::nullopt;
-    detail::Owned<refuge_drop_Briefing, refuge_Briefing> worst(result.ok.value);
+    detail::Owned worst(result.ok.value, library_->drop_briefing);
     Briefing briefing{worst.value.blockage, worst.value.turning_point, std::nullopt};
     if (worst.value.escape.is_some) {
       const refuge_Escape &escape = worst.value.escape.value;
@@ -310,20 +378,21 @@ class Plan {
   }
 
   Review review() const {
-    detail::Owned<refuge_drop_Review, refuge_Review> review(refuge_Plan_review(&plan_));
+    detail::Owned review(library_->review(&plan_), library_->drop_review);
     return Review(review.value);
   }
 
   Trial trial(const Change &change) const {
     refuge_Change view = change.view();
-    auto result = refuge_Plan_trial(&plan_, &view);
+    auto result = library_->trial(&plan_, &view);
     if (result.kind == refuge_TrialOrProblem_failed) throw Refused(result.failed);
-    detail::Owned<refuge_drop_Trial, refuge_Trial> trial(result.ok);
+    detail::Owned trial(result.ok, library_->drop_trial);
     return {detail::to_vector(trial.value.sign_changes), detail::to_vector(trial.value.signposts),
             Review(trial.value.review)};
   }
 
  private:
+  const detail::Library *library_ = &detail::this_library;
   refuge_Plan plan_;
 };
 

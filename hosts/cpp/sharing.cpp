@@ -3,6 +3,7 @@
 
 #include <thread>
 
+#include "allocator.hpp"
 #include "plugin.hpp"
 
 static void either_side_can_take_each_step(Side tool, Side plugin) {
@@ -14,6 +15,7 @@ static void either_side_can_take_each_step(Side tool, Side plugin) {
     side(3).extend(*plan);
     side(4).expect_extended(*plan);
     side(5).destroy(plan);
+    EXPECT(blocks_held == 0);
   }
 }
 
@@ -38,6 +40,7 @@ static void a_plan_outlives_the_plugin_that_made_it(Side tool, Side plugin, void
 
 int main(int argc, char **argv) {
   EXPECT(argc == 2);
+  refuge_use_allocator(&counting_allocator);
   void *file = dlopen(argv[1], RTLD_NOW);
   EXPECT(file);
   Side tool = this_side(), plugin = *static_cast<const Side *>(dlsym(file, "plugin_side"));

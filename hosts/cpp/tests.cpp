@@ -1,7 +1,7 @@
 // Tests that each call and each kind of result gets across to C++. The rules are tested in Stet.
-#include <atomic>
 #include <thread>
 
+#include "allocator.hpp"
 #include "expect.hpp"
 #include "planner.hpp"
 
@@ -289,14 +289,6 @@ static void a_split_takes_a_whole_percentage_and_says_why_it_is_refused() {
          "the split would give part of tunnel 35 a time of 0 seconds");
   EXPECT(plan.signposts().size() == 5);
 }
-
-// Counts the blocks of memory that the library has taken and not given back.
-static std::atomic<long> blocks_held;
-static const refuge_Allocator counting_allocator = {
-    .allocate = [](std::size_t size) { return blocks_held++, std::malloc(size); },
-    .allocate_zeros = [](std::size_t size) { return blocks_held++, std::calloc(size, 1); },
-    .resize = [](void *block, std::size_t size) { return std::realloc(block, size); },
-    .release = [](void *block) { blocks_held--, std::free(block); }};
 
 // This comes last, so that it covers every call that the other tests made.
 static void all_memory_is_given_back() {
