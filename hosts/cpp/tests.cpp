@@ -290,6 +290,30 @@ static void a_split_takes_a_whole_percentage_and_says_why_it_is_refused() {
   EXPECT(plan.signposts().size() == 5);
 }
 
+// How many of the ways to give an id compile with this type.
+template <class Id>
+constexpr int ways_to_name =
+    requires(Id id) { tunnel(id, 4, 6, 30, 30); } +
+    requires(Id id) { the_tunnel(id); } +
+    requires(Id id, Plan plan) { plan.split(id, 7, 70, 40); } +
+    requires(Id id, Plan plan) { plan.signpost(id); } +
+    requires(Id id, Plan plan) { plan.walk(id); } +
+    requires(Id id, Plan plan) { plan.worst_blockage(id); };
+
+static void a_mistyped_value_does_not_compile() {
+  EXPECT(ways_to_name<double> == 0);
+  EXPECT(ways_to_give<bool> == 0 && ways_to_limit<bool> == 0 && !can_split_at<bool>);
+}
+
+static void whole_numbers_still_do() {
+  EXPECT(ways_to_name<int> == 6 && ways_to_name<std::size_t> == 6);
+
+  Plan plan;
+  plan.apply({.junctions = {junction(3, {.refuge_capacity = 0}), junction(4, {.crew = 4})},
+              .tunnels = {tunnel(34, 3, 4, 50, 50)}});
+  EXPECT(plan.walk(4)->refuge == 3 && plan.walk(4)->seconds == 50);
+}
+
 // This comes last, so that it covers every call that the other tests made.
 static void all_memory_is_given_back() {
   EXPECT(blocks_held == 0);
@@ -316,5 +340,7 @@ int main() {
   a_briefing_has_a_way_out_unless_people_are_caught();
   a_split_lists_the_signs_to_change();
   a_split_takes_a_whole_percentage_and_says_why_it_is_refused();
+  a_mistyped_value_does_not_compile();
+  whole_numbers_still_do();
   all_memory_is_given_back();
 }
