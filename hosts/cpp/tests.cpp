@@ -293,20 +293,68 @@ static void a_split_takes_a_whole_percentage_and_says_why_it_is_refused() {
 // How many of the ways to give an id compile with this type.
 template <class Id>
 constexpr int ways_to_name =
+    requires(Id id) { junction(id); } +
     requires(Id id) { tunnel(id, 4, 6, 30, 30); } +
+    requires(Id id) { tunnel(7, id, 6, 30, 30); } +
+    requires(Id id) { tunnel(7, 4, id, 30, 30); } +
     requires(Id id) { the_tunnel(id); } +
+    requires(Id id) { the_refuge(id); } +
+    requires(Id id) { Change{.removed_junctions = {id}}; } +
+    requires(Id id) { Change{.removed_tunnels = {7, id}}; } +
+    requires(Id *ids) { Change{.removed_tunnels = {ids, ids + 2}}; } +
+    requires(Id id, Change made) { made.removed_junctions = {id}; } +
+    requires(Id id, Change made) { made.removed_tunnels.push_back(id); } +
+    requires(Id id, Change made) { made.removed_tunnels.emplace_back(id); } +
+    requires(Id id, Sign sign) { InstalledSign{.junction = id, .sign = sign}; } +
+    requires(Id id, InstalledSign made) { made.junction = id; } +
+    requires(Id id, Plan plan) { plan.adopt_signs({{3, {.kind = 2, .follow = id}}}); } +
     requires(Id id, Plan plan) { plan.split(id, 7, 70, 40); } +
+    requires(Id id, Plan plan) { plan.split(23, id, 70, 40); } +
+    requires(Id id, Plan plan) { plan.split(23, 7, id, 40); } +
     requires(Id id, Plan plan) { plan.signpost(id); } +
     requires(Id id, Plan plan) { plan.walk(id); } +
     requires(Id id, Plan plan) { plan.worst_blockage(id); };
 
-static void a_mistyped_value_does_not_compile() {
-  EXPECT(ways_to_name<double> == 0);
-  EXPECT(ways_to_give<bool> == 0 && ways_to_limit<bool> == 0 && !can_split_at<bool>);
+template <class Value>
+constexpr int ways_in =
+    ways_to_name<Value> + ways_to_give<Value> + ways_to_limit<Value> + can_split_at<Value>;
+
+template <class... Values>
+static void expect_ways_in(int expected) {
+  for (int ways : {ways_in<Values>...}) EXPECT(ways == expected);
 }
 
-static void whole_numbers_still_do() {
-  EXPECT(ways_to_name<int> == 6 && ways_to_name<std::size_t> == 6);
+// A type of the tool's own, which stands for a plain value.
+template <class Value>
+struct Wrapped {
+  operator Value() const;
+};
+
+static void a_mistyped_value_does_not_compile() {
+  expect_ways_in<float, double, long double, Wrapped<double>>(0);
+  expect_ways_in<bool, Wrapped<bool>, std::vector<bool>::reference, std::atomic<bool>>(0);
+  expect_never_taken<bool>();
+  EXPECT(ways_to_limit<std::optional<bool>> == 0);
+}
+
+// A tool may well keep ids and signs in vectors of its own.
+static void lists_of_whole_numbers_are_still_vectors() {
+  Plan plan;
+  load(plan);
+  std::vector<refuge_InstalledSign> signs{{5, plan.signpost(5).sign}};
+  EXPECT(plan.adopt_signs(signs).empty() && plan.adopt_signs({}).empty());
+
+  Change change{.removed_junctions = Ids{5}, .removed_tunnels = {}};
+  Ids &tunnels = change.removed_tunnels;
+  tunnels.push_back(35);
+  EXPECT(change.removed_tunnels == Ids{35} && plan.apply(change).size() == 1);
+}
+
+static void a_whole_number_of_any_type_compiles() {
+  enum Named { portal };
+  expect_ways_in<std::uint8_t, short, int, unsigned, long long, std::size_t>(32);
+  expect_ways_in<Named, Wrapped<int>>(32);
+  EXPECT(ways_to_name<std::atomic<long>> == 21);
 
   Plan plan;
   plan.apply({.junctions = {junction(3, {.refuge_capacity = 0}), junction(4, {.crew = 4})},
@@ -341,6 +389,7 @@ int main() {
   a_split_lists_the_signs_to_change();
   a_split_takes_a_whole_percentage_and_says_why_it_is_refused();
   a_mistyped_value_does_not_compile();
-  whole_numbers_still_do();
+  lists_of_whole_numbers_are_still_vectors();
+  a_whole_number_of_any_type_compiles();
   all_memory_is_given_back();
 }
