@@ -34,6 +34,7 @@
 - A blockage is one tunnel, or one junction between a place and its refuges. Losing a chamber isn't one. To see what that does, make a trial closure of it.
 - Signs lead to a nearest refuge however full it is, even one of capacity 0.
 - A sign stays while it's as quick as any other way, even if its tunnel is redrawn to lead elsewhere. So signs, and the loads on refuges, can depend on the order of earlier edits.
+- A floating-point number, `true` or `false` doesn't compile as an id, capacity, crew, time, limit or percentage. A whole number does, signed or unsigned.
 - `adopt_signs` ignores the junctions that it isn't given.
 
 ### Splitting a tunnel

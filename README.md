@@ -59,7 +59,9 @@ An edit or a trial sets the plan's air limit with `{.air_limit = 1800}`, and cle
 
 A split's percentage is a whole number from 1 to 99, measured from the tunnel's *from* end. The first part keeps the tunnel's id and takes that percentage of each time, rounded down, and the new tunnel takes the rest. So the split above leaves tunnel 7 with 36 s forward and 56 s back, and tunnel 8 with 54 s and 84 s. A sign that pointed into the tunnel goes on pointing the same way, so junction 2's now shows 8. A split is refused if the tunnel is unknown, a new id is in use, or a part would take 0 s.
 
-Air limits and walking times are whole seconds from 1 to 2,147,483,647, and a direction with no time can't be walked. Crews and capacities are from 0 to the same limit. A floating-point time, limit, headcount or percentage doesn't compile, so round it first. A bad number, id or `kind` throws `Refused`, which says why. Running out of memory, or a failed internal check, aborts the process.
+Air limits and walking times are whole seconds from 1 to 2,147,483,647, and a direction with no time can't be walked. Crews and capacities are from 0 to the same limit. A bad number, id or `kind` throws `Refused`, which says why. Running out of memory, or a failed internal check, aborts the process.
+
+A floating-point id, time, limit, headcount or percentage doesn't compile, and nor does `true` or `false`. But `Junction`, `Tunnel`, `Closure` and `Sign` are plain C structs, so a field that you set by hand isn't checked. Make the first three with `junction`, `tunnel`, `the_tunnel` and `the_refuge`. An edit's lists of removed ids check what they're made from and what's pushed onto them, but not what's put in by other means, such as `insert`.
 
 Take care with these:
 - **A chamber of capacity 0 is still an open refuge,** so signs lead to it. Give no capacity where there's no chamber, and close one that's out of service.

@@ -3,7 +3,6 @@
 #pragma once
 
 #include <atomic>
-#include <concepts>
 #include <cstdint>
 #include <optional>
 #include <span>
@@ -14,6 +13,8 @@
 #if __has_include(<dlfcn.h>)
 #include <dlfcn.h>
 #endif
+
+#include "numbers.hpp"
 
 // Otherwise the library's types are hidden, and GCC warns of each class that has one as a field.
 #ifndef STET_HIDES_NOTHING
@@ -29,7 +30,6 @@ using AtRisk = refuge_AtRisk;
 using Blockage = refuge_Blockage;
 using ChokePoint = refuge_ChokePoint;
 using Closure = refuge_Closure;
-using InstalledSign = refuge_InstalledSign;
 using Junction = refuge_Junction;
 using OutOfRange = refuge_OutOfRange;
 using Sign = refuge_Sign;
@@ -39,10 +39,6 @@ using SingleExit = refuge_SingleExit;
 using Tunnel = refuge_Tunnel;
 
 namespace detail {
-
-// Only a whole number has a remainder.
-template <class Number>
-concept Whole = std::convertible_to<Number, std::int64_t> && requires(Number n) { n % 2; };
 
 inline refuge_IntOrNone to_c(std::optional<std::int64_t> number) {
   return {number.has_value(), number.value_or(0)};
@@ -95,8 +91,8 @@ inline void check_kinds(const std::vector<Closure> &closures) {
   }
 }
 
-inline void check_kinds(const std::vector<InstalledSign> &installed) {
-  for (const InstalledSign &each : installed) {
+inline void check_kinds(std::span<const refuge_InstalledSign> installed) {
+  for (const refuge_InstalledSign &each : installed) {
     if (each.sign.kind > refuge_Sign_follow) {
       throw Refused({.kind = refuge_Problem_bad_sign, .bad_sign = each.junction});
     }
@@ -105,16 +101,6 @@ inline void check_kinds(const std::vector<InstalledSign> &installed) {
 
 }  // namespace detail
 
-// A time or a headcount. A plain std::optional would take 140.9 as 140, without even a warning.
-struct WholeOrNone : std::optional<std::int64_t> {
-  WholeOrNone() = default;
-  WholeOrNone(std::nullopt_t) {}
-  template <detail::Whole Number>
-  WholeOrNone(Number number) : optional(number) {}
-  template <detail::Whole Number>
-  WholeOrNone(std::optional<Number> number) : optional(number) {}
-};
-
 struct Contents {
   WholeOrNone refuge_capacity{};
   WholeOrNone crew{};
@@ -122,7 +108,7 @@ struct Contents {
   WholeOrNone air_limit{};
 };
 
-inline Junction junction(JunctionId id, Contents contents = {}) {
+inline Junction junction(WholeNumber id, Contents contents = {}) {
   return {.id = id,
           .refuge_capacity = detail::to_c(contents.refuge_capacity),
           .crew = detail::to_c(contents.crew),
@@ -130,7 +116,7 @@ inline Junction junction(JunctionId id, Contents contents = {}) {
 }
 
 // Pass std::nullopt for a direction that can't be walked.
-inline Tunnel tunnel(TunnelId id, JunctionId from, JunctionId to, WholeOrNone forward_seconds,
+inline Tunnel tunnel(WholeNumber id, WholeNumber from, WholeNumber to, WholeOrNone forward_seconds,
                      WholeOrNone back_seconds) {
   return {.id = id,
           .from = from,
@@ -139,8 +125,8 @@ inline Tunnel tunnel(TunnelId id, JunctionId from, JunctionId to, WholeOrNone fo
           .back_seconds = detail::to_c(back_seconds)};
 }
 
-inline Closure the_tunnel(TunnelId id) { return {.kind = refuge_Closure_tunnel, .tunnel = id}; }
-inline Closure the_refuge(JunctionId id) { return {.kind = refuge_Closure_refuge, .refuge = id}; }
+inline Closure the_tunnel(WholeNumber id) { return {.kind = refuge_Closure_tunnel, .tunnel = id}; }
+inline Closure the_refuge(WholeNumber id) { return {.kind = refuge_Closure_refuge, .refuge = id}; }
 
 inline constexpr struct NoAirLimit {
 } no_air_limit;
@@ -166,8 +152,8 @@ class AirLimitChange {
 struct Change {
   std::vector<Junction> junctions{};
   std::vector<Tunnel> tunnels{};
-  std::vector<JunctionId> removed_junctions{};
-  std::vector<TunnelId> removed_tunnels{};
+  std::vector<WholeNumber> removed_junctions{};
+  std::vector<WholeNumber> removed_tunnels{};
   std::vector<Closure> close{};
   std::vector<Closure> reopen{};
   AirLimitChange air_limit{};
@@ -183,6 +169,26 @@ struct Change {
             .close = {close.data(), close.size()},
             .reopen = {reopen.data(), reopen.size()},
             .air_limit = air_limit.view()};
+  }
+};
+
+struct InstalledSign {
+  WholeNumber junction;
+  Sign sign;
+
+  operator refuge_InstalledSign() const { return {junction, sign}; }
+};
+
+// An installed sign that's written out in the call, so that its tunnel's id is checked too.
+struct WrittenSign {
+  WholeNumber junction;
+  struct {
+    std::uint8_t kind;
+    WholeNumber follow{};
+  } sign;
+
+  operator refuge_InstalledSign() const {
+    return {junction, {.kind = sign.kind, .follow = sign.follow}};
   }
 };
 
@@ -326,25 +332,33 @@ class Plan {
 
   // Puts a new junction a whole `percent` of the way along a tunnel, from its `from` end. The part
   // beyond that junction becomes the new tunnel.
-  std::vector<SignChange> split(TunnelId tunnel, JunctionId new_junction, TunnelId new_tunnel,
-                                detail::Whole auto percent) {
+  std::vector<SignChange> split(WholeNumber tunnel, WholeNumber new_junction,
+                                WholeNumber new_tunnel, WholeNumber percent) {
     refuge_Split given{.tunnel = tunnel,
                        .new_junction = new_junction,
                        .new_tunnel = new_tunnel,
-                       .percent = static_cast<std::int64_t>(percent)};
+                       .percent = percent};
     auto result = library_->split(&plan_, &given);
     if (result.kind == refuge_SignChangeListOrProblem_failed) throw Refused(result.failed);
     return detail::take_list(result.ok, library_->drop_sign_changes);
   }
 
   std::vector<SignChange> adopt_signs(const std::vector<InstalledSign> &installed) {
+    return adopt_signs(std::vector<refuge_InstalledSign>(installed.begin(), installed.end()));
+  }
+
+  std::vector<SignChange> adopt_signs(std::initializer_list<WrittenSign> installed) {
+    return adopt_signs(std::vector<refuge_InstalledSign>(installed.begin(), installed.end()));
+  }
+
+  std::vector<SignChange> adopt_signs(std::span<const refuge_InstalledSign> installed) {
     detail::check_kinds(installed);
     auto result = library_->adopt_signs(&plan_, {installed.data(), installed.size()});
     if (result.kind == refuge_SignChangeListOrProblem_failed) throw Refused(result.failed);
     return detail::take_list(result.ok, library_->drop_sign_changes);
   }
 
-  Signpost signpost(JunctionId junction) const {
+  Signpost signpost(WholeNumber junction) const {
     auto result = library_->signpost(&plan_, junction);
     if (result.kind == refuge_SignpostOrProblem_failed) throw Refused(result.failed);
     return result.ok;
@@ -355,7 +369,7 @@ class Plan {
   }
 
   // Returns nothing if the junction is cut off.
-  std::optional<Walk> walk(JunctionId junction) const {
+  std::optional<Walk> walk(WholeNumber junction) const {
     auto result = library_->walk(&plan_, junction);
     if (result.kind == refuge_WalkOrNoneOrProblem_failed) throw Refused(result.failed);
     if (!result.ok.is_some) return std::nullopt;
@@ -364,7 +378,7 @@ class Plan {
   }
 
   // Returns nothing if the junction is cut off, or no blockage counts.
-  std::optional<Briefing> worst_blockage(JunctionId junction) const {
+  std::optional<Briefing> worst_blockage(WholeNumber junction) const {
     auto result = library_->worst_blockage(&plan_, junction);
     if (result.kind == refuge_BriefingOrNoneOrProblem_failed) throw Refused(result.failed);
     if (!result.ok.is_some) return std::nullopt;
