@@ -21,3 +21,6 @@ dist/demo | diff hosts/cpp/demo.txt -
 
 compile large
 dist/large 100000
+
+compile deep
+dist/deep

@@ -1,0 +1,91 @@
+// Tests the time and memory of reviews and briefings in very deep mines, where ways round are long.
+#include <sys/resource.h>
+
+#include <chrono>
+
+#include "expect.hpp"
+#include "planner.hpp"
+
+using namespace refuge;
+
+// A drawing with a refuge at junction 0. Each tunnel's id is its index.
+struct Mine : Change {
+  Mine() { add(0, true, false); }
+
+  void add(JunctionId id, bool is_refuge, bool has_crew) {
+    Contents contents;
+    if (is_refuge) contents.refuge_capacity = 20;
+    if (has_crew) contents.crew = 4;
+    junctions.push_back(junction(id, contents));
+  }
+
+  void join(JunctionId from, JunctionId to, WholeOrNone forward, WholeOrNone back) {
+    tunnels.push_back(tunnel(tunnels.size(), from, to, forward, back));
+  }
+
+  bool is_tunnel(Blockage blockage, JunctionId from, JunctionId to) const {
+    return blockage.kind == refuge_Blockage_tunnel && tunnels.at(blockage.tunnel).from == from &&
+           tunnels.at(blockage.tunnel).to == to;
+  }
+};
+
+// Expects that a call takes a few seconds at most, and that the process hasn't yet held 500 MB.
+template <class Call>
+static auto within_bounds(const std::string &name, Call call) {
+  auto start = std::chrono::steady_clock::now();
+  auto result = call();
+  std::chrono::duration<double> taken = std::chrono::steady_clock::now() - start;
+  rusage usage;
+  EXPECT(getrusage(RUSAGE_SELF, &usage) == 0);
+  long megabytes = usage.ru_maxrss / 1000;
+  std::printf("%-45s %6.2f s, %4ld MB so far\n", name.c_str(), taken.count(), megabytes);
+  EXPECT(taken.count() < 8 && megabytes < 500);
+  return result;
+}
+
+// A decline and a ladderway. Each level's drive ends at a door, which only opens into the ladderway.
+static Mine escape_doors(int levels, int refuge_spacing) {
+  Mine mine;
+  for (int level = 1; level <= levels; level++) {
+    int decline = level * 12, face = decline + 2, landing = decline + 11;
+    for (int id = decline; id <= landing; id++) {
+      mine.add(id, id == decline && level % refuge_spacing == 0, id == face);
+    }
+    mine.join(decline, decline - 12, 180, 150);
+    mine.join(decline + 1, decline, 30, 30);
+    mine.join(face, decline + 1, 30, 30);
+    mine.join(face, landing, 30, std::nullopt);
+    for (int id = landing; id > face + 1; id--) mine.join(id, id - 1, 30, 25);
+    mine.join(face + 1, level == 1 ? 0 : decline - 1, 30, 25);
+  }
+  mine.air_limit = 3600;
+  return mine;
+}
+
+static Review review_of(const std::string &name, const Mine &mine) {
+  Plan plan;
+  plan.apply(mine);
+  return within_bounds(name + ", review", [&] { return plan.review(); });
+}
+
+static void escape_doors_are_reviewed() {
+  EXPECT(review_of("100 escape doors", escape_doors(100, 5)).at_risk.size() == 87);
+
+  Mine mine = escape_doors(8000, 5);
+  Review review = review_of("escape doors", mine);
+  EXPECT(review.people_out_of_range == 0);
+  EXPECT(review.at_risk.size() == 7987 && review.people_at_risk == 31'948);
+
+  Plan plan;
+  plan.apply(mine);
+  auto worst = within_bounds("escape doors, briefing", [&] { return plan.worst_blockage(48'014); });
+  EXPECT(mine.is_tunnel(worst->blockage, 48'013, 48'012) && worst->turning_point == 48'013);
+  EXPECT(worst->escape->refuge == 0 && worst->escape->total_seconds == 1'080'360);
+
+  review = review_of("escape doors, a refuge a level", escape_doors(8000, 1));
+  EXPECT(review.at_risk.size() == 7987);
+}
+
+int main() {
+  escape_doors_are_reviewed();
+}
