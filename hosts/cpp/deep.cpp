@@ -86,6 +86,36 @@ static void escape_doors_are_reviewed() {
   EXPECT(review.at_risk.size() == 7987);
 }
 
+// A decline with a refuge at each end, whose ladders are quicker than walking up it.
+static Mine upward_ladders() {
+  Mine mine;
+  for (int level = 1; level <= 10'000; level++) {
+    int decline = level * 10, face = decline + 8, ladder = decline + 9;
+    for (int id = decline; id <= ladder; id++) {
+      mine.add(id, id == 100'000, id == face && level % 5 != 0);
+    }
+    mine.join(decline, decline - 10, 180, 150);
+    mine.join(ladder, level == 1 ? 0 : decline - 1, 120, std::nullopt);
+    mine.join(ladder, decline, 30, 30);
+    for (int id = decline + 1; id <= face; id++) mine.join(id, id - 1, 30, 30);
+  }
+  return mine;
+}
+
+static void upward_ladders_are_briefed_and_reviewed() {
+  Mine mine = upward_ladders();
+  Plan plan;
+  plan.apply(mine);
+  auto worst = within_bounds("ladders, briefing", [&] { return plan.worst_blockage(56'018); });
+  EXPECT(mine.is_tunnel(worst->blockage, 100'000, 99'990) && worst->turning_point == 99'990);
+  EXPECT(worst->escape->refuge == 0 && worst->escape->total_seconds == 1'859'850);
+
+  plan.apply({.air_limit = 2'000'000});
+  Review review = within_bounds("ladders, review", [&] { return plan.review(); });
+  EXPECT(review.out_of_range.empty() && review.at_risk.empty());
+}
+
 int main() {
+  upward_ladders_are_briefed_and_reviewed();
   escape_doors_are_reviewed();
 }
