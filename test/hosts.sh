@@ -21,6 +21,3 @@ dist/demo | diff hosts/cpp/demo.txt -
 
 compile large
 dist/large 100000
-
-compile deep
-dist/deep

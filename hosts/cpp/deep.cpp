@@ -1,7 +1,9 @@
 // Tests the time and memory of reviews and briefings in very deep mines, where ways round are long.
 #include <sys/resource.h>
 
+#include <algorithm>
 #include <chrono>
+#include <random>
 
 #include "expect.hpp"
 #include "planner.hpp"
@@ -115,7 +117,65 @@ static void upward_ladders_are_briefed_and_reviewed() {
   EXPECT(review.out_of_range.empty() && review.at_risk.empty());
 }
 
+// Draws a level at random, and repeats it to make 100,000 junctions. A decline and up to four other
+// ways join it to the one above. Any tunnel but the decline may be one-way.
+static Mine random_levels(int seed) {
+  std::mt19937 rng(seed);
+  int width = 2 + rng() % 11, levels = 100'000 / width;
+
+  // These ends are counted from the level's first junction.
+  struct Way {
+    int from, to;
+    WholeOrNone forward, back;
+  };
+  std::vector<Way> ways;
+  auto add_way = [&](int from, int to, int odds_of_one_way) {
+    int longest = rng() % 2 ? 30 : 300;
+    Way way{from, to, 1 + rng() % longest, 1 + rng() % longest};
+    if (odds_of_one_way && rng() % odds_of_one_way == 0) (rng() % 2 ? way.forward : way.back).reset();
+    ways.push_back(way);
+  };
+  add_way(0, -width, 0);
+  for (int from = 1; from < width; from++) add_way(from, rng() % from, 4);
+  for (int ladders = 1 + rng() % 2; ladders > 0; ladders--) {
+    int from = 1 + rng() % (width - 1);
+    add_way(from, from - width, 2);
+  }
+  for (int others = rng() % 3; others > 0; others--) {
+    int from = rng() % width, to = rng() % (2 * width);
+    add_way(from, to - width, 2);
+  }
+
+  Mine mine;
+  int refuge_spacing = std::vector{5, levels, levels, levels + 1, 100}[rng() % 5];
+  for (int level = 1; level <= levels; level++) {
+    int first = level * width;
+    for (int id = first; id < first + width; id++) {
+      mine.add(id, id == first && level % refuge_spacing == 0, rng() % 12 == 0);
+    }
+    for (const Way &way : ways) {
+      int to = level == 1 && way.to < 0 ? 0 : first + way.to;
+      mine.join(first + way.from, to, way.forward, way.back);
+    }
+  }
+  return mine;
+}
+
+// Briefs the junction that's furthest from refuge, and reviews the mine with every crew in range.
+static void brief_and_review(const std::string &name, Mine mine) {
+  Plan plan;
+  mine.air_limit = refuge_max_seconds;
+  plan.apply(mine);
+  auto seconds = [](Signpost post) { return post.seconds.is_some ? post.seconds.value : 0; };
+  JunctionId furthest = std::ranges::max(plan.signposts(), {}, seconds).junction;
+  within_bounds(name + ", briefing", [&] { return plan.worst_blockage(furthest); });
+  within_bounds(name + ", review", [&] { return plan.review(); });
+}
+
 int main() {
   upward_ladders_are_briefed_and_reviewed();
   escape_doors_are_reviewed();
+  for (int seed = 1; seed <= 20; seed++) {
+    brief_and_review("random mine " + std::to_string(seed), random_levels(seed));
+  }
 }

@@ -1,0 +1,9 @@
+#!/bin/sh
+set -eu
+# Checks the time and memory of reviews and briefings in very deep mines.
+
+out=dist/deep
+stet build --lib c refuge.stet -o $out/c
+c++ -std=c++20 -O2 -Wall -Wextra -Werror -iquote $out/c hosts/cpp/deep.cpp $out/c/librefuge.a \
+  -pthread -o $out/deep
+$out/deep "$@"
