@@ -84,35 +84,70 @@ pub spec fn Detours.are_true(self, mine: Mine, routes: Routes) -> Bool {
     }
 }
 
+// What the searches may spend. It never changes an answer.
+pub data Budget {
+  // How many times and leads the searches that are waiting to be carried on with may hold in all.
+  room: Size,
+}
+
+// Returns a budget that no ordinary mine comes near.
+pub fn Budget.of(mine: Mine) -> Budget {
+  Budget { room: 8 * (mine.junctions.size + mine.tunnels.size) }
+}
+
 // Returns the detours for each leg of the signed walks from these junctions, furthest first.
 pub fn along_walks(
   dependencies: Dependencies,
   routes: Routes,
   starts: [JunctionId],
+  budget: Budget,
 ) -> List<Detours> {
   proved require dependencies.is_sound() and routes.fit(dependencies.mine)
   claim every each in result { each.are_true(dependencies.mine, routes) }
 
   mine = dependencies.mine
-  var found = List<Detours>(), handed_on = Map<JunctionId, Search>()
+  var found = List<Detours>(), handed_on = HandedOn { room: budget.room }
   for leg in legs_of_walks(mine, routes, starts) {
     invariant every each in found { each.are_true(mine, routes) }
-    invariant every start, search in handed_on { search.is_ready(mine, routes, start) }
+    invariant every start, search in handed_on.searches { search.is_ready(mine, routes, start) }
 
-    var search = handed_on.swap_remove(leg.from) else Search.new(leg.from, leg.seconds)
+    var search = handed_on.remove(leg.from) else Search.new(leg.from, leg.seconds)
     found.push(search.try_blocking(mine, routes, leg, dependencies.nearest_blockage(leg.from)))
     if mine.is_open_refuge(leg.to) { continue }
 
-    // Where walks join, the largest search is kept, so that the least ground is searched again.
-    if handed_on.get(leg.to) is some(other) and other.times.size >= search.times.size { continue }
     back = mine.exit(leg.to, leg.tunnel) else continue
     spec earlier = search
     search.move_start(leg, back.seconds)
     proof moved_search_is_ready(earlier, search, mine, routes, leg)
-    handed_on[leg.to] = search
+    handed_on.offer(leg.to, search)
   }
 
   found
+}
+
+// The searches that are waiting to be carried on with, by their starts. Each may have covered most
+// of the mine, so they can't all be kept.
+type HandedOn { room: Size, held: Int = 0, searches: Map<JunctionId, Search> = Map() }
+  claim @held == @searches.values().sum(search => search.size()) and @held <= @room
+
+fn HandedOn.remove(edit self, start: JunctionId) -> Search? {
+  search = try @searches.swap_remove(start)
+  @held -= search.size()
+  search
+}
+
+fn HandedOn.offer(edit self, start: JunctionId, take search: Search) {
+  var held = @held + search.size()
+
+  // Where walks join, the largest search is kept, so that the least ground is searched again.
+  if @searches.get(start) is some(other) {
+    if other.times.size >= search.times.size { return }
+    held -= other.size()
+  }
+
+  if held > @room { return }
+  @held = held
+  @searches[start] = search
 }
 
 // Returns the legs of the signed walks from these junctions, once each and furthest first.
@@ -169,6 +204,8 @@ fn Search.new(start: JunctionId, rest: Int) -> Search {
   search.reach(Lead { junction: start, time: 0, rest })
   search
 }
+
+fn Search.size(self) -> Int { @times.size + @queue.size }
 
 fn Search.reach(edit self, lead: Lead) {
   claim @has_reached(old self, lead) and @head_start == old @head_start

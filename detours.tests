@@ -18,7 +18,9 @@ test "each delay is what a fresh calculation gives with that blockage" (seed: u3
     _ = routes.repair(mine, affected)
 
     (times, refuges) = (model.times(), model.open_refuges())
-    found = along_walks(Dependencies.of(mine), routes, model.junctions.map(each => each.id))
+    (dependencies, starts) = (Dependencies.of(mine), model.junctions.map(each => each.id))
+    found = along_walks(dependencies, routes, starts, Budget.of(mine))
+    expect along_walks(dependencies, routes, starts, Budget { room: rng.below(size * 3) }) == found
     expect found.map(each => each.leg.from).sorted()
       == times.keys().filter(id => not refuges.has(id)).sorted()
 

@@ -3,7 +3,7 @@
 part proofs/turning
 
 import ./blockages { Blockage, Dependencies, escape_time }
-import ./detours { Detours, Leg, Turn, can_escape }
+import ./detours { Budget, Detours, Leg, Turn, can_escape }
 import ./mine { Closure, JunctionId, Mine, TunnelId, differs_only_at }
 import ./routes { Routes, Walk }
 
@@ -109,8 +109,9 @@ pub fn Outlooks.of(dependencies: Dependencies, routes: Routes, starts: [Junction
   proved require dependencies.is_sound() and routes.fit(dependencies.mine)
   claim result.are_true(dependencies, routes)
 
+  budget = Budget.of(dependencies.mine)
   var outlooks = Outlooks {}
-  for each in reverse detours.along_walks(dependencies, routes, starts) {
+  for each in reverse detours.along_walks(dependencies, routes, starts, budget) {
     invariant outlooks.are_true(dependencies, routes)
 
     outlook = outlooks.before(dependencies, routes, each)
