@@ -1,0 +1,74 @@
+import random
+
+import ./change { Change }
+import ./helpers { chamber, j, junction, tunnel }
+import ./model { Model, fresh_times, random_workings }
+
+fn load(change: Change) -> (Mine, Routes) {
+  var mine = Mine.new(), routes = Routes.new()
+  affected = change.apply_to(edit mine)
+  _ = routes.repair(mine, affected)
+  (mine, routes)
+}
+
+fn Shortcuts.step_from(edit self, start: JunctionId) -> Hops? {
+  @step_to(start)
+  @hops(start)
+}
+
+test "a long drive becomes one hop, once the searches have taken enough steps" {
+  (mine, routes) = load(Change {
+    junctions: List.filled_by(10, id => if id == 0 { chamber(0, 20) } else { junction(id) }),
+    tunnels: List.filled_by(9, id => tunnel(id, id + 1, id, 30, 25)),
+  })
+
+  var shortcuts = Shortcuts.new(1)
+  shortcuts.advance(mine, routes, 60)
+  expect shortcuts.step_from(j(8)) is none
+  shortcuts.advance(mine, routes, 60)
+  expect shortcuts.step_from(j(8)) == Map.of_pairs([(j(2), 180)])
+  expect shortcuts.step_from(j(2)) is none
+}
+
+test "a junction with too many hops has none, and the hops from behind it end there" {
+  count = each(max_hops, max_hops + 1)
+  (mine, routes) = load(Change {
+    junctions: List.filled_by(count, id => chamber(id, 20)) + [junction(-1), junction(-2)],
+    tunnels: List.filled_by(count, id => tunnel(id, -1, id, 30, 30)) + [tunnel(-1, -2, -1, 5, 5)],
+  })
+
+  var shortcuts = Shortcuts.new(0)
+  shortcuts.advance(mine, routes, 0)
+  if count == max_hops {
+    expect shortcuts.step_from(j(-2))?.size == count
+  } else {
+    expect shortcuts.step_from(j(-1)) is none
+    expect shortcuts.step_from(j(-2)) == Map.of_pairs([(j(-1), 5)])
+  }
+}
+
+type MineSize = Int where 1 <= it <= 20
+
+test "hops are the quickest walks out of the ground that's been passed" (
+  seed: u32,
+  size: MineSize,
+) {
+  var rng = random.new(seed), model = Model {}, shortcuts = Shortcuts.new(0)
+  drawing = random_workings(edit rng, size)
+  model.apply(drawing.change())
+  (mine, routes) = load(drawing.change())
+
+  times = model.times()
+  for level in reverse times.values().sorted() {
+    shortcuts.advance(mine, routes, level)
+    passed = times.keys().filter(id => times[id] > level)
+    start = rng.choice(passed) else continue
+    legs = model.open_legs().filter(leg => passed.has(leg.from))
+    var expected = Hops()
+    for end in times.keys().filter(id => not passed.has(id)) {
+      if fresh_times([end], legs).get(start) is some(seconds) { expected[end] = seconds }
+    }
+
+    expect shortcuts.step_from(start) == expected
+  }
+}
