@@ -4,13 +4,14 @@
 // nearer to refuge than the blockage is, since the signs from there never lead back. So it stays
 // near the blockage unless the way round is long. In that case the junctions further up the same
 // walk would search the same ground, so each one carries on with a search from the junction behind
-// it.
+// it. If they still cover the mine many times over, they start to take shortcuts.
 
 part proofs/detours
 
 import ./blockages { Blockage, Dependencies, escape_time }
 import ./mine { JunctionId, Mine, TunnelId }
 import ./routes { Routes }
+import ./shortcuts { Hops, Shortcuts }
 
 // One step of a signed walk.
 pub data Leg {
@@ -88,11 +89,14 @@ pub spec fn Detours.are_true(self, mine: Mine, routes: Routes) -> Bool {
 pub data Budget {
   // How many times and leads the searches that are waiting to be carried on with may hold in all.
   room: Size,
+  // How many steps they take before they look for shortcuts.
+  patience: Size,
 }
 
 // Returns a budget that no ordinary mine comes near.
 pub fn Budget.of(mine: Mine) -> Budget {
-  Budget { room: 8 * (mine.junctions.size + mine.tunnels.size) }
+  size = mine.junctions.size + mine.tunnels.size
+  Budget { room: 8 * size, patience: 8 * size }
 }
 
 // Returns the detours for each leg of the signed walks from these junctions, furthest first.
@@ -107,12 +111,15 @@ pub fn along_walks(
 
   mine = dependencies.mine
   var found = List<Detours>(), handed_on = HandedOn { room: budget.room }
+  var shortcuts = Shortcuts.new(budget.patience)
   for leg in legs_of_walks(mine, routes, starts) {
     invariant every each in found { each.are_true(mine, routes) }
     invariant every start, search in handed_on.searches { search.is_ready(mine, routes, start) }
 
+    shortcuts.advance(mine, routes, leg.seconds)
     var search = handed_on.remove(leg.from) else Search.new(leg.from, leg.seconds)
-    found.push(search.try_blocking(mine, routes, leg, dependencies.nearest_blockage(leg.from)))
+    choke = dependencies.nearest_blockage(leg.from)
+    found.push(search.try_blocking(mine, routes, edit shortcuts, leg, choke))
     if mine.is_open_refuge(leg.to) { continue }
 
     back = mine.exit(leg.to, leg.tunnel) else continue
@@ -231,6 +238,7 @@ fn Search.try_blocking(
   edit self,
   mine: Mine,
   routes: Routes,
+  edit shortcuts: Shortcuts,
   leg: Leg,
   choke: Blockage?,
 ) -> Detours {
@@ -242,7 +250,7 @@ fn Search.try_blocking(
 
   var tunnel = Turn { blockage: :tunnel(leg.tunnel), turning_point: leg.from, delay: none }
   if choke != tunnel.blockage {
-    tunnel.delay = @delay(mine, routes, leg, tunnel.blockage, leg.seconds)
+    tunnel.delay = @delay(mine, routes, edit shortcuts, leg, tunnel.blockage, leg.seconds)
   }
 
   if mine.is_open_refuge(leg.to) { return Detours { leg, tunnel, junction: none } }
@@ -253,7 +261,7 @@ fn Search.try_blocking(
   proof search_can_avoid_junction(earlier, self, mine, routes, leg)
   var junction = Turn { blockage: :junction(leg.to), turning_point: leg.from, delay: none }
   if choke != tunnel.blockage and choke != junction.blockage {
-    junction.delay = @delay(mine, routes, leg, junction.blockage, leg.rest)
+    junction.delay = @delay(mine, routes, edit shortcuts, leg, junction.blockage, leg.rest)
   }
 
   Detours { leg, tunnel, junction }
@@ -265,6 +273,7 @@ fn Search.delay(
   edit self,
   mine: Mine,
   routes: Routes,
+  edit shortcuts: Shortcuts,
   leg: Leg,
   blockage: Blockage,
   clear_below: Int,
@@ -293,7 +302,13 @@ fn Search.delay(
     }
 
     @queue.pop(is_more_promising)
-    if is_current { @try_exits(mine, routes, blockage, lead, proof_only(goal)) }
+    if not is_current { continue }
+    shortcuts.step_to(lead.junction)
+    if shortcuts.hops(lead.junction) is some(hops) {
+      @try_hops(routes, blockage, lead, hops)
+    } else {
+      @try_exits(mine, routes, blockage, lead, proof_only(goal))
+    }
   }
 
   none
@@ -338,5 +353,15 @@ fn Search.try_exits(
     rest = routes.seconds(exit.to) else continue
     proof goes_on(mine, routes, goal, lead.junction, @head_start + lead.time, tunnel)
     @reach(Lead { junction: exit.to, time, rest })
+  }
+}
+
+fn Search.try_hops(edit self, routes: Routes, blockage: Blockage, lead: Lead, hops: Hops) {
+  for to, seconds in hops {
+    if blockage == :junction(to) { continue }
+    time = lead.time + seconds
+    if @times.get(to) is some(known) and known <= time { continue }
+    rest = routes.seconds(to) else continue
+    @reach(Lead { junction: to, time, rest })
   }
 }

@@ -20,7 +20,12 @@ test "each delay is what a fresh calculation gives with that blockage" (seed: u3
     (times, refuges) = (model.times(), model.open_refuges())
     (dependencies, starts) = (Dependencies.of(mine), model.junctions.map(each => each.id))
     found = along_walks(dependencies, routes, starts, Budget.of(mine))
-    expect along_walks(dependencies, routes, starts, Budget { room: rng.below(size * 3) }) == found
+    for patience in [0, rng.below(size * 3), 10_000] {
+      for room in [rng.below(size * 3), 10_000] {
+        expect along_walks(dependencies, routes, starts, Budget { room, patience }) == found
+      }
+    }
+
     expect found.map(each => each.leg.from).sorted()
       == times.keys().filter(id => not refuges.has(id)).sorted()
 
