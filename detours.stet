@@ -10,8 +10,11 @@ part proofs/detours
 
 import ./blockages { Blockage, Dependencies, escape_time }
 import ./mine { JunctionId, Mine, TunnelId }
-import ./routes { Routes }
-import ./shortcuts { Hops, Shortcuts }
+import ./routes { Routes, no_walk_is_quicker }
+import ./shortcuts {
+  Hops, Shortcuts, Stage, Time, can_replace_exits, escape_has_first_hop, hold_nearer, miss_nothing,
+  walk_takes_hop,
+}
 
 // One step of a signed walk.
 pub data Leg {
@@ -112,7 +115,12 @@ pub fn along_walks(
   mine = dependencies.mine
   var found = List<Detours>(), handed_on = HandedOn { room: budget.room }
   var shortcuts = Shortcuts.new(budget.patience)
-  for leg in legs_of_walks(mine, routes, starts) {
+  legs = legs_of_walks(mine, routes, starts)
+  for at, leg in legs {
+    invariant if legs.get(at) is some(next) {
+      shortcuts.hold(Stage { mine, routes, level: next.seconds })
+    }
+
     invariant every each in found { each.are_true(mine, routes) }
     invariant every start, search in handed_on.searches { search.is_ready(mine, routes, start) }
 
@@ -120,6 +128,11 @@ pub fn along_walks(
     var search = handed_on.remove(leg.from) else Search.new(leg.from, leg.seconds)
     choke = dependencies.nearest_blockage(leg.from)
     found.push(search.try_blocking(mine, routes, edit shortcuts, leg, choke))
+    proof hold_nearer(
+      shortcuts,
+      Stage { mine, routes, level: leg.seconds },
+      (legs.get(at + 1) else leg).seconds,
+    )
     if mine.is_open_refuge(leg.to) { continue }
 
     back = mine.exit(leg.to, leg.tunnel) else continue
@@ -161,6 +174,7 @@ fn HandedOn.offer(edit self, start: JunctionId, take search: Search) {
 fn legs_of_walks(mine: Mine, routes: Routes, starts: [JunctionId]) -> List<Leg> {
   proved require routes.fit(mine)
   claim every leg in result { leg.is_signed(mine, routes) }
+  claim every next in 1..result.size { result[next - 1].seconds >= result[next].seconds }
 
   var legs = List<Leg>(), seen = Set<JunctionId>()
   for start in starts {
@@ -242,10 +256,12 @@ fn Search.try_blocking(
   leg: Leg,
   choke: Blockage?,
 ) -> Detours {
+  spec stage = Stage { mine, routes, level: leg.seconds }
   proved require routes.fit(mine)
+    and shortcuts.hold(stage)
     and leg.is_signed(mine, routes)
     and @is_ready(mine, routes, leg.from)
-  claim result.are_true(mine, routes)
+  claim result.are_true(mine, routes) and shortcuts.hold(stage)
   claim mine.is_open_refuge(leg.to) or @is_sound(mine, routes, leg.junction_goal())
 
   var tunnel = Turn { blockage: :tunnel(leg.tunnel), turning_point: leg.from, delay: none }
@@ -279,15 +295,17 @@ fn Search.delay(
   clear_below: Int,
 ) -> Int? {
   spec goal = Goal { start: leg.from, blockage, clear_below }
+  spec stage = Stage { mine, routes, level: leg.seconds }
+  proved require stage.allows(goal) and shortcuts.hold(stage)
   proved require routes.fit(mine) and goal.is_clear(mine, routes) and @is_sound(mine, routes, goal)
-  claim @is_sound(mine, routes, goal)
+  claim @is_sound(mine, routes, goal) and shortcuts.hold(stage)
   claim if result is some(delay) {
     can_escape(mine, blockage, leg.from, leg.seconds + delay)
       and needs(mine, blockage, leg.from, leg.seconds + delay)
   }
 
   while @queue.peek() is some(next) {
-    invariant @is_sound(mine, routes, goal)
+    invariant @is_sound(mine, routes, goal) and shortcuts.hold(stage)
 
     // Each pass finds a new junction or a quicker walk, or else leaves the queue shorter.
     decreases ((1 << 56) - @times.size, @total_time(), @queue.items().size)
@@ -303,9 +321,9 @@ fn Search.delay(
 
     @queue.pop(is_more_promising)
     if not is_current { continue }
-    shortcuts.step_to(lead.junction)
+    shortcuts.step_to(lead.junction, proof_only(stage))
     if shortcuts.hops(lead.junction) is some(hops) {
-      @try_hops(routes, blockage, lead, hops)
+      @try_hops(routes, blockage, lead, hops, proof_only(stage), proof_only(goal))
     } else {
       @try_exits(mine, routes, blockage, lead, proof_only(goal))
     }
@@ -323,25 +341,14 @@ fn Search.try_exits(
   goal: ProofOnly<Goal>,
 ) {
   proved require goal.blockage == blockage and goal.clear_below >= 1 and routes.fit(mine)
-  proved require @times.get(lead.junction) == lead.time and goal.is_behind(routes, lead.junction)
-  proved require @is_real(mine, routes, goal) and @is_orderly(routes, goal)
-  proved require every junction, _ in @times {
-    junction == lead.junction or @is_handled(mine, routes, goal, junction)
-  }
-
+  proved require @is_sound_but_for(mine, routes, goal, lead)
   claim @is_sound(mine, routes, goal) and @head_start == old @head_start
   claim @gains_on(old self) or identical(self, old self)
 
   tunnels = mine.tunnels_at(lead.junction)
   for tunnel in tunnels {
-    invariant @head_start == old @head_start and @times.get(lead.junction) == lead.time
+    invariant @head_start == old @head_start and @is_sound_but_for(mine, routes, goal, lead)
     invariant @gains_on(old self) or identical(self, old self)
-    invariant @is_real(mine, routes, goal)
-    invariant @is_orderly(routes, goal)
-    invariant every junction, _ in @times {
-      junction == lead.junction or @is_handled(mine, routes, goal, junction)
-    }
-
     invariant every way: TunnelId {
       _rest.has(way) or @has_tried(mine, routes, goal, lead.junction, way)
     }
@@ -352,16 +359,47 @@ fn Search.try_exits(
     if @times.get(exit.to) is some(known) and known <= time { continue }
     rest = routes.seconds(exit.to) else continue
     proof goes_on(mine, routes, goal, lead.junction, @head_start + lead.time, tunnel)
-    @reach(Lead { junction: exit.to, time, rest })
+    spec earlier = self
+    next = Lead { junction: exit.to, time, rest }
+    @reach(next)
+    proof gain_is_sound(earlier, self, mine, routes, goal, lead, next)
   }
 }
 
-fn Search.try_hops(edit self, routes: Routes, blockage: Blockage, lead: Lead, hops: Hops) {
+fn Search.try_hops(
+  edit self,
+  routes: Routes,
+  blockage: Blockage,
+  lead: Lead,
+  hops: Hops,
+  stage: ProofOnly<Stage>,
+  goal: ProofOnly<Goal>,
+) {
+  spec mine = stage.mine
+  proved require goal.blockage == blockage
+    and identical(stage.routes, routes)
+    and stage.allows(goal)
+  proved require can_replace_exits(stage, lead.junction, hops)
+  proved require @is_sound_but_for(mine, routes, goal, lead)
+  claim @is_sound(mine, routes, goal) and @head_start == old @head_start
+  claim @gains_on(old self) or identical(self, old self)
+
   for to, seconds in hops {
+    invariant @head_start == old @head_start and @is_sound_but_for(mine, routes, goal, lead)
+    invariant @gains_on(old self) or identical(self, old self)
+    invariant every end, taken in hops {
+      _rest.has(end) or @has_tried_hop(routes, goal, lead.junction, end, taken)
+    }
+
     if blockage == :junction(to) { continue }
     time = lead.time + seconds
     if @times.get(to) is some(known) and known <= time { continue }
     rest = routes.seconds(to) else continue
-    @reach(Lead { junction: to, time, rest })
+    spec walked = Time { seconds: @head_start + lead.time }
+    proof walk_takes_hop(stage, lead.junction, to, seconds, goal, walked)
+    spec earlier = self
+    next = Lead { junction: to, time, rest }
+    @reach(next)
+    proof gain_is_sound(earlier, self, mine, routes, goal, lead, next)
   }
 }

@@ -5,7 +5,11 @@
 // there come out, and how soon. Those are its hops. In a long, thin mine there are only a few,
 // however much ground they cover.
 
-import ./mine { JunctionId, Mine }
+part proofs/shortcuts
+
+import ./blockages { Blockage }
+import ./detours { Goal, can_escape }
+import ./mine { JunctionId, Mine, TunnelId }
 import ./routes { Routes }
 
 // The time to each junction at which walks from some other come out.
@@ -27,16 +31,42 @@ pub type Shortcuts {
   passed: Map<JunctionId, Hops?> = Map(),
 }
 
-pub fn Shortcuts.new(patience: Int) -> Shortcuts { Shortcuts { patience } }
+// The hops are real walks, and a search that takes them in place of the exits misses no way out.
+pub spec fn can_replace_exits(stage: Stage, from: JunctionId, hops: Hops) -> Bool {
+  stage.has_passed(from) and are_real(stage, from, hops) and miss_nothing(stage.mine, from, hops)
+}
+
+pub spec fn Shortcuts.hold(self, stage: Stage) -> Bool {
+  every from, found in @passed {
+    if found is some(hops) { can_replace_exits(stage, from, hops) }
+  } and if @ahead is some(places) { have_true_times(stage.routes, places) } else { true }
+}
+
+spec fn have_true_times(routes: Routes, places: [Place]) -> Bool {
+  every place in places { routes.seconds(place.junction) == place.seconds }
+}
+
+pub fn Shortcuts.new(patience: Int) -> Shortcuts {
+  claim every stage: Stage { result.hold(stage) }
+
+  Shortcuts { patience }
+}
 
 // Passes each junction whose time to refuge is over `level`, if the searches have been long enough.
 pub fn Shortcuts.advance(edit self, mine: Mine, routes: Routes, level: Int) {
+  spec stage = Stage { mine, routes, level }
+  proved require routes.fit(mine) and level >= 0 and @hold(stage)
+  claim @hold(stage)
+
   if @patience > 0 { return }
   var ahead = @ahead.take() else nearest_first(mine, routes)
   while ahead.last() is some(Place { junction, seconds }) and seconds > level {
-    exits = exits_of(mine, routes, junction)
-    for to, _ in exits { @refresh(to) }
-    @passed[junction] = @extended(junction, exits)
+    invariant @hold(stage) and have_true_times(routes, ahead)
+    decreases ahead.size
+
+    exits = exits_of(mine, routes, junction, proof_only(level))
+    for to, _ in exits { @refresh(to, proof_only(stage)) }
+    @passed[junction] = @extended(junction, exits, proof_only(stage))
     ahead.pop()
   }
 
@@ -44,6 +74,8 @@ pub fn Shortcuts.advance(edit self, mine: Mine, routes: Routes, level: Int) {
 }
 
 fn nearest_first(mine: Mine, routes: Routes) -> List<Place> {
+  claim have_true_times(routes, result)
+
   var places = List<Place>()
   for junction, _ in mine.junctions {
     if routes.seconds(junction) is some(seconds) { places.push(Place { junction, seconds }) }
@@ -54,8 +86,11 @@ fn nearest_first(mine: Mine, routes: Routes) -> List<Place> {
 }
 
 // Counts a step of a search, and brings the hops of the junction that it has come to up to date.
-pub fn Shortcuts.step_to(edit self, junction: JunctionId) {
-  if @patience > 0 { @patience -= 1 } else { @refresh(junction) }
+pub fn Shortcuts.step_to(edit self, junction: JunctionId, stage: ProofOnly<Stage>) {
+  proved require @hold(stage)
+  claim @hold(stage)
+
+  if @patience > 0 { @patience -= 1 } else { @refresh(junction, stage) }
 }
 
 pub fn Shortcuts.hops(self, junction: JunctionId) -> read Hops? {
@@ -64,44 +99,80 @@ pub fn Shortcuts.hops(self, junction: JunctionId) -> read Hops? {
 
 // Extends a junction's hops past all that have hops of their own. It does the same for each of
 // those on the way, latest first, so that no long chain is followed twice.
-fn Shortcuts.refresh(edit self, start: JunctionId) {
+fn Shortcuts.refresh(edit self, start: JunctionId, stage: ProofOnly<Stage>) {
+  proved require @hold(stage)
+  claim @hold(stage)
+
   first = @hops(start) else return
   if first.all((to, _) => @hops(to) is none) { return }
 
   var stale = Set<JunctionId>(), unseen: List<JunctionId> = [start]
   while unseen.pop() is some(junction) {
+    decreases ((1 << 56) - stale.size, unseen.size)
+
     if @hops(junction) is some(hops) and stale.add(junction) { unseen.append(hops.keys()) }
   }
 
   for at in reverse stale.filter_map(id => @passed.position(id)).sorted() {
+    invariant @hold(stage)
+
     junction = @passed.key_at(at)
-    if @hops(junction) is some(hops) { @passed[junction] = @extended(junction, hops) }
+    if @hops(junction) is some(hops) { @passed[junction] = @extended(junction, hops, stage) }
   }
 }
 
 // Returns these hops, each continued by those of the junction at its end, unless that's too many.
-fn Shortcuts.extended(self, from: JunctionId, hops: Hops) -> Hops? {
+fn Shortcuts.extended(self, from: JunctionId, hops: Hops, stage: ProofOnly<Stage>) -> Hops? {
+  proved require @hold(stage) and can_replace_exits(stage, from, hops)
+  claim if result is some(found) { can_replace_exits(stage, from, found) }
+
   var longer = Hops()
   for to, seconds in hops {
+    invariant are_real(stage, from, longer)
+    invariant every each, taken in hops { _rest.has(each) or @has_extended(longer, each, taken) }
+
     if @hops(to) is some(onward) {
-      for end, more in onward { offer(edit longer, end, seconds + more) }
+      spec earlier = longer
+      for end, more in onward {
+        invariant are_real(stage, from, longer)
+        invariant every each, taken in earlier { has_hop(longer, each, taken) }
+        invariant every each, taken in onward {
+          _rest.has(each) or has_hop(longer, each, seconds + taken)
+        }
+
+        proof hops_join(stage, from, to, seconds, end, more)
+        offer(edit longer, end, seconds + more)
+      }
     } else {
       offer(edit longer, to, seconds)
     }
   }
 
+  proof longer_hops_miss_nothing(self, stage, from, hops, longer)
+  spec with_loop = longer
   longer.swap_remove(from)
+  proof loop_can_go(stage.mine, from, with_loop, longer)
   if longer.size <= max_hops { longer } else { none }
 }
 
 // Returns a hop to each junction that one tunnel leads to, unless that's cut off.
-fn exits_of(mine: Mine, routes: Routes, from: JunctionId) -> Hops {
+fn exits_of(mine: Mine, routes: Routes, from: JunctionId, level: ProofOnly<Int>) -> Hops {
+  spec stage = Stage { mine, routes, level }
+  proved require routes.fit(mine) and level >= 0 and stage.has_passed(from)
+  claim can_replace_exits(stage, from, result)
+
   var hops = Hops()
-  for tunnel in mine.tunnels_at(from) {
+  tunnels = mine.tunnels_at(from)
+  for tunnel in tunnels {
+    invariant are_real(stage, from, hops)
+    invariant every id: TunnelId { _rest.has(id) or has_exit(mine, routes, hops, from, id) }
+
     exit = mine.exit(from, tunnel) else continue
+    proof exit_is_real(stage, from, tunnel)
     if routes.seconds(exit.to) is not none { offer(edit hops, exit.to, exit.seconds) }
   }
 
+  proof exits_miss_nothing(mine, routes, from, hops)
   hops
 }
 

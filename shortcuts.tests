@@ -11,8 +11,15 @@ fn load(change: Change) -> (Mine, Routes) {
   (mine, routes)
 }
 
-fn Shortcuts.step_from(edit self, start: JunctionId) -> Hops? {
-  @step_to(start)
+fn Shortcuts.step_from(
+  edit self,
+  start: JunctionId,
+  mine: Mine,
+  routes: Routes,
+  level: Int,
+) -> Hops? {
+  @advance(mine, routes, level)
+  @step_to(start, proof_only(Stage { mine, routes, level }))
   @hops(start)
 }
 
@@ -23,11 +30,9 @@ test "a long drive becomes one hop, once the searches have taken enough steps" {
   })
 
   var shortcuts = Shortcuts.new(1)
-  shortcuts.advance(mine, routes, 60)
-  expect shortcuts.step_from(j(8)) is none
-  shortcuts.advance(mine, routes, 60)
-  expect shortcuts.step_from(j(8)) == Map.of_pairs([(j(2), 180)])
-  expect shortcuts.step_from(j(2)) is none
+  expect shortcuts.step_from(j(8), mine, routes, 60) is none
+  expect shortcuts.step_from(j(8), mine, routes, 60) == Map.of_pairs([(j(2), 180)])
+  expect shortcuts.step_from(j(2), mine, routes, 60) is none
 }
 
 test "a junction with too many hops has none, and the hops from behind it end there" {
@@ -38,12 +43,11 @@ test "a junction with too many hops has none, and the hops from behind it end th
   })
 
   var shortcuts = Shortcuts.new(0)
-  shortcuts.advance(mine, routes, 0)
   if count == max_hops {
-    expect shortcuts.step_from(j(-2))?.size == count
+    expect shortcuts.step_from(j(-2), mine, routes, 0)?.size == count
   } else {
-    expect shortcuts.step_from(j(-1)) is none
-    expect shortcuts.step_from(j(-2)) == Map.of_pairs([(j(-1), 5)])
+    expect shortcuts.step_from(j(-1), mine, routes, 0) is none
+    expect shortcuts.step_from(j(-2), mine, routes, 0) == Map.of_pairs([(j(-1), 5)])
   }
 }
 
@@ -60,7 +64,6 @@ test "hops are the quickest walks out of the ground that's been passed" (
 
   times = model.times()
   for level in reverse times.values().sorted() {
-    shortcuts.advance(mine, routes, level)
     passed = times.keys().filter(id => times[id] > level)
     start = rng.choice(passed) else continue
     legs = model.open_legs().filter(leg => passed.has(leg.from))
@@ -69,6 +72,6 @@ test "hops are the quickest walks out of the ground that's been passed" (
       if fresh_times([end], legs).get(start) is some(seconds) { expected[end] = seconds }
     }
 
-    expect shortcuts.step_from(start) == expected
+    expect shortcuts.step_from(start, mine, routes, level) == expected
   }
 }

@@ -4,7 +4,7 @@ part of detours
 
 // What a search is looking for: a way from the start, round the blockage, to a junction whose time
 // to refuge is below `clear_below`.
-data Goal { start: JunctionId, blockage: Blockage, clear_below: Int }
+pub data Goal { start: JunctionId, blockage: Blockage, clear_below: Int }
 
 spec fn Leg.junction_goal(self) -> Goal {
   Goal { start: @from, blockage: :junction(@to), clear_below: @rest }
@@ -14,7 +14,7 @@ spec fn Leg.tunnel_goal(self) -> Goal {
   Goal { start: @from, blockage: :tunnel(@tunnel), clear_below: @seconds }
 }
 
-spec fn Goal.is_behind(self, routes: Routes, junction: JunctionId) -> Bool {
+pub spec fn Goal.is_behind(self, routes: Routes, junction: JunctionId) -> Bool {
   routes.seconds(junction) is some(seconds) and seconds >= @clear_below
 }
 
@@ -27,14 +27,14 @@ spec fn Goal.is_clear(self, mine: Mine, routes: Routes) -> Bool {
 }
 
 // A walk to `end` may use this tunnel, since it's open and stays behind the blockage until then.
-spec fn Goal.allows(self, mine: Mine, routes: Routes, end: JunctionId, id: TunnelId) -> Bool {
+pub spec fn Goal.allows(self, mine: Mine, routes: Routes, end: JunctionId, id: TunnelId) -> Bool {
   not @blockage.shuts(mine, id)
     and mine.tunnels.get(id) is some(tunnel)
     and (tunnel.from == end or @is_behind(routes, tunnel.from))
     and (tunnel.to == end or @is_behind(routes, tunnel.to))
 }
 
-spec fn Goal.leads_to(
+pub spec fn Goal.leads_to(
   self,
   mine: Mine,
   routes: Routes,
@@ -48,7 +48,7 @@ spec fn Goal.leads_to(
     and every id in tunnels { @allows(mine, routes, end, id) }
 }
 
-spec fn Goal.reaches(self, mine: Mine, routes: Routes, end: JunctionId, seconds: Int) -> Bool {
+pub spec fn Goal.reaches(self, mine: Mine, routes: Routes, end: JunctionId, seconds: Int) -> Bool {
   opaque
   any trail: Trail { @leads_to(mine, routes, trail.tunnels, end, seconds) }
 }
@@ -86,12 +86,33 @@ spec fn Search.has_tried(
   tunnel: TunnelId,
 ) -> Bool {
   exit = mine.exit(junction, tunnel) else return true
-  goal.blockage == :tunnel(tunnel)
-    or goal.blockage == :junction(exit.to)
-    or routes.seconds(exit.to) is none
-    or (@times.get(junction) is some(time)
-      and @times.get(exit.to) is some(next)
-      and next <= time + exit.seconds)
+  goal.blockage == :tunnel(tunnel) or @has_tried_hop(routes, goal, junction, exit.to, exit.seconds)
+}
+
+spec fn Search.has_tried_hop(
+  self,
+  routes: Routes,
+  goal: Goal,
+  from: JunctionId,
+  to: JunctionId,
+  seconds: Int,
+) -> Bool {
+  goal.blockage == :junction(to)
+    or routes.seconds(to) is none
+    or (@times.get(from) is some(time) and @times.get(to) is some(next) and next <= time + seconds)
+}
+
+spec fn Search.has_tried_hops(
+  self,
+  mine: Mine,
+  routes: Routes,
+  goal: Goal,
+  from: JunctionId,
+  hops: Hops,
+) -> Bool {
+  miss_nothing(mine, from, hops) and every to, seconds in hops {
+    seconds >= 1 and @has_tried_hop(routes, goal, from, to, seconds)
+  }
 }
 
 spec fn Search.is_handled(
@@ -103,13 +124,25 @@ spec fn Search.is_handled(
 ) -> Bool {
   @is_queued(routes, junction)
     or (goal.is_behind(routes, junction)
-      and every tunnel: TunnelId { @has_tried(mine, routes, goal, junction, tunnel) })
+      and (every tunnel: TunnelId { @has_tried(mine, routes, goal, junction, tunnel) }
+        or any hops: Hops { @has_tried_hops(mine, routes, goal, junction, hops) }))
 }
 
 spec fn Search.is_sound(self, mine: Mine, routes: Routes, goal: Goal) -> Bool {
   @is_real(mine, routes, goal)
     and @is_orderly(routes, goal)
     and every junction, _ in @times { @is_handled(mine, routes, goal, junction) }
+}
+
+// It's sound, except that this lead has left the queue and not all ways on from it have been tried.
+spec fn Search.is_sound_but_for(self, mine: Mine, routes: Routes, goal: Goal, lead: Lead) -> Bool {
+  @times.get(lead.junction) == lead.time
+    and goal.is_behind(routes, lead.junction)
+    and @is_real(mine, routes, goal)
+    and @is_orderly(routes, goal)
+    and every junction, _ in @times {
+      junction == lead.junction or @is_handled(mine, routes, goal, junction)
+    }
 }
 
 // The search can be used to go round the tunnel that this junction's sign points into.
@@ -184,7 +217,7 @@ proof fn new_search_is_ready(search: Search, mine: Mine, routes: Routes, leg: Le
 }
 
 // A walk that has stayed behind the blockage can go on by any tunnel that isn't blocked.
-proof fn goes_on(
+pub proof fn goes_on(
   mine: Mine,
   routes: Routes,
   goal: Goal,
@@ -212,6 +245,34 @@ proof fn goes_on(
         exit.to,
         seconds + exit.seconds,
       )
+    }
+  }
+}
+
+proof fn gain_is_sound(
+  earlier: Search,
+  search: Search,
+  mine: Mine,
+  routes: Routes,
+  goal: Goal,
+  lead: Lead,
+  next: Lead,
+) {
+  require earlier.is_sound_but_for(mine, routes, goal, lead), earlier.is_gain(next)
+  require search.has_reached(earlier, next), search.head_start == earlier.head_start
+  require lead.time < next.time, routes.seconds(next.junction) == next.rest
+  require goal.blockage != :junction(next.junction)
+  require goal.reaches(mine, routes, next.junction, search.head_start + next.time)
+  claim search.is_sound_but_for(mine, routes, goal, lead)
+
+  prove every junction, _ in search.times {
+    junction == lead.junction or search.is_handled(mine, routes, goal, junction)
+  } by {
+    prove junction != next.junction and earlier.is_handled(mine, routes, goal, junction)
+    prove every hops: Hops {
+      if earlier.has_tried_hops(mine, routes, goal, junction, hops) {
+        search.has_tried_hops(mine, routes, goal, junction, hops)
+      }
     }
   }
 }
@@ -418,30 +479,141 @@ spec fn Search.promises_at_best(self, seconds: Int) -> Bool {
   every lead in @queue.items() { seconds <= @head_start + lead.time + lead.rest }
 }
 
-// Any walk that avoids the blockage is matched by one of the search's, until it passes a lead.
-proof fn no_walk_beats_the_leads(
+proof fn walk_takes_time(mine: Mine, start: JunctionId, tunnels: [TunnelId]) {
+  claim if mine.arrival(start, tunnels) is some(end) { end.seconds >= 0 }
+
+  if tunnels.size > 0 { walk_takes_time(mine, start, tunnels[..tunnels.size - 1]) }
+}
+
+pub proof fn escape_takes_time(mine: Mine, blockage: Blockage, start: JunctionId, limit: Int) {
+  require can_escape(mine, blockage, start, limit)
+  claim limit >= 0
+
+  prove every trail: Trail {
+    if escape_time(mine, blockage, start, trail.tunnels) is some(taken) { taken >= 0 }
+  } by {
+    walk_takes_time(mine, start, trail.tunnels)
+  }
+}
+
+proof fn no_escape_beats_the_signs(
+  mine: Mine,
+  routes: Routes,
+  blockage: Blockage,
+  start: JunctionId,
+  limit: Int,
+) {
+  require routes.fit(mine), can_escape(mine, blockage, start, limit)
+  claim routes.seconds(start) is some(seconds) and seconds <= limit
+
+  prove every trail: Trail {
+    if escape_time(mine, blockage, start, trail.tunnels) is some(taken) {
+      routes.seconds(start) is some(seconds) and seconds <= taken
+    }
+  } by {
+    no_walk_is_quicker(routes, mine, start, trail.tunnels)
+  }
+}
+
+proof fn arrival_without_first(mine: Mine, start: JunctionId, tunnels: [TunnelId]) {
+  require tunnels.size > 0
+  claim if mine.arrival(start, tunnels) is some(whole) {
+    mine.exit(start, tunnels[0]) is some(exit)
+      and mine.arrival(exit.to, tunnels[1..]) is some(end)
+      and whole.at == end.at
+      and whole.seconds == exit.seconds + end.seconds
+  }
+
+  if tunnels.size > 1 {
+    arrival_without_first(mine, start, tunnels[..tunnels.size - 1])
+    prove tunnels[..tunnels.size - 1][1..] == tunnels[1..][..tunnels.size - 2]
+  }
+}
+
+// This tunnel begins a way round the blockage that takes at most this time.
+pub spec fn begins_escape(
+  mine: Mine,
+  routes: Routes,
+  blockage: Blockage,
+  start: JunctionId,
+  tunnel: TunnelId,
+  limit: Int,
+) -> Bool {
+  mine.exit(start, tunnel) is some(exit)
+    and blockage != :tunnel(tunnel)
+    and blockage != :junction(exit.to)
+    and routes.seconds(exit.to) is not none
+    and can_escape(mine, blockage, exit.to, limit - exit.seconds)
+}
+
+pub proof fn escape_has_first_tunnel(
+  mine: Mine,
+  routes: Routes,
+  blockage: Blockage,
+  start: JunctionId,
+  limit: Int,
+) {
+  require routes.fit(mine), can_escape(mine, blockage, start, limit), not mine.is_open_refuge(start)
+  claim any tunnel: TunnelId { begins_escape(mine, routes, blockage, start, tunnel, limit) }
+
+  prove every trail: Trail {
+    if escape_time(mine, blockage, start, trail.tunnels) is some(taken) and taken <= limit {
+      trail.tunnels.first() is some(first)
+        and begins_escape(mine, routes, blockage, start, first, limit)
+    }
+  } by {
+    arrival_without_first(mine, start, trail.tunnels)
+    if mine.exit(start, trail.tunnels[0]) is some(exit) {
+      onward = Trail { tunnels: trail.tunnels[1..] }
+      prove escape_time(mine, blockage, exit.to, onward.tunnels) is some(rest)
+        and rest <= limit - exit.seconds
+      no_escape_beats_the_signs(mine, routes, blockage, exit.to, limit - exit.seconds)
+    }
+  }
+}
+
+// Any way out from a junction that the search has reached is matched by the search's own steps,
+// until it comes to a lead.
+proof fn no_escape_beats_the_leads(
   search: Search,
   mine: Mine,
   routes: Routes,
   goal: Goal,
   best: Int,
-  tunnels: [TunnelId],
+  at: JunctionId,
+  limit: Int,
 ) {
+  spec is_no_quicker = best <= search.head_start + (search.times.get(at) else 0) + limit
+
   require routes.fit(mine), search.is_sound(mine, routes, goal), search.promises_at_best(best)
-  require goal.blockage.spares(mine, tunnels)
-  claim if mine.arrival(goal.start, tunnels) is some(end) and routes.seconds(end.at) is some(rest) {
-    best <= end.seconds + rest
-      or (search.times.get(end.at) is some(time) and search.head_start + time <= end.seconds)
+  require goal.clear_below >= 1, search.times.has(at), can_escape(mine, goal.blockage, at, limit)
+
+  claim is_no_quicker
+
+  decreases max(limit + 1, 0)
+
+  no_escape_beats_the_signs(mine, routes, goal.blockage, at, limit)
+  prove search.is_handled(mine, routes, goal, at)
+  prove every to: JunctionId {
+    every seconds: Int {
+      if seconds >= 1
+          and search.has_tried_hop(routes, goal, at, to, seconds)
+          and goal.blockage != :junction(to)
+          and can_escape(mine, goal.blockage, to, limit - seconds) {
+        is_no_quicker
+      }
+    }
+  } by {
+    no_escape_beats_the_signs(mine, routes, goal.blockage, to, limit - seconds)
+    no_escape_beats_the_leads(search, mine, routes, goal, best, to, limit - seconds)
   }
 
-  if tunnels.last() is some(last) {
-    earlier = tunnels[..tunnels.size - 1]
-    no_walk_beats_the_leads(search, mine, routes, goal, best, earlier)
-    if mine.arrival(goal.start, earlier) is some(before) {
-      prove routes.is_no_shortcut(mine, before.at, last) and not goal.blockage.shuts(mine, last)
-      prove if search.times.has(before.at) {
-        search.is_queued(routes, before.at) or search.has_tried(mine, routes, goal, before.at, last)
-      }
+  if not search.is_queued(routes, at) {
+    escape_has_first_tunnel(mine, routes, goal.blockage, at, limit)
+    prove every hops: Hops {
+      if search.has_tried_hops(mine, routes, goal, at, hops) { is_no_quicker }
+    } by {
+      escape_has_first_hop(mine, at, hops, goal.blockage, limit)
     }
   }
 }
@@ -478,10 +650,8 @@ proof fn first_lead_is_quickest(
       seconds <= taken
     }
   } by {
-    no_walk_beats_the_leads(search, mine, routes, goal, seconds, trail.tunnels)
-    if mine.arrival(goal.start, trail.tunnels) is some(end) {
-      prove routes.knows_refuge(mine, end.at)
-      prove if search.times.has(end.at) { search.is_queued(routes, end.at) }
+    if escape_time(mine, goal.blockage, goal.start, trail.tunnels) is some(limit) {
+      no_escape_beats_the_leads(search, mine, routes, goal, seconds, goal.start, limit)
     }
   }
 }

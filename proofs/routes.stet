@@ -3,7 +3,12 @@
 part of routes
 
 // No walk from a junction beats the time that its route gives.
-proof fn no_walk_is_quicker(routes: Routes, mine: Mine, start: JunctionId, tunnels: [TunnelId]) {
+pub proof fn no_walk_is_quicker(
+  routes: Routes,
+  mine: Mine,
+  start: JunctionId,
+  tunnels: [TunnelId],
+) {
   require routes.fit(mine)
   claim if mine.arrival(start, tunnels) is some(end) and routes.seconds(end.at) is some(rest) {
     routes.seconds(start) is some(seconds) and seconds <= end.seconds + rest
