@@ -1,7 +1,7 @@
 # Notes
 
 ## Open questions
-1. **Should both parts of a closed tunnel be closed when it's split?** The ticket doesn't say. They are, since the plan can't tell which part is unsafe, and rule 1 says that no sign leads through a closed tunnel. So the new junction is cut off, and reopening the old id only reopens the first part.
+None.
 
 ## Rules that must always hold
 1. Following the signs takes me to a nearest open refuge. They never send me in a loop, through a closed tunnel, or the wrong way along a one-way tunnel.
@@ -41,7 +41,8 @@
 - A split is an edit of its own, with no trial. It names a tunnel, a new junction, a new tunnel, and a whole percentage from 1 to 99 that's measured from the tunnel's *from* end.
 - The first part keeps the tunnel's id, and runs from its *from* end to the new junction. The second has the new id, and runs from there to its *to* end. The new junction has no chamber or crew.
 - In each direction, the first part takes that percentage of the time, rounded down, and the second takes the rest. A direction with no time has none in either part.
-- Both parts of a closed tunnel are closed, and each is then reopened by its own id.
+- Both parts of a closed tunnel stay closed. After any split, the old id means only the first part, and each part is closed or reopened by its own id.
+- A split doesn't return its parts, so the tool has to split its own drawing too. Redrawing the old id from end to end bypasses the second part, even if that's closed.
 - A sign that pointed into the tunnel goes on pointing the same way. So one at the *to* end shows the new id, even if a lower id ties, and is listed along with the new junction's.
 - A split is refused for an unknown tunnel, a new id that's in use, a percentage out of range, or a part that would take 0 s in either direction.
 
@@ -54,9 +55,10 @@
 - A review lists each work area that's within its limit as *at risk* if its worst blockage catches the crew or takes it over that limit, and totals those people. It may be listed as having one way out too.
 
 ### Turning back
-- People follow the signs to the last junction before a blockage, the *turning point*, which may be where they start. From there they take the quickest walk that avoids it to any open refuge, however full. Their time is both parts together.
+- People follow the signs to the last junction before a blockage, the *turning point*, which may be where they start. From there they take the quickest walk that avoids it to any open refuge, however full. Their time is both parts together, with none for going into the blocked tunnel and out again.
 - Wherever ways tie on that walk, they take the lowest tunnel id, even if the sign there shows another.
 - Each tunnel on the signed walk counts as a blockage, and each junction on it but the start and the refuge. One that would cut off the start itself is left out.
 - If the start has another way out but the turning point has none, people are *caught*.
 - The *worst blockage* is one that catches them, or else the one with the longest time. Of those that tie, it's the first they meet.
 - Any junction's worst blockage can be asked for, with or without a limit. There's none if it's cut off or no blockage counts, and an unknown junction is refused.
+- An empty briefing isn't an all-clear, since the crew may be cut off or have one way out.

@@ -67,8 +67,12 @@ Take care with these:
 - **A chamber of capacity 0 is still an open refuge,** so signs lead to it. Give no capacity where there's no chamber, and close one that's out of service.
 - **A chamber's closure stays with its junction,** even while that's drawn with no capacity. It can't be closed or reopened until it has one again, so to load such a closure, draw and close a chamber there and then redraw the junction.
 - **A redrawn tunnel keeps its signs** while it's still a quickest way, even if it now leaves the junction in another direction. Give such a tunnel a new id, so that its signs are listed.
-- **Splitting a closed tunnel closes both parts,** so the new junction is cut off. Reopen each part by its own id.
+- **Splitting a closed tunnel closes both parts,** so the new junction is cut off.
+- **After any split, the old id means only the first part.** Close or reopen each part by its own id.
+- **A split doesn't return its parts,** so split your own drawing too. Redrawing the old id from end to end bypasses the second part, even if that's closed.
 - **A split can put a crew at risk,** though it changes no existing junction's time, since people may now walk on to the new junction before they turn back. Review the plan afterward.
+- **Turning back counts no time inside the blocked tunnel, and may end at a chamber with no room.** So a crew that a review passes could still run out of air, or find no place.
+- **An empty briefing isn't an all-clear.** The crew may be cut off or have one way out, which a review shows.
 - **`adopt_signs` doesn't report a missing sign,** since it ignores the junctions that it isn't given. After a load, compare what's installed with `signposts`.
 
 On a grid of 100,000 junctions, a load takes about 0.25 s, a typical edit 10 µs, and a review or a trial 0.1 s. An edit takes longer the more routes it changes, about 20 ms for 50,000. It also looks at every tunnel of each junction that it visits, which takes about 10 ms where 100,000 meet. A split typically takes 2 µs, however many routes pass through the tunnel.

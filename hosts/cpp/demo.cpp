@@ -84,7 +84,8 @@ static void print(const Review &review) {
 
 static void print(const std::optional<Briefing> &briefing) {
   if (!briefing) {
-    std::cout << "  There's no blockage to turn back from\n";
+    std::cout << "  ! No briefing, which isn't an all-clear: "
+                 "the crew may be cut off or have one way out\n";
     return;
   }
   std::cout << "  If the " << describe(briefing->blockage) << " is blocked, turn at the "
@@ -141,4 +142,8 @@ int main() {
   print(plan.apply({.junctions = {junction(8, {.crew = 2})},
                     .tunnels = {tunnel(17, 7, 8, 30, 30)}}));
   print(plan.signposts());
+
+  std::cout << "A briefing for East heading, with the east drive closed\n";
+  plan.apply({.close = {the_tunnel(17)}});
+  print(plan.worst_blockage(8));
 }

@@ -51,3 +51,5 @@ With a new drive from there
   Stope 12: take the escape ladderway, 290 s
   East turn-off: take the crosscut, 224 s
   East heading: take the east drive, 254 s
+A briefing for East heading, with the east drive closed
+  ! No briefing, which isn't an all-clear: the crew may be cut off or have one way out

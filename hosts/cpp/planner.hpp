@@ -377,7 +377,7 @@ class Plan {
     return Walk{detail::to_vector(walk.value.tunnels), walk.value.refuge, walk.value.seconds};
   }
 
-  // Returns nothing if the junction is cut off, or no blockage counts.
+  // Returns nothing if the junction is cut off, or no blockage counts. That isn't an all-clear.
   std::optional<Briefing> worst_blockage(WholeNumber junction) const {
     auto result = library_->worst_blockage(&plan_, junction);
     if (result.kind == refuge_BriefingOrNoneOrProblem_failed) throw Refused(result.failed);
