@@ -77,7 +77,19 @@ Take care with these:
 
 On a grid of 100,000 junctions, a load takes about 0.25 s, a typical edit 10 µs, and a review or a trial 0.1 s. An edit takes longer the more routes it changes, about 20 ms for 50,000. It also looks at every tunnel of each junction that it visits, which takes about 10 ms where 100,000 meet. A split typically takes 2 µs, however many routes pass through the tunnel.
 
-With air limits for 9,000 crews, a review of that grid takes about 0.2 s, and so does one of a decline and ladderway with up to 10,000 levels. It's slower where many separate walks each have a way round that crosses most of the mine. With 1,000 levels, it took 6 s when the ladderway only joined the last and each had a bypass, and 27 s when each ladder took 1,000 times as long to climb as to descend. A briefing looks over the whole mine, and takes up to 0.2 s in one of this size.
+With air limits for 9,000 crews, a review of that grid takes about 0.2 s, and so does one of a decline and ladderway with up to 10,000 levels. A briefing looks over the whole mine, and takes up to 0.2 s in those.
+
+Both take longer where the ways round are long. These are the slowest shapes known, each of about 100,000 junctions and far deeper than a real mine. The reviews have air limits, and the memory is the peak of the whole process, of which a load takes about 90 MB.
+
+| Mine | Briefing | Review | Memory |
+|-|-|-|-|
+| 8,000 levels, with one-way escape doors into a ladderway | 0.1 s | 0.3 s | 160 MB |
+| 10,000 levels, with ladders that only go up and are quicker than the decline | 0.5 s | 0.5 s | 115 MB |
+| 2,400 levels, with 40 such ladderways side by side | 16 s | 19 s | 210 MB |
+| 25,000 levels that are 3 s apart, with two far slower one-way ladderways | 0.1 s | 50 s | 190 MB |
+| 50,000 levels, with ladders that only go up, each 6,000 s from the decline | 60 s | 230 s | 230 MB |
+
+The planner keeps long ways round quick by noting where the walks from a junction come out, if that's at 32 places or fewer. In the last three there are more, so it searches the same ground for each blockage. Of 300 deep mines drawn at random, three took over 4 s, and the fourth row is the slowest of them. slow/shapes.sh measures the last three rows.
 
 ### With a plug-in
 Build one shared library, and link both the plug-in and the tool to it:
@@ -148,10 +160,13 @@ These are compared with a slow, plain model over random mines and edits:
 - That a crew which a review calls caught really is, and that a work area with one way out is also listed as at risk when it should be.
 - That a briefing's walk takes the lowest id wherever ways tie.
 - That a review, a trial or a briefing never fails an internal check. Indexes and sums that aren't proved safe are checked at run time, and a failure aborts the process. So would a review of a mine with more than about 250 million tunnels.
+- That shortcuts and the limit on memory change no answer. The proofs above hold with them, but leave out the points in this list.
 
 Other tests cover the reason that's given for a refusal, and that a trial gives the very same answers as the real edit.
 
-Nothing is proved of hosts/cpp/planner.hpp. test/hosts.sh runs the C++ tests, which also look for leaks, and the demo, and checks mines of 100,000 junctions against a fresh calculation. It also fails if a typical edit of the large grid takes a thousandth of that calculation's time or a typical split a hundredth, or if air limits make the review of a large grid or decline 30 times as slow.
+Nothing is proved of the C++ headers. test/hosts.sh runs the C++ tests, which also look for leaks and for mistyped values that compile, and the demo, and checks mines of 100,000 junctions against a fresh calculation. It also fails if a typical edit of the large grid takes a thousandth of that calculation's time or a typical split a hundredth, or if air limits make the review of a large grid or decline 30 times as slow.
+
+test/plugin.sh makes each call from a tool and from its plug-in, with one library or two, and with and without optimisation. test/deep.sh fails if a review or a briefing takes 8 s or 500 MB in the table's first two mines, or in 20 that are drawn at random.
 
 ## The code
 | File | What it has |
@@ -164,5 +179,6 @@ Nothing is proved of hosts/cpp/planner.hpp. test/hosts.sh runs the C++ tests, wh
 | blockages.stet, dominators.stet | Single ways out and choke points, and the search that finds them. Their lemmas are in proofs/ |
 | air.stet | Who is out of range or at risk |
 | turning.stet, detours.stet | Worst blockages and briefings, and the search for a way round each blockage. Their lemmas are in proofs/ |
+| shortcuts.stet | The shortcuts that a long search takes. Its lemmas are in proofs/shortcuts.stet |
 | model.tests | The plain model, and the random edits and splits, valid or not |
-| hosts/cpp/ | The C++ header, the demo and the C++ tests |
+| hosts/cpp/ | The C++ headers (planner.hpp, and numbers.hpp, which it includes), the demo, a tool with a plug-in, and the C++ tests |

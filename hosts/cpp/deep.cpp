@@ -2,7 +2,7 @@
 #include <sys/resource.h>
 
 #include <algorithm>
-#include <chrono>
+#include <ctime>
 #include <random>
 
 #include "expect.hpp"
@@ -31,21 +31,24 @@ struct Mine : Change {
   }
 };
 
-// Expects that a call takes a few seconds at most, and that the process hasn't yet held 500 MB.
+static double seconds_allowed = 8;
+
+// Expects that a call ends in time, and that the process hasn't yet held 500 MB. It counts the
+// processor's time, since other tests run alongside.
 template <class Call>
 static auto within_bounds(const std::string &name, Call call) {
-  auto start = std::chrono::steady_clock::now();
+  std::clock_t start = std::clock();
   auto result = call();
-  std::chrono::duration<double> taken = std::chrono::steady_clock::now() - start;
+  double seconds = double(std::clock() - start) / CLOCKS_PER_SEC;
   rusage usage;
   EXPECT(getrusage(RUSAGE_SELF, &usage) == 0);
   long megabytes = usage.ru_maxrss / 1000;
-  std::printf("%-45s %6.2f s, %4ld MB so far\n", name.c_str(), taken.count(), megabytes);
-  EXPECT(taken.count() < 8 && megabytes < 500);
+  std::printf("%-45s %6.2f s, %4ld MB so far\n", name.c_str(), seconds, megabytes);
+  EXPECT(seconds < seconds_allowed && megabytes < 500);
   return result;
 }
 
-// A decline and a ladderway. Each level's drive ends at a door, which only opens into the ladderway.
+// A decline and a ladderway. Each level's drive ends at a door that only opens into the ladderway.
 static Mine escape_doors(int levels, int refuge_spacing) {
   Mine mine;
   for (int level = 1; level <= levels; level++) {
@@ -132,7 +135,8 @@ static Mine random_levels(int seed) {
   auto add_way = [&](int from, int to, int odds_of_one_way) {
     int longest = rng() % 2 ? 30 : 300;
     Way way{from, to, 1 + rng() % longest, 1 + rng() % longest};
-    if (odds_of_one_way && rng() % odds_of_one_way == 0) (rng() % 2 ? way.forward : way.back).reset();
+    bool is_one_way = odds_of_one_way && rng() % odds_of_one_way == 0;
+    if (is_one_way) (rng() % 2 ? way.forward : way.back).reset();
     ways.push_back(way);
   };
   add_way(0, -width, 0);
@@ -161,18 +165,49 @@ static Mine random_levels(int seed) {
   return mine;
 }
 
-// Briefs the junction that's furthest from refuge, and reviews the mine with every crew in range.
-static void brief_and_review(const std::string &name, Mine mine) {
+// Like upward_ladders, but with no drives, and any number of ladderways along each crosscut.
+static Mine ladderways(int count, int crosscut_seconds) {
+  int width = count + 1, levels = 100'000 / width;
+  Mine mine;
+  for (int level = 1; level <= levels; level++) {
+    int decline = level * width;
+    mine.add(decline, level == levels, false);
+    mine.join(decline, decline - width, 180, 150);
+    for (int id = decline + 1; id < decline + width; id++) {
+      mine.add(id, false, id == decline + 1 && level % 6 == 0);
+      mine.join(id, level == 1 ? 0 : id - width, 120, std::nullopt);
+      mine.join(id, id - 1, crosscut_seconds, crosscut_seconds);
+    }
+  }
+  return mine;
+}
+
+// Briefs a junction, by default the furthest from refuge, and reviews with every crew in range.
+static void brief_and_review(const std::string &name, Mine mine, WholeOrNone start = {}) {
   Plan plan;
   mine.air_limit = refuge_max_seconds;
   plan.apply(mine);
   auto seconds = [](Signpost post) { return post.seconds.is_some ? post.seconds.value : 0; };
-  JunctionId furthest = std::ranges::max(plan.signposts(), {}, seconds).junction;
-  within_bounds(name + ", briefing", [&] { return plan.worst_blockage(furthest); });
+  if (!start) start = std::ranges::max(plan.signposts(), {}, seconds).junction;
+  within_bounds(name + ", briefing", [&] { return plan.worst_blockage(*start); });
   within_bounds(name + ", review", [&] { return plan.review(); });
 }
 
-int main() {
+// These are the shapes that README.md gives as slow. The bound on memory holds for them too.
+static void measure_slow_shape(const std::string &name) {
+  seconds_allowed = 600;
+  if (name == "crosscuts") return brief_and_review(name, ladderways(1, 6000), 56'000);
+  if (name == "wide") return brief_and_review(name, ladderways(40, 30), 57'400);
+  EXPECT(name == "random");
+  brief_and_review(name, random_levels(223));
+}
+
+int main(int argc, char **argv) {
+  if (argc > 1) {
+    measure_slow_shape(argv[1]);
+    return 0;
+  }
+
   upward_ladders_are_briefed_and_reviewed();
   escape_doors_are_reviewed();
   for (int seed = 1; seed <= 20; seed++) {
