@@ -1,5 +1,6 @@
 import random
 
+import ./blockages { SingleExit }
 import ./change { Change }
 import ./helpers { example_mine, j, limited_area, t, tunnel, work_area }
 import ./model { Model, random_workings }
@@ -89,6 +90,13 @@ test "a work area's own limit is used there, until it's redrawn without one" {
   _ = plan.apply(Change { air_limit: :set(600) })
   redrawn = review_after(edit plan, Change { junctions: [work_area(4, 4), work_area(6, 3)] })
   expect redrawn.out_of_range == [] and redrawn.at_risk == [turned_at_2(4, 4, 600, 650)]
+}
+
+test "a crew of nobody is listed like any other, and adds no people" {
+  var plan = example_mine()
+  review = review_after(edit plan, Change { junctions: [limited_area(6, 0, 559)] })
+  expect review.single_exits.has(SingleExit { work_area: j(6), crew: 0, nearest: :tunnel(t(26)) })
+  expect review.at_risk == [turned_at_2(6, 0, 559, 560)] and review.people_at_risk == 0
 }
 
 test "a trial can have a limit, which the plan doesn't keep" {

@@ -1,7 +1,7 @@
 import random
 
 import ./change { Change }
-import ./helpers { chamber, j, junction, t, tunnel, work_area }
+import ./helpers { chamber, example_mine, j, junction, t, tunnel, walk, work_area }
 import ./mine { Tunnel }
 import ./model { Model, fresh_times }
 
@@ -50,6 +50,34 @@ test "a second way out may be slow, and may lead to the same refuge or another" 
 
 test "a tunnel that can only be walked inward isn't a way out" {
   expect nearest_blockages([tunnel(1, 1, 3, 5, 5), tunnel(2, 1, 4, none, 5)]) == [:tunnel(t(1))]
+}
+
+test "people walk past a closed chamber, whose junction can then be a choke point" {
+  var plan = example_mine()
+  _ = plan.apply(Change { close: [:refuge(j(1))] })
+  _ = plan.apply(Change { junctions: [work_area(9, 2)], tunnels: [tunnel(19, 1, 9, 20, 20)] })
+  expect plan.walk(j(9)) == walk([19, 12, 23, 35], 5, 620)
+  expect plan.review().choke_points
+    .has(ChokePoint { blockage: :junction(j(1)), junctions: 1, people: 2 })
+}
+
+test "a crew at a choke point isn't counted as behind it" {
+  var plan = example_mine()
+  _ = plan.apply(Change { junctions: [work_area(3, 5)] })
+  review = plan.review()
+  expect review.choke_points.has(ChokePoint { blockage: :junction(j(3)), junctions: 1, people: 4 })
+  expect review.single_exits.map(area => area.work_area) == [j(4), j(6)]
+}
+
+test "the only open chamber isn't a choke point, though a trial shows what losing it would do" {
+  var plan = example_mine()
+  _ = plan.apply(Change { close: [:refuge(j(5))], tunnels: [tunnel(41, 4, 1, 500, 500)] })
+  review = plan.review()
+  expect review.single_exits.map(area => area.work_area) == [j(6)]
+  expect review.choke_points.all(point => point.blockage != :junction(j(1)))
+
+  lost = plan.trial(Change { close: [:refuge(j(1))] }).review
+  expect lost.cut_off == [j(1), j(2), j(3), j(4), j(5), j(6)] and lost.stranded_people == 7
 }
 
 // Returns the junctions that a blockage would cut off, by trying it.

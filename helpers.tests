@@ -1,9 +1,12 @@
-// Short ways to write a mine in a test.
+// Short ways to write a mine in a test, and the answers that are expected of it.
 
+import ./blockages { Blockage }
 import ./change { Change }
 import ./mine { Junction, JunctionId, Tunnel, TunnelId }
 import ./refuge { Plan }
+import ./routes { Walk }
 import ./split { Split }
+import ./turning { Briefing, Escape }
 
 pub fn j(id: Int) -> JunctionId { JunctionId(id) }
 pub fn t(id: Int) -> TunnelId { TunnelId(id) }
@@ -26,6 +29,21 @@ pub fn limited_area(id: Int, crew: Int?, air_limit: Int) -> Junction {
 
 pub fn split_at(tunnel: Int, percent: Int, new_junction: Int = 7, new_tunnel: Int = 70) -> Split {
   Split { tunnel: t(tunnel), new_junction: j(new_junction), new_tunnel: t(new_tunnel), percent }
+}
+
+pub fn walk(tunnels: [Int], refuge: Int, seconds: Int) -> Walk {
+  Walk { tunnels: tunnels.map(id => t(id)), refuge: j(refuge), seconds }
+}
+
+pub fn turns_back(
+  blockage: Blockage,
+  at: Int,
+  by: [Int],
+  refuge: Int,
+  total_seconds: Int,
+) -> Briefing {
+  escape = Escape { tunnels: by.map(id => t(id)), refuge: j(refuge), total_seconds }
+  Briefing { blockage, turning_point: j(at), escape }
 }
 
 // Crews of 4 at junction 4 and of 3 at junction 6. Every sign but junction 5's leads to refuge 1.

@@ -1,6 +1,6 @@
 import random
 
-import ./helpers { chamber, example_mine, j, junction, t, tunnel, work_area }
+import ./helpers { chamber, example_mine, j, junction, t, tunnel, turns_back, work_area }
 import ./mine { Junction, TunnelId }
 import ./model { Model }
 
@@ -240,6 +240,19 @@ test "an installed sign is never kept if it's false, or points into a closed or 
   wrong: Sign = each(:at_refuge, :follow(t(34)), :follow(t(12)), :follow(t(99)))
   expect plan.adopt_signs([installed(3, wrong)]).size == 1
   expect plan.signpost(j(3)).sign == :follow(t(23))
+}
+
+test "an adopted sign can send a crew to another refuge, and change its worst blockage" {
+  var plan = example_mine()
+  expect plan.apply(Change { junctions: [chamber(5, 3)], tunnels: [tunnel(35, 3, 5, 200, 200)] })
+    == []
+  expect plan.review().overfilled == []
+  expect plan.worst_blockage(j(4)) == turns_back(:tunnel(t(12)), 2, [23, 35], 5, 450)
+
+  expect plan.adopt_signs([installed(3, :follow(t(35)))]) == []
+  expect plan.review().overfilled
+    == [Overfill { refuge: j(5), capacity: 3, people: 4, work_areas: [j(4)] }]
+  expect plan.worst_blockage(j(4)) == turns_back(:tunnel(t(35)), 3, [23, 12], 1, 250)
 }
 
 test "a list of signs that's refused changes none of them" {

@@ -1,9 +1,9 @@
 import ./air { AtRisk }
 import ./change { Change }
-import ./helpers { example_mine, j, junction, split_at, t, tunnel, work_area }
+import ./helpers { chamber, example_mine, j, junction, split_at, t, tunnel, walk, work_area }
 import ./mine { Closure }
 import ./refuge { Plan, SignChange }
-import ./routes { Sign, Walk }
+import ./routes { Sign }
 
 // Tunnel 35 runs from junction 3 to junction 5, and tunnel 53 runs back beside it.
 fn two_tunnels(forward_seconds: Int?, back_seconds: Int?) -> Mine {
@@ -86,10 +86,6 @@ fn changed_sign(junction: Int, before: Int, after: Int) -> SignChange {
   SignChange { junction: j(junction), before: :follow(t(before)), after: :follow(t(after)) }
 }
 
-fn walk(tunnels: [Int], refuge: Int, seconds: Int) -> Walk {
-  Walk { tunnels: tunnels.map(id => t(id)), refuge: j(refuge), seconds }
-}
-
 test "a new drive can start from a split" {
   var plan = example_mine()
   expect plan.split(split_at(23, 40)) == [changed_sign(3, 23, 70), new_sign(7, 23)]
@@ -157,6 +153,33 @@ test "a new junction in a closed tunnel is cut off, until a part is reopened" {
   expect plan.walk(j(7)) == walk([35, 23, 12], 1, 470)
   _ = plan.apply(Change { reopen: [:tunnel(t(70))] })
   expect plan.walk(j(7)) == walk([70], 5, 40)
+}
+
+test "redrawing a split tunnel from end to end bypasses its closed second part" {
+  var plan = example_mine()
+  _ = plan.split(split_at(34, 40))
+  _ = plan.apply(Change { close: [:tunnel(t(70))] })
+  expect plan.signpost(j(4)).sign == :cut_off
+
+  expect plan.apply(Change { tunnels: [tunnel(34, 3, 4, 55, 55)] }) == [
+    SignChange { junction: j(4), before: :cut_off, after: :follow(t(34)) },
+    SignChange { junction: j(7), before: :follow(t(34)), after: :cut_off },
+  ]
+  expect plan.walk(j(4)) == walk([34, 23, 12], 1, 255)
+}
+
+test "a chamber's closure outlasts a split and a trial" {
+  var plan = example_mine()
+  _ = plan.apply(Change { close: [:refuge(j(1))] })
+  _ = plan.apply(Change { junctions: [junction(1)] })
+  expect plan.split(split_at(12, 50)) == [new_sign(7, 70)]
+
+  expect plan.trial(Change { junctions: [chamber(1, 20)] }).sign_changes == []
+  reopened = plan.trial(Change { junctions: [chamber(1, 20)], reopen: [:refuge(j(1))] })
+  expect reopened.sign_changes.map(each => each.junction) == [j(1), j(2), j(3), j(7)]
+
+  expect plan.apply(Change { junctions: [chamber(1, 20)] }) == []
+  expect plan.walk(j(1)) == walk([12, 70, 23, 35], 5, 600)
 }
 
 test "people may turn back at a new junction, which can put them at risk" {

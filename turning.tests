@@ -1,14 +1,9 @@
 import random
 
 import ./change { Change }
-import ./helpers { example_mine, j, junction, t, tunnel }
+import ./helpers { chamber, example_mine, j, junction, t, tunnel, turns_back }
 import ./model { Model, random_workings }
 import ./refuge { Plan }
-
-fn turns_back(blockage: Blockage, at: Int, by: [Int], refuge: Int, total_seconds: Int) -> Briefing {
-  escape = Escape { tunnels: by.map(id => t(id)), refuge: j(refuge), total_seconds }
-  Briefing { blockage, turning_point: j(at), escape }
-}
 
 test "a briefing has the worst blockage, the way from the turning point and the whole time" {
   var plan = example_mine()
@@ -47,6 +42,13 @@ test "people who turn back take the lowest id of the ways that tie, whatever a s
 
   expect plan.apply(Change { tunnels: [tunnel(57, 7, 5, 100, 100)] }) == []
   expect plan.worst_blockage(j(4)) == turns_back(:tunnel(t(12)), 2, [23, 35, 57], 5, 650)
+}
+
+test "people may turn back to a chamber with no room, and a review doesn't warn of it" {
+  var plan = example_mine()
+  _ = plan.apply(Change { junctions: [chamber(5, 0)], air_limit: :set(650) })
+  expect plan.worst_blockage(j(4)) == turns_back(:tunnel(t(12)), 2, [23, 35], 5, 650)
+  expect plan.review().at_risk == [] and plan.review().overfilled == []
 }
 
 test "a place that's cut off has no worst blockage" {
