@@ -2,8 +2,9 @@ import random
 
 import ./blockages { SingleExit }
 import ./change { Change }
+import ./generators { random_edit, random_workings }
 import ./helpers { example_mine, j, limited_area, t, tunnel, work_area }
-import ./model { Model, random_workings }
+import ./model { Model }
 import ./refuge { Plan, Review }
 
 // Makes an edit that should turn no sign, and reviews the result.
@@ -120,7 +121,7 @@ fn with_random_limits<E>(seed: u32, size: MineSize, check: fn(Plan, Model) fails
     var next = if step == 0 {
       random_workings(edit rng, size)
     } else {
-      model.random_edit(edit rng, size, 4)
+      random_edit(edit rng, model, size, 4)
     }
 
     if step % 2 == 0 { next.air_limit = :set(1 + rng.below(60)) }

@@ -1,6 +1,7 @@
 import random
 
 import ./change { Change }
+import ./generators { random_edit }
 import ./helpers { chamber, example_mine, j, junction, t, tunnel, walk, work_area }
 import ./mine { Tunnel }
 import ./model { Model, fresh_times }
@@ -110,7 +111,7 @@ test "the blockages that are found are those that cut something off when they're
 ) {
   var rng = random.new(seed), mine = Mine.new(), model = Model {}
   for step in 0..6 {
-    next = model.random_edit(edit rng, size, if step == 0 { 1 } else { 4 })
+    next = random_edit(edit rng, model, size, if step == 0 { 1 } else { 4 })
     model.apply(next.change())
     _ = next.change().apply_to(edit mine)
 

@@ -1,5 +1,6 @@
 import random
 
+import ./generators { random_edit, slip }
 import ./helpers { chamber, j, junction, limited_area, t, tunnel, work_area }
 import ./model { Model }
 
@@ -121,8 +122,8 @@ test "an edit with slips in it is recorded or refused, just as in the model" (
 ) {
   var rng = random.new(seed), mine = Mine.new(), model = Model {}
   for step in 0..40 {
-    var next = model.random_edit(edit rng, size, if step == 0 { 1 } else { 3 })
-    for _ in 0..rng.below(3) { next.slip(edit rng, size) }
+    var next = random_edit(edit rng, model, size, if step == 0 { 1 } else { 3 })
+    for _ in 0..rng.below(3) { slip(edit rng, edit next, size) }
 
     var was_accepted = true
     _ = next.change().apply_to(edit mine) catch _ { was_accepted = false }

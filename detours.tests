@@ -1,6 +1,7 @@
 import random
 
-import ./model { Model, fresh_times, random_workings }
+import ./generators { random_edit, random_workings }
+import ./model { Model, fresh_times }
 
 type MineSize = Int where 1 <= it <= 30
 
@@ -10,7 +11,7 @@ test "each delay is what a fresh calculation gives with that blockage" (seed: u3
     next = if step == 0 {
       random_workings(edit rng, size)
     } else {
-      model.random_edit(edit rng, size, 9)
+      random_edit(edit rng, model, size, 9)
     }
 
     model.apply(next.change())

@@ -1,5 +1,6 @@
 import random
 
+import ./generators { random_edit, random_split }
 import ./helpers { chamber, example_mine, j, junction, t, tunnel, turns_back, work_area }
 import ./mine { Junction, TunnelId }
 import ./model { Model }
@@ -272,7 +273,7 @@ fn with_random_edits<E>(seed: u32, size: MineSize, try_edit: fn(edit Plan, Chang
   var rng = random.new(seed), plan = Plan.new(), model = Model {}
   for step in 0..25 {
     odds = if step == 0 { 1 } else { 2 + rng.below(size * 3) }
-    next = model.random_edit(edit rng, size, odds)
+    next = random_edit(edit rng, model, size, odds)
     model.apply(next.change())
     try_edit(edit plan, next.change(), model)
   }
@@ -485,7 +486,7 @@ test "splits among other edits are drawn as by hand, and send nobody another way
   var rng = random.new(seed), plan = Plan.new(), model = Model {}
   for step in 0..8 {
     // The first edit leaves half of the ids free. Longer tunnels can be split, and still often tie.
-    var next = model.random_edit(edit rng, if step == 0 { size } else { size * 2 }, 1 + step * 3)
+    var next = random_edit(edit rng, model, if step == 0 { size } else { size * 2 }, 1 + step * 3)
     for edit way in next.tunnels {
       way.forward_seconds = way.forward_seconds.map(seconds => max(seconds, 2))
       way.back_seconds = way.back_seconds.map(seconds => max(seconds, 2))
@@ -494,7 +495,7 @@ test "splits among other edits are drawn as by hand, and send nobody another way
     model.apply(next.change())
     _ = plan.apply(next.change())
     for _ in 0..6 {
-      split = model.random_split(edit rng, size * 2)
+      split = random_split(edit rng, model, size * 2)
       earlier = copy plan
       if model.by_hand(split) is some(drawn) {
         model.apply(drawn.change())

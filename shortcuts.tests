@@ -1,8 +1,9 @@
 import random
 
 import ./change { Change }
+import ./generators { random_workings }
 import ./helpers { chamber, j, junction, tunnel }
-import ./model { Model, fresh_times, random_workings }
+import ./model { Model, fresh_times }
 
 fn load(change: Change) -> (Mine, Routes) {
   var mine = Mine.new(), routes = Routes.new()

@@ -1,8 +1,9 @@
 import random
 
 import ./change { Change }
+import ./generators { random_edit, random_workings }
 import ./helpers { chamber, example_mine, j, junction, t, tunnel, turns_back }
-import ./model { Model, random_workings }
+import ./model { Model }
 import ./refuge { Plan }
 
 test "a briefing has the worst blockage, the way from the turning point and the whole time" {
@@ -75,7 +76,7 @@ test "every briefing is the one that trying each blockage gives" (seed: u32, siz
     next = if step == 0 {
       random_workings(edit rng, size)
     } else {
-      model.random_edit(edit rng, size, 5)
+      random_edit(edit rng, model, size, 5)
     }
 
     model.apply(next.change())
