@@ -4,7 +4,7 @@ import ./change { Change }
 import ./generators { random_edit }
 import ./helpers { chamber, example_mine, j, junction, t, tunnel, walk, work_area }
 import ./mine { Tunnel }
-import ./model { Model, fresh_times }
+import ./model { Model }
 
 // A mine with a crew at junction 1, a plain junction 2, and refuges at 3 and 4.
 fn mine_with(tunnels: [Tunnel]) -> Mine {
@@ -81,28 +81,6 @@ test "the only open chamber isn't a choke point, though a trial shows what losin
   expect lost.cut_off == [j(1), j(2), j(3), j(4), j(5), j(6)] and lost.stranded_people == 7
 }
 
-// Returns the junctions that a blockage would cut off, by trying it.
-fn cut_off_by(model: Model, blockage: Blockage) -> List<JunctionId> {
-  legs = model.legs_avoiding(blockage)
-  (before, after) = (model.times(), fresh_times(model.open_refuges(), legs))
-  model.junctions.map(each => each.id).filter(id => before.has(id) and not after.has(id))
-}
-
-// Returns the tunnels and the junctions that could be blocked, in the order that a review has them.
-fn possible_blockages(model: Model) -> List<Blockage> {
-  tunnels = model.tunnels.map(each => each.id).sorted()
-  junctions = model.junctions.map(each => each.id).filter(id => not model.open_refuges().has(id))
-  tunnels.map(id => Blockage.tunnel(id)) + junctions.map(id => Blockage.junction(id))
-}
-
-// Whether a crew comes to `first` before `second`, given that it has to pass both.
-fn comes_before(model: Model, crew_at: JunctionId, first: Blockage, second: Blockage) -> Bool {
-  legs =
-    model.open_legs().filter(leg => first != :tunnel(leg.tunnel) and first != :junction(leg.to))
-  goals = legs.filter(leg => second == :tunnel(leg.tunnel) or second == :junction(leg.to))
-  not fresh_times(goals.map(leg => leg.from), legs).has(crew_at)
-}
-
 type MineSize = Int where 1 <= it <= 12
 
 test "the blockages that are found are those that cut something off when they're tried" (
@@ -116,8 +94,8 @@ test "the blockages that are found are those that cut something off when they're
     _ = next.change().apply_to(edit mine)
 
     var choke_points = List<ChokePoint>(), threats = Map<JunctionId, List<Blockage>>()
-    for blockage in possible_blockages(model) {
-      lost = cut_off_by(model, blockage)
+    for blockage in model.possible_blockages() {
+      lost = model.cut_off_by(blockage)
       people = model.junctions.sum(each => if lost.has(each.id) { each.crew else 0 } else { 0 })
       if not lost.is_empty() {
         choke_points.push(ChokePoint { blockage, junctions: lost.size, people })
@@ -131,7 +109,7 @@ test "the blockages that are found are those that cut something off when they're
       crew = area.crew else continue
       all = threats.get(area.id) else continue
       nearest =
-        all.first_where(first => all.all(second => comes_before(model, area.id, first, second)))
+        all.first_where(first => all.all(second => model.comes_before(area.id, first, second)))
       single_exits.push(SingleExit {
         work_area: area.id,
         crew,

@@ -3,6 +3,7 @@
 import ./blockages { Blockage }
 import ./change { AirLimitChange, Change }
 import ./mine { Closure, Junction, JunctionId, Tunnel, TunnelId }
+import ./routes { Sign, Walk }
 import ./split { Split }
 import ./turning { Briefing, Escape }
 
@@ -152,6 +153,55 @@ pub fn fresh_times(refuges: [JunctionId], legs: [Leg]) -> Map<JunctionId, Int> {
 }
 
 pub fn Model.times(self) -> Map<JunctionId, Int> { fresh_times(@open_refuges(), @open_legs()) }
+
+// Whether a junction may show this sign, given the model's times.
+pub fn Model.is_right(self, times: Map<JunctionId, Int>, junction: JunctionId, sign: Sign) -> Bool {
+  match sign {
+    :cut_off => not times.has(junction)
+    :at_refuge => @open_refuges().has(junction)
+    :follow(tunnel) => @open_legs().any(
+      leg => leg.tunnel == tunnel
+        and leg.from == junction
+        and times.get(leg.to) is some(rest)
+        and times.get(junction) == leg.seconds + rest
+    )
+  }
+}
+
+// Walks the model's tunnels by these signs, and expects never to come to a junction twice.
+pub fn Model.follow_signs(self, signs: Map<JunctionId, Sign>, start: JunctionId) -> Walk? {
+  var at = start, seconds = 0, tunnels = List<TunnelId>(), seen = Set<JunctionId>()
+  legs = @open_legs()
+  while signs[at] is :follow(tunnel) {
+    expect seen.add(at)
+    leg = try legs.first_where(leg => leg.tunnel == tunnel and leg.from == at)
+    (at, seconds) = (leg.to, seconds + leg.seconds)
+    tunnels.push(tunnel)
+  }
+
+  if @open_refuges().has(at) { Walk { tunnels, refuge: at, seconds } } else { none }
+}
+
+// Returns the junctions that a blockage would cut off, by trying it.
+pub fn Model.cut_off_by(self, blockage: Blockage) -> List<JunctionId> {
+  legs = @legs_avoiding(blockage)
+  (before, after) = (@times(), fresh_times(@open_refuges(), legs))
+  @junctions.map(each => each.id).filter(id => before.has(id) and not after.has(id))
+}
+
+// Returns the tunnels and the junctions that could be blocked, in the order that a review has them.
+pub fn Model.possible_blockages(self) -> List<Blockage> {
+  tunnels = @tunnels.map(each => each.id).sorted()
+  junctions = @junctions.map(each => each.id).filter(id => not @open_refuges().has(id))
+  tunnels.map(id => Blockage.tunnel(id)) + junctions.map(id => Blockage.junction(id))
+}
+
+// Whether a crew comes to `first` before `second`, given that it has to pass both.
+pub fn Model.comes_before(self, crew_at: JunctionId, first: Blockage, second: Blockage) -> Bool {
+  legs = @legs_avoiding(first)
+  goals = legs.filter(leg => second == :tunnel(leg.tunnel) or second == :junction(leg.to))
+  not fresh_times(goals.map(leg => leg.from), legs).has(crew_at)
+}
 
 // Tries each blockage on a junction's signed walk, in the order that people would meet them.
 pub fn Model.worst_blockage(self, start: JunctionId, signed: [TunnelId]) -> Briefing? {

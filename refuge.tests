@@ -29,6 +29,10 @@ fn two_refuges() -> Plan {
 
 fn Plan.times(self) -> List<Int?> { @signposts().map(post => post.seconds) }
 
+fn Plan.signs(self) -> Map<JunctionId, Sign> {
+  Map.of(@signposts(), post => (post.junction, post.sign))
+}
+
 test "each sign points to the refuge that's nearest in the direction of the walk" {
   expect two_refuges().signposts() == [
     Signpost { junction: j(1), sign: :at_refuge, seconds: 0 },
@@ -279,20 +283,6 @@ fn with_random_edits<E>(seed: u32, size: MineSize, try_edit: fn(edit Plan, Chang
   }
 }
 
-// Whether a junction may show this sign.
-fn is_right(model: Model, times: Map<JunctionId, Int>, junction: JunctionId, sign: Sign) -> Bool {
-  match sign {
-    :cut_off => not times.has(junction)
-    :at_refuge => model.open_refuges().has(junction)
-    :follow(tunnel) => model.open_legs().any(
-      leg => leg.tunnel == tunnel
-        and leg.from == junction
-        and times.get(leg.to) is some(rest)
-        and times.get(junction) == leg.seconds + rest
-    )
-  }
-}
-
 test "after any edits, times match a fresh calculation and signs point along them" (
   seed: u32,
   size: MineSize,
@@ -304,16 +294,16 @@ test "after any edits, times match a fresh calculation and signs point along the
       == model.junctions.map(junction => junction.id)
     for post in plan.signposts() {
       expect post.seconds == times.get(post.junction)
-      expect is_right(model, times, post.junction, post.sign)
+      expect model.is_right(times, post.junction, post.sign)
     }
   })
 }
 
 test "an edit lists just the signs that are no longer right" (seed: u32, size: MineSize) {
   with_random_edits(seed, size, (edit plan, change, model) => {
-    signs_before = Map.of(plan.signposts(), post => (post.junction, post.sign))
+    signs_before = plan.signs()
     changes = plan.apply(change)
-    signs_after = Map.of(plan.signposts(), post => (post.junction, post.sign))
+    signs_after = plan.signs()
     times = model.times()
 
     var expected = List<SignChange>()
@@ -321,11 +311,11 @@ test "an edit lists just the signs that are no longer right" (seed: u32, size: M
       (before, after) = (signs_before.get(j(id)), signs_after.get(j(id)))
       if before == after { continue }
       if before is some(sign) and after is not none {
-        expect not is_right(model, times, j(id), sign)
+        expect not model.is_right(times, j(id), sign)
       }
 
       if after is some(:follow(chosen)) {
-        for lower in 0..Int(chosen) { expect not is_right(model, times, j(id), :follow(t(lower))) }
+        for lower in 0..Int(chosen) { expect not model.is_right(times, j(id), :follow(t(lower))) }
       }
 
       expected.push(SignChange { junction: j(id), before, after })
@@ -335,26 +325,12 @@ test "an edit lists just the signs that are no longer right" (seed: u32, size: M
   })
 }
 
-// Walks the model's tunnels by the plan's signs, and expects never to come to a junction twice.
-fn follow_signs(plan: Plan, model: Model, start: JunctionId) -> Walk? {
-  var at = start, seconds = 0, tunnels = List<TunnelId>(), seen = Set<JunctionId>()
-  legs = model.open_legs()
-  while plan.signpost(at).sign is :follow(tunnel) {
-    expect seen.add(at)
-    leg = try legs.first_where(leg => leg.tunnel == tunnel and leg.from == at)
-    (at, seconds) = (leg.to, seconds + leg.seconds)
-    tunnels.push(tunnel)
-  }
-
-  if model.open_refuges().has(at) { Walk { tunnels, refuge: at, seconds } } else { none }
-}
-
 test "walks and loads are those of people who follow the signs" (seed: u32, size: MineSize) {
   with_random_edits(seed, size, (edit plan, change, model) => {
     _ = plan.apply(change)
-    times = model.times()
+    (times, signs) = (model.times(), plan.signs())
     for place in model.junctions {
-      walk = follow_signs(plan, model, place.id)
+      walk = model.follow_signs(signs, place.id)
       expect plan.walk(place.id) == walk and walk?.seconds == times.get(place.id)
     }
 
@@ -362,7 +338,7 @@ test "walks and loads are those of people who follow the signs" (seed: u32, size
     for refuge in model.junctions {
       capacity = refuge.refuge_capacity else continue
       areas = model.junctions.filter(
-        area => area.crew is not none and follow_signs(plan, model, area.id)?.refuge == refuge.id
+        area => area.crew is not none and model.follow_signs(signs, area.id)?.refuge == refuge.id
       )
       people = areas.sum(area => area.crew else 0)
       if people > capacity {
@@ -431,7 +407,7 @@ test "any installed signs are kept if they're right, and listed if they aren't" 
       choices = ways.map(each => Sign.follow(each.id)) + [Sign.cut_off, Sign.at_refuge]
       sign = choices.get(rng.below(choices.size + 1)) else continue
       signs.push(InstalledSign { junction, sign })
-      if is_right(model, times, junction, sign) {
+      if model.is_right(times, junction, sign) {
         post.sign = sign
       } else {
         wrong.push(SignChange { junction, before: sign, after: post.sign })
@@ -454,11 +430,11 @@ fn expect_split(earlier: Plan, plan: Plan, model: Model, split: Split, changes: 
   to_end = earlier.mine.tunnels[split.tunnel].to
   var expected = List<SignChange>()
   for Signpost { junction, sign, seconds } in plan.signposts() {
-    expect seconds == times.get(junction) and is_right(model, times, junction, sign)
+    expect seconds == times.get(junction) and model.is_right(times, junction, sign)
     if junction == split.new_junction {
       if sign is :follow(chosen) {
         for lower in 0..Int(chosen) {
-          expect not is_right(model, times, junction, :follow(t(lower)))
+          expect not model.is_right(times, junction, :follow(t(lower)))
         }
       }
 
