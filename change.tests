@@ -130,9 +130,6 @@ test "an edit with slips in it is recorded or refused, just as in the model" (
     expect was_accepted == model.accepts(next.change())
 
     if was_accepted { model.apply(next.change()) }
-    expect mine.junctions == Map.of(model.junctions, each => (each.id, each))
-    expect mine.tunnels == Map.of(model.tunnels, each => (each.id, each))
-    expect mine.closures == Set.of(model.closed)
-    expect mine.air_limit == model.air_limit
+    model.expect_same_as(mine)
   }
 }

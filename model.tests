@@ -2,7 +2,7 @@
 
 import ./blockages { Blockage }
 import ./change { AirLimitChange, Change }
-import ./mine { Closure, Junction, JunctionId, Tunnel, TunnelId }
+import ./mine { Closure, Junction, JunctionId, Mine, Tunnel, TunnelId }
 import ./routes { Sign, Walk }
 import ./split { Split }
 import ./turning { Briefing, Escape }
@@ -38,6 +38,14 @@ pub fn Model.apply(edit self, change: Change) {
 
   if change.air_limit is :clear { @air_limit = none }
   if change.air_limit is :set(seconds) { @air_limit = seconds }
+}
+
+// Expects that a mine has just the model's drawing, closures and air limit.
+pub fn Model.expect_same_as(self, mine: Mine) {
+  expect mine.junctions == Map.of(@junctions, each => (each.id, each))
+  expect mine.tunnels == Map.of(@tunnels, each => (each.id, each))
+  expect mine.closures == Set.of(@closed)
+  expect mine.air_limit == @air_limit
 }
 
 // Whether an edit should be accepted. It says one thing about each id, its numbers are in range,

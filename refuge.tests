@@ -1,6 +1,6 @@
 import random
 
-import ./generators { random_edit, random_split }
+import ./generators { random_edit }
 import ./helpers { chamber, example_mine, j, junction, t, tunnel, turns_back, work_area }
 import ./mine { Junction, TunnelId }
 import ./model { Model }
@@ -32,6 +32,9 @@ fn Plan.times(self) -> List<Int?> { @signposts().map(post => post.seconds) }
 fn Plan.signs(self) -> Map<JunctionId, Sign> {
   Map.of(@signposts(), post => (post.junction, post.sign))
 }
+
+// This is for the other modules' tests, which can't see a plan's mine.
+pub fn mine_of(plan: Plan) -> read Mine { plan.mine }
 
 test "each sign points to the refuge that's nearest in the direction of the walk" {
   expect two_refuges().signposts() == [
@@ -418,69 +421,4 @@ test "any installed signs are kept if they're right, and listed if they aren't" 
     expect plan.adopt_signs(signs) == wrong
     expect plan.signposts() == posts
   })
-}
-
-// Expects that a split has kept its rules. The model is as it is afterward.
-fn expect_split(earlier: Plan, plan: Plan, model: Model, split: Split, changes: [SignChange]) {
-  expect plan.mine.junctions == Map.of(model.junctions, each => (each.id, each))
-  expect plan.mine.tunnels == Map.of(model.tunnels, each => (each.id, each))
-  expect plan.mine.closures == Set.of(model.closed) and plan.mine.air_limit == model.air_limit
-
-  times = model.times()
-  to_end = earlier.mine.tunnels[split.tunnel].to
-  var expected = List<SignChange>()
-  for Signpost { junction, sign, seconds } in plan.signposts() {
-    expect seconds == times.get(junction) and model.is_right(times, junction, sign)
-    if junction == split.new_junction {
-      if sign is :follow(chosen) {
-        for lower in 0..Int(chosen) {
-          expect not model.is_right(times, junction, :follow(t(lower)))
-        }
-      }
-
-      expected.push(SignChange { junction, before: none, after: sign })
-      continue
-    }
-
-    before = earlier.signpost(junction)
-    expect seconds == before.seconds
-    expect plan.walk(junction)?.refuge == earlier.walk(junction)?.refuge
-    if junction == to_end and before.sign == :follow(split.tunnel) {
-      expected.push(SignChange { junction, before: before.sign, after: :follow(split.new_tunnel) })
-    } else {
-      expect sign == before.sign
-    }
-  }
-
-  expect changes == expected
-}
-
-test "splits among other edits are drawn as by hand, and send nobody another way" (
-  seed: u32,
-  size: MineSize,
-) {
-  var rng = random.new(seed), plan = Plan.new(), model = Model {}
-  for step in 0..8 {
-    // The first edit leaves half of the ids free. Longer tunnels can be split, and still often tie.
-    var next = random_edit(edit rng, model, if step == 0 { size } else { size * 2 }, 1 + step * 3)
-    for edit way in next.tunnels {
-      way.forward_seconds = way.forward_seconds.map(seconds => max(seconds, 2))
-      way.back_seconds = way.back_seconds.map(seconds => max(seconds, 2))
-    }
-
-    model.apply(next.change())
-    _ = plan.apply(next.change())
-    for _ in 0..6 {
-      split = random_split(edit rng, model, size * 2)
-      earlier = copy plan
-      if model.by_hand(split) is some(drawn) {
-        model.apply(drawn.change())
-        changes = plan.split(split)
-        expect_split(earlier, plan, model, split, changes)
-      } else {
-        expect plan.split(split) fails _
-        expect plan == earlier
-      }
-    }
-  }
 }

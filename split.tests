@@ -1,8 +1,12 @@
+import random
+
 import ./air { AtRisk }
 import ./change { Change }
+import ./generators { random_edit, random_split }
 import ./helpers { chamber, example_mine, j, junction, split_at, t, tunnel, walk, work_area }
 import ./mine { Closure }
-import ./refuge { Plan, SignChange }
+import ./model { Model }
+import ./refuge { Plan, SignChange, Signpost, mine_of }
 import ./routes { Sign }
 
 // Tunnel 35 runs from junction 3 to junction 5, and tunnel 53 runs back beside it.
@@ -211,4 +215,69 @@ test "a split that's refused leaves the signposts and the review as they were" {
 
   _ = plan.split(split_at(34, 2))
   expect plan.signpost(j(7)).seconds == 201
+}
+
+// Expects that a split has kept its rules. The model is as it is afterward.
+fn expect_split(earlier: Plan, plan: Plan, model: Model, split: Split, changes: [SignChange]) {
+  model.expect_same_as(mine_of(plan))
+
+  times = model.times()
+  to_end = model.tunnels.first_where(each => each.id == split.new_tunnel)?.to
+  var expected = List<SignChange>()
+  for Signpost { junction, sign, seconds } in plan.signposts() {
+    expect seconds == times.get(junction) and model.is_right(times, junction, sign)
+    if junction == split.new_junction {
+      if sign is :follow(chosen) {
+        for lower in 0..Int(chosen) {
+          expect not model.is_right(times, junction, :follow(t(lower)))
+        }
+      }
+
+      expected.push(SignChange { junction, before: none, after: sign })
+      continue
+    }
+
+    before = earlier.signpost(junction)
+    expect seconds == before.seconds
+    expect plan.walk(junction)?.refuge == earlier.walk(junction)?.refuge
+    if junction == to_end and before.sign == :follow(split.tunnel) {
+      expected.push(SignChange { junction, before: before.sign, after: :follow(split.new_tunnel) })
+    } else {
+      expect sign == before.sign
+    }
+  }
+
+  expect changes == expected
+}
+
+type MineSize = Int where 1 <= it <= 14
+
+test "splits among other edits are drawn as by hand, and send nobody another way" (
+  seed: u32,
+  size: MineSize,
+) {
+  var rng = random.new(seed), plan = Plan.new(), model = Model {}
+  for step in 0..8 {
+    // The first edit leaves half of the ids free. Longer tunnels can be split, and still often tie.
+    var next = random_edit(edit rng, model, if step == 0 { size } else { size * 2 }, 1 + step * 3)
+    for edit way in next.tunnels {
+      way.forward_seconds = way.forward_seconds.map(seconds => max(seconds, 2))
+      way.back_seconds = way.back_seconds.map(seconds => max(seconds, 2))
+    }
+
+    model.apply(next.change())
+    _ = plan.apply(next.change())
+    for _ in 0..6 {
+      split = random_split(edit rng, model, size * 2)
+      earlier = copy plan
+      if model.by_hand(split) is some(drawn) {
+        model.apply(drawn.change())
+        changes = plan.split(split)
+        expect_split(earlier, plan, model, split, changes)
+      } else {
+        expect plan.split(split) fails _
+        expect plan == earlier
+      }
+    }
+  }
 }
