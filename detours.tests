@@ -1,12 +1,13 @@
 import random
 
 import ./generators { random_edit, random_workings }
+import ./helpers { RoutedMine }
 import ./model { Model, fresh_times }
 
 type MineSize = Int where 1 <= it <= 30
 
 test "each delay is what a fresh calculation gives with that blockage" (seed: u32, size: MineSize) {
-  var rng = random.new(seed), mine = Mine.new(), routes = Routes.new(), model = Model {}
+  var rng = random.new(seed), routed = RoutedMine {}, model = Model {}
   for step in 0..3 {
     next = if step == 0 {
       random_workings(edit rng, size)
@@ -15,8 +16,8 @@ test "each delay is what a fresh calculation gives with that blockage" (seed: u3
     }
 
     model.apply(next.change())
-    affected = next.change().apply_to(edit mine)
-    _ = routes.repair(mine, affected)
+    _ = routed.apply(next.change())
+    (mine, routes) = (routed.mine, routed.routes)
 
     (times, refuges) = (model.times(), model.open_refuges())
     (dependencies, starts) = (Dependencies.of(mine), model.junctions.map(each => each.id))

@@ -2,9 +2,9 @@
 
 import ./blockages { Blockage }
 import ./change { Change }
-import ./mine { Junction, JunctionId, Tunnel, TunnelId }
+import ./mine { Junction, JunctionId, Mine, Tunnel, TunnelId }
 import ./refuge { Plan }
-import ./routes { Walk }
+import ./routes { Routes, Visited, Walk }
 import ./split { Split }
 import ./turning { Briefing, Escape }
 
@@ -44,6 +44,21 @@ pub fn turns_back(
 ) -> Briefing {
   escape = Escape { tunnels: by.map(id => t(id)), refuge: j(refuge), total_seconds }
   Briefing { blockage, turning_point: j(at), escape }
+}
+
+// The two parts of a plan, for the tests of the modules beneath it.
+pub data RoutedMine { mine: Mine = Mine.new(), routes: Routes = Routes.new() }
+
+pub fn RoutedMine.of(drawing: Change) -> RoutedMine {
+  var loaded = RoutedMine {}
+  _ = loaded.apply(drawing)
+  loaded
+}
+
+// Makes an edit, and returns the junctions that the repair visited.
+pub fn RoutedMine.apply(edit self, change: Change) -> Visited {
+  affected = change.apply_to(edit @mine)
+  @routes.repair(@mine, affected)
 }
 
 // Crews of 4 at junction 4 and of 3 at junction 6. Every sign but junction 5's leads to refuge 1.

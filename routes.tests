@@ -1,19 +1,16 @@
 import ./change { Change }
-import ./helpers { chamber, j, junction, t, tunnel }
+import ./helpers { RoutedMine, chamber, j, junction, t, tunnel }
 
 // Returns the junctions that a repair visits after an edit of a long drive, in order of id. Its
 // junctions are 0 to 1000, with a refuge at every tenth, and tunnel n joins n - 1 to n. Walking
 // toward 0 is quicker, so the signs at 501 to 505 lead to 500, and those at 506 to 509 to 510.
 fn visited_after(change: Change) -> List<JunctionId> {
-  var mine = Mine.new(), routes = Routes.new()
-  drawn = Change {
+  var drive = RoutedMine.of(Change {
     junctions: List.filled_by(1001, id => if id % 10 == 0 { chamber(id, 9) } else { junction(id) }),
     tunnels: List.filled_by(1000, id => tunnel(id + 1, id, id + 1, 61, 60)),
-  }.apply_to(edit mine)
+  })
 
-  _ = routes.repair(mine, drawn)
-  affected = change.apply_to(edit mine)
-  routes.repair(mine, affected).keys().sorted()
+  drive.apply(change).keys().sorted()
 }
 
 test "a closure is repaired by visiting its ends and the junctions whose walk it was on" {

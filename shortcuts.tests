@@ -2,53 +2,41 @@ import random
 
 import ./change { Change }
 import ./generators { random_workings }
-import ./helpers { chamber, j, junction, tunnel }
+import ./helpers { RoutedMine, chamber, j, junction, tunnel }
 import ./model { Model, fresh_times }
 
-fn load(change: Change) -> (Mine, Routes) {
-  var mine = Mine.new(), routes = Routes.new()
-  affected = change.apply_to(edit mine)
-  _ = routes.repair(mine, affected)
-  (mine, routes)
-}
-
-fn Shortcuts.step_from(
-  edit self,
-  start: JunctionId,
-  mine: Mine,
-  routes: Routes,
-  level: Int,
-) -> Hops? {
+fn Shortcuts.step_from(edit self, start: JunctionId, loaded: RoutedMine, level: Int) -> Hops? {
+  (mine, routes) = (loaded.mine, loaded.routes)
   @advance(mine, routes, level)
   @step_to(start, proof_only(Stage { mine, routes, level }))
   @hops(start)
 }
 
 test "a long drive becomes one hop, once the searches have taken enough steps" {
-  (mine, routes) = load(Change {
+  loaded = RoutedMine.of(Change {
     junctions: List.filled_by(10, id => if id == 0 { chamber(0, 20) } else { junction(id) }),
     tunnels: List.filled_by(9, id => tunnel(id, id + 1, id, 30, 25)),
   })
 
   var shortcuts = Shortcuts.new(1)
-  expect shortcuts.step_from(j(8), mine, routes, 60) is none
-  expect shortcuts.step_from(j(8), mine, routes, 60) == Map.of_pairs([(j(2), 180)])
-  expect shortcuts.step_from(j(2), mine, routes, 60) is none
+  expect shortcuts.step_from(j(8), loaded, 60) is none
+  expect shortcuts.step_from(j(8), loaded, 60) == Map.of_pairs([(j(2), 180)])
+  expect shortcuts.step_from(j(2), loaded, 60) is none
 }
 
 test "a junction with too many hops has none, and the hops from behind it end there" {
   count = each(max_hops, max_hops + 1)
-  (mine, routes) = load(Change {
+  loaded = RoutedMine.of(Change {
     junctions: List.filled_by(count, id => chamber(id, 20)) + [junction(-1), junction(-2)],
     tunnels: List.filled_by(count, id => tunnel(id, -1, id, 30, 30)) + [tunnel(-1, -2, -1, 5, 5)],
   })
 
   var shortcuts = Shortcuts.new(0)
   if count == max_hops {
-    expect shortcuts.step_from(j(-2), mine, routes, 0)?.size == count
+    expect shortcuts.step_from(j(-2), loaded, 0)?.size == count
   } else {
-    expect shortcuts.step_from(j(-1), mine, routes, 0) is none
-    expect shortcuts.step_from(j(-2), mine, routes, 0) == Map.of_pairs([(j(-1), 5)])
+    expect shortcuts.step_from(j(-1), loaded, 0) is none
+    expect shortcuts.step_from(j(-2), loaded, 0) == Map.of_pairs([(j(-1), 5)])
   }
 }
 
@@ -61,7 +49,7 @@ test "hops are the quickest walks out of the ground that's been passed" (
   var rng = random.new(seed), model = Model {}, shortcuts = Shortcuts.new(0)
   drawing = random_workings(edit rng, size)
   model.apply(drawing.change())
-  (mine, routes) = load(drawing.change())
+  loaded = RoutedMine.of(drawing.change())
 
   times = model.times()
   for level in reverse times.values().sorted() {
@@ -73,6 +61,6 @@ test "hops are the quickest walks out of the ground that's been passed" (
       if fresh_times([end], legs).get(start) is some(seconds) { expected[end] = seconds }
     }
 
-    expect shortcuts.step_from(start, mine, routes, level) == expected
+    expect shortcuts.step_from(start, loaded, level) == expected
   }
 }
