@@ -1,10 +1,7 @@
-import random
-
 import ./blockages { SingleExit }
 import ./change { Change }
-import ./generators { random_edit, random_workings }
+import ./generators { Session }
 import ./helpers { example_mine, j, limited_area, t, tunnel, work_area }
-import ./model { Model }
 import ./refuge { Plan, Review }
 
 // Makes an edit that should turn no sign, and reviews the result.
@@ -114,25 +111,12 @@ test "a trial can have a limit, which the plan doesn't keep" {
 
 type MineSize = Int where 1 <= it <= 12
 
-// Loads a random mine and edits it a few times, with limits that are long enough for some detours.
-fn with_random_limits<E>(seed: u32, size: MineSize, check: fn(Plan, Model) fails E) {
-  var rng = random.new(seed), plan = Plan.new(), model = Model {}
-  for step in 0..6 {
-    var next = if step == 0 {
-      random_workings(edit rng, size)
-    } else {
-      random_edit(edit rng, model, size, 4)
-    }
-
-    if step % 2 == 0 { next.air_limit = :set(1 + rng.below(60)) }
-    model.apply(next.change())
-    _ = plan.apply(next.change())
-    check(plan, model)
-  }
-}
-
 test "the walks that are over their limits are those of the model" (seed: u32, size: MineSize) {
-  with_random_limits(seed, size, (plan, model) => {
+  // The limits are long enough for some detours.
+  session = Session { size, is_long_and_thin: true, edits: 5, odds: 4, longest_limit: 60 }
+  var plan = Plan.new()
+  session.run(seed, (change, model) => {
+    _ = plan.apply(change)
     times = model.times()
     var too_long = List<OutOfRange>(), people_out_of_range = 0
     var risky = List<AtRisk>(), people_at_risk = 0

@@ -1,10 +1,7 @@
-import random
-
 import ./change { Change }
-import ./generators { random_edit }
+import ./generators { Session }
 import ./helpers { chamber, example_mine, j, junction, t, tunnel, walk, work_area }
 import ./mine { Tunnel }
-import ./model { Model }
 
 // A mine with a crew at junction 1, a plain junction 2, and refuges at 3 and 4.
 fn mine_with(tunnels: [Tunnel]) -> Mine {
@@ -87,11 +84,10 @@ test "the blockages that are found are those that cut something off when they're
   seed: u32,
   size: MineSize,
 ) {
-  var rng = random.new(seed), mine = Mine.new(), model = Model {}
-  for step in 0..6 {
-    next = random_edit(edit rng, model, size, if step == 0 { 1 } else { 4 })
-    model.apply(next.change())
-    _ = next.change().apply_to(edit mine)
+  var mine = Mine.new()
+  session = Session { size, edits: 5, odds: 4 }
+  session.run(seed, (change, model) => {
+    _ = change.apply_to(edit mine)
 
     var choke_points = List<ChokePoint>(), threats = Map<JunctionId, List<Blockage>>()
     for blockage in model.possible_blockages() {
@@ -119,5 +115,5 @@ test "the blockages that are found are those that cut something off when they're
 
     expect Dependencies.of(mine).choke_points() == choke_points
     expect Dependencies.of(mine).single_exits() == single_exits
-  }
+  })
 }

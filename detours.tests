@@ -1,22 +1,20 @@
 import random
 
-import ./generators { random_edit, random_workings }
+import ./generators { Session }
 import ./helpers { RoutedMine }
-import ./model { Model, fresh_times }
+import ./model { fresh_times }
 
 type MineSize = Int where 1 <= it <= 30
 
-test "each delay is what a fresh calculation gives with that blockage" (seed: u32, size: MineSize) {
-  var rng = random.new(seed), routed = RoutedMine {}, model = Model {}
-  for step in 0..3 {
-    next = if step == 0 {
-      random_workings(edit rng, size)
-    } else {
-      random_edit(edit rng, model, size, 9)
-    }
-
-    model.apply(next.change())
-    _ = routed.apply(next.change())
+test "each delay is what a fresh calculation gives with that blockage" (
+  seed: u32,
+  budget_seed: u32,
+  size: MineSize,
+) {
+  var rng = random.new(budget_seed), routed = RoutedMine {}
+  session = Session { size, is_long_and_thin: true, edits: 2, odds: 9 }
+  session.run(seed, (change, model) => {
+    _ = routed.apply(change)
     (mine, routes) = (routed.mine, routed.routes)
 
     (times, refuges) = (model.times(), model.open_refuges())
@@ -40,5 +38,5 @@ test "each delay is what a fresh calculation gives with that blockage" (seed: u3
         expect turn.delay == blocked.get(leg.from).map(seconds => seconds - times[leg.from])
       }
     }
-  }
+  })
 }

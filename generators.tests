@@ -2,10 +2,47 @@
 
 import random
 
+import ./change { Change }
 import ./helpers { j, t }
 import ./mine { Closure, Junction, Tunnel }
 import ./model { Edit, Model }
 import ./split { Split }
+
+// How a random mine is loaded and then edited. Its junctions' ids are below `size`.
+pub data Session {
+  size: Int,
+  // Whether the load comes from `random_workings`, or from an edit that draws every id.
+  is_long_and_thin: Bool = false,
+  // How many edits follow the load.
+  edits: Int,
+  // An edit's odds for `random_edit` are these, and up to `extra_odds` more.
+  odds: Int,
+  extra_odds: Int = 0,
+  // If there's one, the load and every second edit set an air limit of up to this many seconds.
+  longest_limit: Int? = none,
+}
+
+// Calls `try_edit` with the load and then with each edit, and with the model as it is afterward.
+pub fn Session.run<E>(self, seed: u32, try_edit: fn(Change, Model) fails E) {
+  var rng = random.new(seed), model = Model {}
+  for step in 0..=@edits {
+    var next = if step > 0 {
+      odds = @odds + rng.below(@extra_odds + 1)
+      random_edit(edit rng, model, @size, odds)
+    } else if @is_long_and_thin {
+      random_workings(edit rng, @size)
+    } else {
+      random_edit(edit rng, model, @size, 1)
+    }
+
+    if step % 2 == 0 and @longest_limit is some(longest) {
+      next.air_limit = :set(1 + rng.below(longest))
+    }
+
+    model.apply(next.change())
+    try_edit(next.change(), model)
+  }
+}
 
 // Returns a valid edit of a mine whose junctions' ids are below `size`. Each id has a chance of one
 // in `odds` of being drawn. Times are short, so that many routes tie.

@@ -1,6 +1,6 @@
 import random
 
-import ./generators { random_edit }
+import ./generators { Session }
 import ./helpers { chamber, example_mine, j, junction, t, tunnel, turns_back, work_area }
 import ./mine { Junction, TunnelId }
 import ./model { Model }
@@ -277,13 +277,9 @@ type MineSize = Int where 1 <= it <= 14
 // Loads a random mine and then edits it, a little or a lot at a time. `try_edit` makes each edit in
 // the plan, and is given the model as it is afterward.
 fn with_random_edits<E>(seed: u32, size: MineSize, try_edit: fn(edit Plan, Change, Model) fails E) {
-  var rng = random.new(seed), plan = Plan.new(), model = Model {}
-  for step in 0..25 {
-    odds = if step == 0 { 1 } else { 2 + rng.below(size * 3) }
-    next = random_edit(edit rng, model, size, odds)
-    model.apply(next.change())
-    try_edit(edit plan, next.change(), model)
-  }
+  var plan = Plan.new()
+  session = Session { size, edits: 24, odds: 2, extra_odds: size * 3 - 1 }
+  session.run(seed, (change, model) => try_edit(edit plan, change, model))
 }
 
 test "after any edits, times match a fresh calculation and signs point along them" (

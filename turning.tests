@@ -1,9 +1,6 @@
-import random
-
 import ./change { Change }
-import ./generators { random_edit, random_workings }
+import ./generators { Session }
 import ./helpers { chamber, example_mine, j, junction, t, tunnel, turns_back }
-import ./model { Model }
 import ./refuge { Plan }
 
 test "a briefing has the worst blockage, the way from the turning point and the whole time" {
@@ -71,19 +68,13 @@ test "the longest tunnels add up exactly when people turn back" {
 type MineSize = Int where 1 <= it <= 14
 
 test "every briefing is the one that trying each blockage gives" (seed: u32, size: MineSize) {
-  var rng = random.new(seed), plan = Plan.new(), model = Model {}
-  for step in 0..4 {
-    next = if step == 0 {
-      random_workings(edit rng, size)
-    } else {
-      random_edit(edit rng, model, size, 5)
-    }
-
-    model.apply(next.change())
-    _ = plan.apply(next.change())
+  var plan = Plan.new()
+  session = Session { size, is_long_and_thin: true, edits: 3, odds: 5 }
+  session.run(seed, (change, model) => {
+    _ = plan.apply(change)
     for place in model.junctions {
       signed = plan.walk(place.id)?.tunnels else []
       expect plan.worst_blockage(place.id) == model.worst_blockage(place.id, signed)
     }
-  }
+  })
 }
