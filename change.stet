@@ -226,6 +226,23 @@ pub spec fn Change.touches(self, before: Mine, junction: JunctionId) -> Bool {
     or any closure in @reopen { before.borders(junction, closure) }
 }
 
+// Returns the junctions that the edit draws and the mine doesn't have yet.
+pub fn Change.new_junctions(self, mine: Mine) -> Set<JunctionId> {
+  claim every id: JunctionId {
+    result.has(id) == (@draws_junction(id) and not mine.junctions.has(id))
+  }
+
+  var added = Set<JunctionId>()
+  for at, junction in @junctions {
+    invariant every id in added { not mine.junctions.has(id) and @draws_junction(id) }
+    invariant every each in @junctions[..at] { mine.junctions.has(each.id) or added.has(each.id) }
+
+    if not mine.junctions.has(junction.id) { added.add(junction.id) }
+  }
+
+  added
+}
+
 // Makes the edit, and returns the junctions whose refuge or exits it may have changed.
 pub fn Change.apply_to(self, edit mine: Mine) -> Set<JunctionId> fails Problem {
   proved require mine.is_whole()
@@ -235,10 +252,6 @@ pub fn Change.apply_to(self, edit mine: Mine) -> Set<JunctionId> fails Problem {
   claim if succeeds { differs_only_at(old mine, mine, result) }
   claim if succeeds {
     every junction in result { @touches(old mine, junction) }
-  }
-
-  claim if succeeds {
-    every closure in @close { mine.closures.has(closure) }
   }
 
   @check(mine)

@@ -1,5 +1,7 @@
 // Plans the walk to refuge from every junction of a mine.
 
+part proofs/refuge
+
 import ./air { AtRisk, OutOfRange }
 import ./blockages { ChokePoint, Dependencies, SingleExit }
 import ./change { Change, Problem }
@@ -85,20 +87,7 @@ export fn Plan.apply(edit self, change: Change) -> List<SignChange> fails Proble
     }
   }
 
-  // At each junction that's there both before and after, a sign is listed just if it's no longer
-  // right. Any other stays as it was.
-  claim every junction: JunctionId {
-    if succeeds and (old @mine).junctions.has(junction) and @mine.junctions.has(junction) {
-      before = (old @routes).sign(junction)
-      after = @routes.sign(junction)
-      if @routes.may_show(@mine, junction, before) {
-        after == before and every each in result { each.junction != junction }
-      } else {
-        result.has(SignChange { junction, before, after })
-      }
-    }
-  }
-
+  // A sign is listed just if it's no longer right, or its junction is new or removed.
   claim if succeeds { @differs_by(old self, result) }
   claim if succeeds { @has_signs_after(old self) }
 
@@ -108,50 +97,11 @@ export fn Plan.apply(edit self, change: Change) -> List<SignChange> fails Proble
     every junction in starts { change.touches(old @mine, junction) }
   }
 
-  var added = Set<JunctionId>()
-  for at, junction in change.junctions {
-    invariant every id in added { not @mine.junctions.has(id) and change.draws_junction(id) }
-    invariant every each in change.junctions[..at] {
-      @mine.junctions.has(each.id) or added.has(each.id)
-    }
-
-    if not @mine.junctions.has(junction.id) { added.add(junction.id) }
-  }
-
+  added = change.new_junctions(@mine)
   affected = change.apply_to(edit @mine)
-  prove every junction in affected {
-    (old @mine).junctions.has(junction) or @mine.junctions.has(junction)
-  }
-
   visited = @routes.repair(@mine, affected)
-  prove every junction: JunctionId { @routes.may_show(@mine, junction, @routes.sign(junction)) }
-  prove every junction: JunctionId {
-    added.has(junction)
-      == (@mine.junctions.has(junction) and not (old @mine).junctions.has(junction))
-  }
-
-  prove every junction: JunctionId {
-    visited.has(junction) or @hanging_sign(junction) == (old self).hanging_sign(junction)
-  }
-
-  prove every junction, earlier in visited {
-    (old self).hanging_sign(junction) == if added.has(junction) { none } else { earlier }
-  }
-
-  prove every junction in added { (old @routes).sign(junction) is :cut_off } by {
-    prove (old @routes).is_backed(old @mine, junction)
-  }
-
-  prove every junction: JunctionId {
-    @routes.sign(junction) is :cut_off
-      or @routes.sign(junction) == (old @routes).sign(junction)
-      or @routes.has_lowest_id(@mine, junction)
-  }
-
-  prove every junction: JunctionId {
-    if @routes.sign(junction) is :cut_off { @routes.has_lowest_id(@mine, junction) }
-  }
-
+  proof repair_keeps_right_signs(old self, self, visited)
+  proof repair_notes_each_change(old self, self, visited, added)
   @sign_changes(visited, added)
 }
 

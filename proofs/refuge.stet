@@ -1,0 +1,58 @@
+// Why the signs that a repair visited are all that an edit has to list.
+
+part of refuge
+
+proof fn repair_keeps_right_signs(was: Plan, now: Plan, visited: Visited) {
+  require every junction: JunctionId {
+    now.routes.earlier_sign(visited, junction) == was.routes.sign(junction)
+  }
+
+  require every junction, earlier in visited {
+    now.routes.sign(junction) == earlier
+      or (not now.routes.may_show(now.mine, junction, earlier)
+        and now.routes.has_lowest_id(now.mine, junction))
+  }
+
+  claim now.has_signs_after(was)
+
+  prove every junction: JunctionId {
+    now.routes.may_show(now.mine, junction, now.routes.sign(junction))
+  }
+
+  prove every junction: JunctionId {
+    was.mine.junctions.has(junction) or was.routes.sign(junction) is :cut_off
+  } by {
+    prove was.routes.is_backed(was.mine, junction)
+  }
+
+  prove every junction: JunctionId {
+    if now.routes.sign(junction) is :cut_off { now.routes.has_lowest_id(now.mine, junction) }
+  }
+}
+
+proof fn repair_notes_each_change(was: Plan, now: Plan, visited: Visited, added: Set<JunctionId>) {
+  require every junction: JunctionId {
+    now.routes.earlier_sign(visited, junction) == was.routes.sign(junction)
+  }
+
+  require every junction: JunctionId {
+    visited.has(junction) or was.mine.junctions.has(junction) == now.mine.junctions.has(junction)
+  }
+
+  require every junction, _ in visited {
+    was.mine.junctions.has(junction) or now.mine.junctions.has(junction)
+  }
+
+  require every junction: JunctionId {
+    added.has(junction)
+      == (now.mine.junctions.has(junction) and not was.mine.junctions.has(junction))
+  }
+
+  claim every junction: JunctionId {
+    visited.has(junction) or now.hanging_sign(junction) == was.hanging_sign(junction)
+  }
+
+  claim every junction, earlier in visited {
+    was.hanging_sign(junction) == if added.has(junction) { none } else { earlier }
+  }
+}
