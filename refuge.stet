@@ -391,7 +391,7 @@ export fn Plan.walk(self, junction: JunctionId) -> Walk? fails Problem {
   claim if succeeds and result is some(walk) { walk.refuge == @routes.end_of_walk(@mine, junction) }
 
   if not @mine.junctions.has(junction) { fail :unknown_junction(junction) }
-  @routes.walk(@mine, junction)
+  @routes.walk(@mine, junction, :as_signed)
 }
 
 // Returns the worst blockage that people could meet as they follow the signs from a junction, or

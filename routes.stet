@@ -88,51 +88,19 @@ pub spec fn Routes.end_of_walk(self, mine: Mine, start: JunctionId) -> JunctionI
   if is_nearer { @end_of_walk(mine, exit.to) } else { start }
 }
 
-// Follows the signs from a junction. It returns none if that's cut off.
-pub fn Routes.walk(self, mine: Mine, start: JunctionId) -> Walk? {
+// Which way a walk goes where ways tie. A sign that has stayed may not show the lowest id.
+pub type Ties = as_signed | lowest_id
+
+// Returns a quickest walk from a junction, or none if that's cut off.
+pub fn Routes.walk(self, mine: Mine, start: JunctionId, ties: Ties) -> Walk? {
   proved require @fit(mine)
   claim terminates
   claim never panics
   claim result?.seconds == @seconds(start)
-  claim if result is some(walk) { walk.refuge == @end_of_walk(mine, start) }
-  claim if result is some(walk) {
-    @point_along(mine, start, walk.tunnels)
-      and mine.is_open_refuge(walk.refuge)
-      and mine.arrival(start, walk.tunnels) is some(end)
-      and end.at == walk.refuge
-      and end.seconds == walk.seconds
+  claim if result is some(walk) and ties is :as_signed {
+    @point_along(mine, start, walk.tunnels) and walk.refuge == @end_of_walk(mine, start)
   }
 
-  claim every other: List<TunnelId> {
-    if mine.arrival(start, other) is some(end) and mine.is_open_refuge(end.at) {
-      result is some(walk) and walk.seconds <= end.seconds
-    }
-  } by {
-    no_walk_is_quicker(self, mine, start, other)
-  }
-
-  seconds = try @seconds(start)
-  var at = start, tunnels = List<TunnelId>()
-  while @sign(at) is :follow(tunnel) {
-    invariant @point_along(mine, start, tunnels)
-    invariant mine.arrival(start, tunnels) is some(end)
-      and end.at == at
-      and @seconds(at) == seconds - end.seconds
-    invariant @end_of_walk(mine, at) == @end_of_walk(mine, start)
-    decreases @seconds(at) else 0
-
-    prove @is_backed(mine, at) and @is_no_shortcut(mine, at, tunnel)
-    tunnels.push(tunnel)
-    at = mine.far_end(at, tunnel)
-  }
-
-  Walk { tunnels, refuge: at, seconds }
-}
-
-// Returns a quickest walk from a junction, or none if that's cut off. Wherever ways tie, it takes
-// the lowest id, which a sign that has stayed may not.
-pub fn Routes.walk_by_lowest_ids(self, mine: Mine, start: JunctionId) -> Walk? {
-  proved require @fit(mine)
   claim if result is some(walk) {
     mine.is_open_refuge(walk.refuge)
       and mine.arrival(start, walk.tunnels) is some(end)
@@ -150,18 +118,47 @@ pub fn Routes.walk_by_lowest_ids(self, mine: Mine, start: JunctionId) -> Walk? {
 
   seconds = try @seconds(start)
   var at = start, tunnels = List<TunnelId>()
-  while @best_route(mine, at) is some(route) and route.sign is :follow(tunnel) {
+  while @next_tunnel(mine, at, ties) is some(tunnel) {
     invariant mine.arrival(start, tunnels) is some(end)
       and end.at == at
       and @seconds(at) == seconds - end.seconds
+    invariant if ties is :as_signed {
+      @point_along(mine, start, tunnels) and @end_of_walk(mine, at) == @end_of_walk(mine, start)
+    }
+
     decreases @seconds(at) else 0
 
-    prove @is_backed(mine, at) and @is_no_shortcut(mine, at, tunnel)
     tunnels.push(tunnel)
     at = mine.far_end(at, tunnel)
   }
 
   Walk { tunnels, refuge: at, seconds }
+}
+
+// Returns the tunnel by which a quickest walk leaves a junction, if it does.
+fn Routes.next_tunnel(self, mine: Mine, junction: JunctionId, ties: Ties) -> TunnelId? {
+  proved require @fit(mine)
+  claim (result is not none) == (@sign(junction) is :follow(_))
+  claim if result is some(tunnel) {
+    @may_show(mine, junction, :follow(tunnel))
+      and (ties is :lowest_id or @sign(junction) == :follow(tunnel))
+  }
+
+  :follow(signed) = @sign(junction) else return none
+  prove @is_backed(mine, junction) and @is_no_shortcut(mine, junction, signed)
+  if ties is :as_signed { return signed }
+
+  // This doesn't use `best_route`, whose sums could overflow, since a walk mustn't panic.
+  seconds = try @seconds(junction)
+  var lowest = signed
+  for tunnel in mine.tunnels_at(junction) {
+    invariant @may_show(mine, junction, :follow(lowest))
+
+    exit = mine.exit(junction, tunnel) else continue
+    if tunnel < lowest and @seconds(exit.to) == seconds - exit.seconds { lowest = tunnel }
+  }
+
+  lowest
 }
 
 // The junctions that a repair has visited, each with the sign that it had beforehand.

@@ -239,7 +239,7 @@ fn walk_around(mine: Mine, routes: Routes, blockage: Blockage, start: JunctionId
     only_shut_walks_are_lost(mine, blocked, blockage, start, tunnels)
   }
 
-  rerouted.walk_by_lowest_ids(blocked, start)
+  rerouted.walk(blocked, start, :lowest_id)
 }
 
 // Closes the tunnels that a blockage puts out of use, and returns the junctions that this affects.
