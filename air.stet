@@ -83,7 +83,8 @@ pub spec fn has_enough_air(mine: Mine, routes: Routes, start: JunctionId, limit:
     and loses_at_most(mine, routes, start, limit - seconds)
 }
 
-// The junction is a work area whose signed walk is within this limit, which is its own.
+// The junction is a work area that has a limit, its own or the plan's, and whose signed walk is
+// within it.
 pub spec fn is_in_range(mine: Mine, routes: Routes, id: JunctionId) -> Bool {
   mine.junctions.get(id)?.crew is not none
     and limit_of(mine, id) is some(limit)

@@ -395,7 +395,8 @@ export fn Plan.walk(self, junction: JunctionId) -> Walk? fails Problem {
 }
 
 // Returns the worst blockage that people could meet as they follow the signs from a junction, or
-// none if it's cut off or no blockage counts. It takes about as long as a trial.
+// none if it's cut off or no blockage counts. It looks over the whole mine, and takes far longer
+// where the ways round are long. README.md gives the slowest shapes.
 export fn Plan.worst_blockage(self, junction: JunctionId) -> Briefing? fails Problem {
   claim fails == not @mine.junctions.has(junction)
   claim terminates

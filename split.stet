@@ -78,6 +78,8 @@ pub fn Split.apply_to(self, edit mine: Mine) -> Tunnel fails Problem {
   (first, second) = @parts(whole)
   if not first.has_valid_times() { fail :part_too_short(@tunnel) }
 
+  // The mine's edits note where a repair should begin. Nothing reads that here, since a split
+  // changes no time and has no repair. `Routes.split` makes its few changes directly.
   var affected = Set<JunctionId>()
   mine.draw_junction(Junction { id: @new_junction }, edit affected)
   mine.draw_tunnel(first, edit affected)
