@@ -9,7 +9,7 @@
 part proofs/detours
 
 import ./blockages { Blockage, Dependencies, escape_time }
-import ./mine { JunctionId, Mine, TunnelId }
+import ./mine { JunctionId, Mine, TunnelId, max_entries }
 import ./routes { Routes, no_walk_is_quicker }
 import ./shortcuts {
   Hops, Shortcuts, Stage, Time, can_replace_exits, escape_has_first_hop, hold_nearer, miss_nothing,
@@ -37,7 +37,8 @@ pub data Turn {
 // What happens if a leg's tunnel is blocked, or the junction at its end. A refuge can't be.
 pub data Detours { leg: Leg, tunnel: Turn, junction: Turn? }
 
-// A walk of any length.
+// A walk of any length. `any tunnels: List<TunnelId>` would only cover lists that fit in memory,
+// and the proofs have to add a tunnel to any walk.
 pub spec data Trail { tunnels: List<TunnelId> }
 
 // Some walk from the start avoids the blockage, and gets to an open refuge in at most this time.
@@ -118,7 +119,7 @@ pub fn along_walks(
   legs = legs_of_walks(mine, routes, starts)
   for at, leg in legs {
     invariant if legs.get(at) is some(next) {
-      shortcuts.hold(Stage { mine, routes, level: next.seconds })
+      shortcuts.hold(Stage { mine, routes, frontier: next.seconds })
     }
 
     invariant every each in found { each.are_true(mine, routes) }
@@ -130,7 +131,7 @@ pub fn along_walks(
     found.push(search.try_blocking(mine, routes, edit shortcuts, leg, choke))
     proof hold_nearer(
       shortcuts,
-      Stage { mine, routes, level: leg.seconds },
+      Stage { mine, routes, frontier: leg.seconds },
       (legs.get(at + 1) else leg).seconds,
     )
     if mine.is_open_refuge(leg.to) { continue }
@@ -256,7 +257,7 @@ fn Search.try_blocking(
   leg: Leg,
   choke: Blockage?,
 ) -> Detours {
-  spec stage = Stage { mine, routes, level: leg.seconds }
+  spec stage = Stage { mine, routes, frontier: leg.seconds }
   proved require routes.fit(mine)
     and shortcuts.hold(stage)
     and leg.is_signed(mine, routes)
@@ -295,7 +296,7 @@ fn Search.delay(
   clear_below: Int,
 ) -> Int? {
   spec goal = Goal { start: leg.from, blockage, clear_below }
-  spec stage = Stage { mine, routes, level: leg.seconds }
+  spec stage = Stage { mine, routes, frontier: leg.seconds }
   proved require stage.allows(goal) and shortcuts.hold(stage)
   proved require routes.fit(mine) and goal.is_clear(mine, routes) and @is_sound(mine, routes, goal)
   claim @is_sound(mine, routes, goal) and shortcuts.hold(stage)
@@ -308,7 +309,7 @@ fn Search.delay(
     invariant @is_sound(mine, routes, goal) and shortcuts.hold(stage)
 
     // Each pass finds a new junction or a quicker walk, or else leaves the queue shorter.
-    decreases ((1 << 56) - @times.size, @total_time(), @queue.items().size)
+    decreases (max_entries - @times.size, @total_time(), @queue.items().size)
 
     lead = copy next
     is_current = @times.get(lead.junction) == lead.time

@@ -16,6 +16,10 @@ export const max_seconds = 2_147_483_647
 // The largest crew or refuge. With this limit, no total of people can overflow.
 export const max_people = 2_147_483_647
 
+// No Map or Set has more entries than this, the largest `Size`. A `decreases` has to count down, so
+// a loop that ends because one of those keeps growing counts the room that's left in it.
+pub const max_entries = 1 << 56
+
 // A place where a sign hangs: where tunnels meet or end, a work area, or a refuge chamber.
 pub data Junction {
   id: JunctionId,

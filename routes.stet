@@ -6,7 +6,7 @@
 
 part proofs/routes
 
-import ./mine { JunctionId, Mine, TunnelId }
+import ./mine { JunctionId, Mine, TunnelId, max_entries }
 import ./split { Split }
 
 // What the sign at a junction shows.
@@ -47,14 +47,15 @@ pub spec fn Routes.is_backed(self, mine: Mine, junction: JunctionId) -> Bool {
 // Nothing at the junction offers a quicker route than the one that it has.
 pub spec fn Routes.is_unbeaten(self, mine: Mine, junction: JunctionId) -> Bool {
   @knows_refuge(mine, junction)
-    and every tunnel: TunnelId { @is_no_shortcut(mine, junction, tunnel) }
+    and every tunnel: TunnelId { @gains_nothing_by(mine, junction, tunnel) }
 }
 
 pub spec fn Routes.knows_refuge(self, mine: Mine, junction: JunctionId) -> Bool {
   not mine.is_open_refuge(junction) or @seconds(junction) == 0
 }
 
-pub spec fn Routes.is_no_shortcut(
+// Leaving the junction by this tunnel would be no quicker than the route that it has.
+pub spec fn Routes.gains_nothing_by(
   self,
   mine: Mine,
   junction: JunctionId,
@@ -145,7 +146,7 @@ fn Routes.next_tunnel(self, mine: Mine, junction: JunctionId, ties: Ties) -> Tun
   }
 
   :follow(signed) = @sign(junction) else return none
-  prove @is_backed(mine, junction) and @is_no_shortcut(mine, junction, signed)
+  prove @is_backed(mine, junction) and @gains_nothing_by(mine, junction, signed)
   if ties is :as_signed { return signed }
 
   // This doesn't use `best_route`, whose sums could overflow, since a walk mustn't panic.
@@ -385,7 +386,7 @@ spec fn Routes.is_queued(self, queue: Heap<Improved>, junction: JunctionId) -> B
   @seconds(junction) is some(seconds) and queue.items().has(Improved { junction, seconds })
 }
 
-// If this tunnel is a shortcut, the junction that it leads to is waiting to pass its route on.
+// If this tunnel offers a quicker route, the junction that it leads to is waiting to pass that on.
 spec fn Routes.will_consider(
   self,
   mine: Mine,
@@ -393,7 +394,7 @@ spec fn Routes.will_consider(
   junction: JunctionId,
   tunnel: TunnelId,
 ) -> Bool {
-  @is_no_shortcut(mine, junction, tunnel)
+  @gains_nothing_by(mine, junction, tunnel)
     or (mine.exit(junction, tunnel) is some(exit) and @is_queued(queue, exit.to))
 }
 
@@ -448,7 +449,7 @@ fn Routes.spread(edit self, mine: Mine, edit visited: Visited) {
     }
 
     // Each pass finds a new route or a quicker one, or else leaves the queue shorter.
-    decreases ((1 << 56) - @by_junction.size, @total_seconds(), queue.items().size)
+    decreases (max_entries - @by_junction.size, @total_seconds(), queue.items().size)
 
     // A junction that improved again while it waited has been handled already.
     if @seconds(next.junction) != next.seconds { continue }

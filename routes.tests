@@ -18,7 +18,7 @@ test "a closure is repaired by visiting its ends and the junctions whose walk it
   expect visited_after(Change { close: [:tunnel(t(506))] }) == [j(505), j(506)]
 }
 
-test "a shortcut is repaired by visiting its ends and the junctions that gain by it" {
+test "a quicker way is repaired by visiting its ends and the junctions that gain by it" {
   expect visited_after(Change { tunnels: [tunnel(2000, 505, 0, 121, none)] })
     == [j(0), j(504), j(505), j(506)]
 }

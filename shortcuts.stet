@@ -9,7 +9,7 @@ part proofs/shortcuts
 
 import ./blockages { Blockage }
 import ./detours { Goal, can_escape }
-import ./mine { JunctionId, Mine, TunnelId }
+import ./mine { JunctionId, Mine, TunnelId, max_entries }
 import ./routes { Routes }
 
 // The time to each junction at which walks from some other come out.
@@ -52,19 +52,20 @@ pub fn Shortcuts.new(patience: Int) -> Shortcuts {
   Shortcuts { patience }
 }
 
-// Passes each junction whose time to refuge is over `level`, if the searches have been long enough.
-pub fn Shortcuts.advance(edit self, mine: Mine, routes: Routes, level: Int) {
-  spec stage = Stage { mine, routes, level }
-  proved require routes.fit(mine) and level >= 0 and @hold(stage)
+// Passes each junction whose time to refuge is over `frontier` seconds, if the searches have been
+// long enough.
+pub fn Shortcuts.advance(edit self, mine: Mine, routes: Routes, frontier: Int) {
+  spec stage = Stage { mine, routes, frontier }
+  proved require routes.fit(mine) and frontier >= 0 and @hold(stage)
   claim @hold(stage)
 
   if @patience > 0 { return }
   var ahead = @ahead.take() else nearest_first(mine, routes)
-  while ahead.last() is some(Place { junction, seconds }) and seconds > level {
+  while ahead.last() is some(Place { junction, seconds }) and seconds > frontier {
     invariant @hold(stage) and have_true_times(routes, ahead)
     decreases ahead.size
 
-    exits = exits_of(mine, routes, junction, proof_only(level))
+    exits = exits_of(mine, routes, junction, proof_only(frontier))
     for to, _ in exits { @refresh(to, proof_only(stage)) }
     @passed[junction] = @extended(junction, exits, proof_only(stage))
     ahead.pop()
@@ -108,7 +109,7 @@ fn Shortcuts.refresh(edit self, start: JunctionId, stage: ProofOnly<Stage>) {
 
   var stale = Set<JunctionId>(), unseen: List<JunctionId> = [start]
   while unseen.pop() is some(junction) {
-    decreases ((1 << 56) - stale.size, unseen.size)
+    decreases (max_entries - stale.size, unseen.size)
 
     if @hops(junction) is some(hops) and stale.add(junction) { unseen.append(hops.keys()) }
   }
@@ -156,9 +157,9 @@ fn Shortcuts.extended(self, from: JunctionId, hops: Hops, stage: ProofOnly<Stage
 }
 
 // Returns a hop to each junction that one tunnel leads to, unless that's cut off.
-fn exits_of(mine: Mine, routes: Routes, from: JunctionId, level: ProofOnly<Int>) -> Hops {
-  spec stage = Stage { mine, routes, level }
-  proved require routes.fit(mine) and level >= 0 and stage.has_passed(from)
+fn exits_of(mine: Mine, routes: Routes, from: JunctionId, frontier: ProofOnly<Int>) -> Hops {
+  spec stage = Stage { mine, routes, frontier }
+  proved require routes.fit(mine) and frontier >= 0 and stage.has_passed(from)
   claim can_replace_exits(stage, from, result)
 
   var hops = Hops()

@@ -5,10 +5,10 @@ import ./generators { random_workings }
 import ./helpers { RoutedMine, chamber, j, junction, tunnel }
 import ./model { Model, fresh_times }
 
-fn Shortcuts.step_from(edit self, start: JunctionId, loaded: RoutedMine, level: Int) -> Hops? {
+fn Shortcuts.step_from(edit self, start: JunctionId, loaded: RoutedMine, frontier: Int) -> Hops? {
   (mine, routes) = (loaded.mine, loaded.routes)
-  @advance(mine, routes, level)
-  @step_to(start, proof_only(Stage { mine, routes, level }))
+  @advance(mine, routes, frontier)
+  @step_to(start, proof_only(Stage { mine, routes, frontier }))
   @hops(start)
 }
 
@@ -52,8 +52,8 @@ test "hops are the quickest walks out of the ground that's been passed" (
   loaded = RoutedMine.of(drawing.change())
 
   times = model.times()
-  for level in reverse times.values().sorted() {
-    passed = times.keys().filter(id => times[id] > level)
+  for frontier in reverse times.values().sorted() {
+    passed = times.keys().filter(id => times[id] > frontier)
     start = rng.choice(passed) else continue
     legs = model.open_legs().filter(leg => passed.has(leg.from))
     var expected = Hops()
@@ -61,6 +61,6 @@ test "hops are the quickest walks out of the ground that's been passed" (
       if fresh_times([end], legs).get(start) is some(seconds) { expected[end] = seconds }
     }
 
-    expect shortcuts.step_from(start, loaded, level) == expected
+    expect shortcuts.step_from(start, loaded, frontier) == expected
   }
 }

@@ -33,7 +33,7 @@ pub proof fn is_no_slower(a: Routes, a_mine: Mine, b: Routes, b_mine: Mine, junc
   if b.sign(junction) is :follow(tunnel) and b_mine.exit(junction, tunnel) is some(exit) {
     is_no_slower(a, a_mine, b, b_mine, exit.to)
     prove a_mine.exit(junction, tunnel) == exit
-    prove a.is_no_shortcut(a_mine, junction, tunnel)
+    prove a.gains_nothing_by(a_mine, junction, tunnel)
   }
 }
 
@@ -59,7 +59,7 @@ pub proof fn split_keeps_fit(was: Routes, before: Mine, now: Routes, after: Mine
   }
 
   prove every junction: JunctionId {
-    every tunnel: TunnelId { now.is_no_shortcut(after, junction, tunnel) }
+    every tunnel: TunnelId { now.gains_nothing_by(after, junction, tunnel) }
   }
 }
 

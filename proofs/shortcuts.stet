@@ -2,20 +2,21 @@
 
 part of shortcuts
 
-// A time of any length.
+// A time of any length. `every seconds: Int` would only cover 64 bits, and a walk that goes round
+// and round may take longer.
 pub spec data Time { seconds: Int }
 
-// How far the searches have got. No blockage that's still to come is further from refuge than
-// `level`.
-pub spec data Stage { mine: Mine, routes: Routes, level: Int }
+// How far the searches have got. No blockage that's still to come is more than `frontier` seconds
+// from refuge.
+pub spec data Stage { mine: Mine, routes: Routes, frontier: Int }
 
 pub spec fn Stage.has_passed(self, junction: JunctionId) -> Bool {
-  @routes.seconds(junction) is some(seconds) and seconds > @level
+  @routes.seconds(junction) is some(seconds) and seconds > @frontier
 }
 
 // All that has been passed is behind the goal's blockage, and doesn't touch it.
 pub spec fn Stage.allows(self, goal: Goal) -> Bool {
-  goal.clear_below <= @level and match goal.blockage {
+  goal.clear_below <= @frontier and match goal.blockage {
     :tunnel(id) => @mine.tunnels.get(id) is some(tunnel)
       and not @has_passed(tunnel.from)
       and not @has_passed(tunnel.to)
@@ -231,7 +232,7 @@ proof fn loop_can_go(mine: Mine, from: JunctionId, hops: Hops, kept: Hops) {
   }
 }
 
-pub proof fn hold_nearer(shortcuts: Shortcuts, stage: Stage, level: Int) {
-  require shortcuts.hold(stage), level <= stage.level
-  claim shortcuts.hold(Stage { ..stage, level })
+pub proof fn hold_nearer(shortcuts: Shortcuts, stage: Stage, frontier: Int) {
+  require shortcuts.hold(stage), frontier <= stage.frontier
+  claim shortcuts.hold(Stage { ..stage, frontier })
 }
