@@ -9,7 +9,10 @@
 part proofs/detours
 
 import ./blockages { Blockage, Dependencies, escape_time }
-import ./mine { JunctionId, Mine, TunnelId, max_entries }
+import ./mine {
+  JunctionId, Mine, TunnelId, arrival_after_first, arrival_without_first, max_entries,
+  walk_takes_time,
+}
 import ./routes { Routes, no_walk_is_quicker }
 import ./shortcuts {
   Hops, Shortcuts, Stage, Time, can_replace_exits, escape_has_first_hop, hold_nearer, miss_nothing,

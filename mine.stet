@@ -1,5 +1,7 @@
 // The mine as it's drawn, and which parts of it are closed.
 
+part proofs/mine
+
 // The planning tool chooses its own ids, which may be any numbers.
 pub type JunctionId = distinct Int
 pub type TunnelId = distinct Int

@@ -327,19 +327,6 @@ proof fn search_can_avoid_junction(
   }
 }
 
-proof fn arrival_after_first(mine: Mine, start: JunctionId, first: TunnelId, rest: [TunnelId]) {
-  claim if mine.exit(start, first) is some(exit) and mine.arrival(exit.to, rest) is some(end) {
-    mine.arrival(start, [first] + rest) is some(whole)
-      and whole.at == end.at
-      and whole.seconds == exit.seconds + end.seconds
-  }
-
-  if rest.size > 0 {
-    arrival_after_first(mine, start, first, rest[..rest.size - 1])
-    prove ([first] + rest)[..rest.size] == [first] + rest[..rest.size - 1]
-  }
-}
-
 // A walk that avoids a leg's end can be made from there instead, and then avoids the next leg.
 proof fn walk_can_start_further_on(
   mine: Mine,
@@ -479,12 +466,6 @@ spec fn Search.promises_at_best(self, seconds: Int) -> Bool {
   every lead in @queue.items() { seconds <= @head_start + lead.time + lead.rest }
 }
 
-proof fn walk_takes_time(mine: Mine, start: JunctionId, tunnels: [TunnelId]) {
-  claim if mine.arrival(start, tunnels) is some(end) { end.seconds >= 0 }
-
-  if tunnels.size > 0 { walk_takes_time(mine, start, tunnels[..tunnels.size - 1]) }
-}
-
 pub proof fn escape_takes_time(mine: Mine, blockage: Blockage, start: JunctionId, limit: Int) {
   require can_escape(mine, blockage, start, limit)
   claim limit >= 0
@@ -512,21 +493,6 @@ proof fn no_escape_beats_the_signs(
     }
   } by {
     no_walk_is_quicker(routes, mine, start, trail.tunnels)
-  }
-}
-
-proof fn arrival_without_first(mine: Mine, start: JunctionId, tunnels: [TunnelId]) {
-  require tunnels.size > 0
-  claim if mine.arrival(start, tunnels) is some(whole) {
-    mine.exit(start, tunnels[0]) is some(exit)
-      and mine.arrival(exit.to, tunnels[1..]) is some(end)
-      and whole.at == end.at
-      and whole.seconds == exit.seconds + end.seconds
-  }
-
-  if tunnels.size > 1 {
-    arrival_without_first(mine, start, tunnels[..tunnels.size - 1])
-    prove tunnels[..tunnels.size - 1][1..] == tunnels[1..][..tunnels.size - 2]
   }
 }
 
