@@ -1,7 +1,7 @@
 // Checks each walk to refuge against how long the self-rescuers last.
 
 import ./blockages { Blockage, Dependencies }
-import ./detours { can_escape, needs }
+import ./escapes { can_escape, needs }
 import ./mine { Junction, JunctionId, Mine }
 import ./routes { Routes }
 import ./turning { Outlooks, longer_delay_is_enough, loses_at_most, meets }

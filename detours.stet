@@ -9,11 +9,12 @@
 part proofs/detours
 
 import ./blockages { Blockage, Dependencies, escape_time }
-import ./mine {
-  JunctionId, Mine, TunnelId, arrival_after_first, arrival_without_first, max_entries,
-  walk_takes_time,
+import ./escapes {
+  Goal, Trail, can_escape, escape_has_first_tunnel, goes_on, needs, no_escape_beats_the_signs,
+  signs_finish_walk, walk_is_witness,
 }
-import ./routes { Routes, no_walk_is_quicker }
+import ./mine { JunctionId, Mine, TunnelId, arrival_after_first, max_entries }
+import ./routes { Routes }
 import ./shortcuts {
   Hops, Shortcuts, Stage, Time, can_replace_exits, escape_has_first_hop, hold_nearer, miss_nothing,
   walk_takes_hop,
@@ -39,26 +40,6 @@ pub data Turn {
 
 // What happens if a leg's tunnel is blocked, or the junction at its end. A refuge can't be.
 pub data Detours { leg: Leg, tunnel: Turn, junction: Turn? }
-
-// A walk of any length. `any tunnels: List<TunnelId>` would only cover lists that fit in memory,
-// and the proofs have to add a tunnel to any walk.
-pub spec data Trail { tunnels: List<TunnelId> }
-
-// Some walk from the start avoids the blockage, and gets to an open refuge in at most this time.
-pub spec fn can_escape(mine: Mine, blockage: Blockage, start: JunctionId, seconds: Int) -> Bool {
-  opaque
-  any trail: Trail {
-    escape_time(mine, blockage, start, trail.tunnels) is some(taken) and taken <= seconds
-  }
-}
-
-// No such walk takes less than this time.
-pub spec fn needs(mine: Mine, blockage: Blockage, start: JunctionId, seconds: Int) -> Bool {
-  opaque
-  every trail: Trail {
-    if escape_time(mine, blockage, start, trail.tunnels) is some(taken) { seconds <= taken }
-  }
-}
 
 // If the turn has a delay, it's that of a real walk from the turning point, and none is quicker.
 pub spec fn Turn.is_true(self, mine: Mine, routes: Routes) -> Bool {

@@ -8,7 +8,7 @@
 part proofs/shortcuts
 
 import ./blockages { Blockage }
-import ./detours { Goal, can_escape }
+import ./escapes { Goal, can_escape, escape_has_first_tunnel, escape_takes_time, goes_on }
 import ./mine { JunctionId, Mine, TunnelId, max_entries }
 import ./routes { Routes }
 
@@ -29,6 +29,24 @@ pub type Shortcuts {
   // The others, in the order that they were passed. Hops never lead to an earlier one that has its
   // own. A junction has none if it would have too many.
   passed: Map<JunctionId, Hops?> = Map(),
+}
+
+// How far the searches have got. No blockage that's still to come is more than `frontier` seconds
+// from refuge.
+pub spec data Stage { mine: Mine, routes: Routes, frontier: Int }
+
+pub spec fn Stage.has_passed(self, junction: JunctionId) -> Bool {
+  @routes.seconds(junction) is some(seconds) and seconds > @frontier
+}
+
+// All that has been passed is behind the goal's blockage, and doesn't touch it.
+pub spec fn Stage.allows(self, goal: Goal) -> Bool {
+  goal.clear_below <= @frontier and match goal.blockage {
+    :tunnel(id) => @mine.tunnels.get(id) is some(tunnel)
+      and not @has_passed(tunnel.from)
+      and not @has_passed(tunnel.to)
+    :junction(id) => not @has_passed(id)
+  }
 }
 
 // The hops are real walks, and a search that takes them in place of the exits misses no way out.

@@ -3,7 +3,8 @@
 part proofs/turning
 
 import ./blockages { Blockage, Dependencies, escape_time }
-import ./detours { Budget, Detours, Leg, Turn, can_escape }
+import ./detours { Budget, Detours, Leg, Turn }
+import ./escapes { can_escape, more_time_is_enough }
 import ./mine { Closure, JunctionId, Mine, TunnelId, differs_only_at }
 import ./routes { Routes, Walk }
 

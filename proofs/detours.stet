@@ -2,55 +2,12 @@
 
 part of detours
 
-// What a search is looking for: a way from the start, round the blockage, to a junction whose time
-// to refuge is below `clear_below`.
-pub data Goal { start: JunctionId, blockage: Blockage, clear_below: Int }
-
 spec fn Leg.junction_goal(self) -> Goal {
   Goal { start: @from, blockage: :junction(@to), clear_below: @rest }
 }
 
 spec fn Leg.tunnel_goal(self) -> Goal {
   Goal { start: @from, blockage: :tunnel(@tunnel), clear_below: @seconds }
-}
-
-pub spec fn Goal.is_behind(self, routes: Routes, junction: JunctionId) -> Bool {
-  routes.seconds(junction) is some(seconds) and seconds >= @clear_below
-}
-
-// The refuges are past the blockage, and so is any tunnel that has neither end behind it.
-spec fn Goal.is_clear(self, mine: Mine, routes: Routes) -> Bool {
-  @clear_below >= 1 and match @blockage {
-    :tunnel(id) => mine.is_end(@start, id) and @is_behind(routes, @start)
-    :junction(id) => @is_behind(routes, id)
-  }
-}
-
-// A walk to `end` may use this tunnel, since it's open and stays behind the blockage until then.
-pub spec fn Goal.allows(self, mine: Mine, routes: Routes, end: JunctionId, id: TunnelId) -> Bool {
-  not @blockage.shuts(mine, id)
-    and mine.tunnels.get(id) is some(tunnel)
-    and (tunnel.from == end or @is_behind(routes, tunnel.from))
-    and (tunnel.to == end or @is_behind(routes, tunnel.to))
-}
-
-pub spec fn Goal.leads_to(
-  self,
-  mine: Mine,
-  routes: Routes,
-  tunnels: [TunnelId],
-  end: JunctionId,
-  seconds: Int,
-) -> Bool {
-  mine.arrival(@start, tunnels) is some(arrival)
-    and arrival.at == end
-    and arrival.seconds == seconds
-    and every id in tunnels { @allows(mine, routes, end, id) }
-}
-
-pub spec fn Goal.reaches(self, mine: Mine, routes: Routes, end: JunctionId, seconds: Int) -> Bool {
-  opaque
-  any trail: Trail { @leads_to(mine, routes, trail.tunnels, end, seconds) }
 }
 
 // Each of the search's times is that of a real walk.
@@ -193,18 +150,6 @@ spec fn Search.gains_on(self, earlier: Search) -> Bool {
     or (@times.size == earlier.times.size and @total_time() < earlier.total_time())
 }
 
-proof fn walk_is_witness(
-  mine: Mine,
-  routes: Routes,
-  goal: Goal,
-  trail: Trail,
-  end: JunctionId,
-  seconds: Int,
-) {
-  require goal.leads_to(mine, routes, trail.tunnels, end, seconds)
-  claim goal.reaches(mine, routes, end, seconds)
-}
-
 proof fn new_search_is_ready(search: Search, mine: Mine, routes: Routes, leg: Leg) {
   about search.is_ready(mine, routes, leg.from), leg.is_signed(mine, routes)
 
@@ -214,39 +159,6 @@ proof fn new_search_is_ready(search: Search, mine: Mine, routes: Routes, leg: Le
 
   walk_is_witness(mine, routes, leg.tunnel_goal(), Trail { tunnels: [] }, leg.from, 0)
   prove search.is_sound(mine, routes, leg.tunnel_goal())
-}
-
-// A walk that has stayed behind the blockage can go on by any tunnel that isn't blocked.
-pub proof fn goes_on(
-  mine: Mine,
-  routes: Routes,
-  goal: Goal,
-  from: JunctionId,
-  seconds: Int,
-  tunnel: TunnelId,
-) {
-  require goal.reaches(mine, routes, from, seconds), goal.is_behind(routes, from)
-  require goal.blockage != :tunnel(tunnel), goal.blockage != :junction(from)
-  claim if mine.exit(from, tunnel) is some(exit) and goal.blockage != :junction(exit.to) {
-    goal.reaches(mine, routes, exit.to, seconds + exit.seconds)
-  }
-
-  if mine.exit(from, tunnel) is some(exit) and goal.blockage != :junction(exit.to) {
-    prove every trail: Trail {
-      if goal.leads_to(mine, routes, trail.tunnels, from, seconds) {
-        goal.reaches(mine, routes, exit.to, seconds + exit.seconds)
-      }
-    } by {
-      walk_is_witness(
-        mine,
-        routes,
-        goal,
-        Trail { tunnels: trail.tunnels + [tunnel] },
-        exit.to,
-        seconds + exit.seconds,
-      )
-    }
-  }
 }
 
 proof fn gain_is_sound(
@@ -425,117 +337,9 @@ proof fn moved_search_is_ready(
   }
 }
 
-// A walk that has got past the blockage can go on by the signs.
-proof fn signs_finish_walk(
-  mine: Mine,
-  routes: Routes,
-  goal: Goal,
-  trail: Trail,
-  at: JunctionId,
-  seconds: Int,
-) {
-  require routes.fit(mine), goal.is_clear(mine, routes), goal.blockage.spares(mine, trail.tunnels)
-  require mine.arrival(goal.start, trail.tunnels) is some(end)
-    and end.at == at
-    and routes.seconds(at) is some(rest)
-    and rest < goal.clear_below
-    and end.seconds + rest <= seconds
-  claim can_escape(mine, goal.blockage, goal.start, seconds)
-  decreases routes.seconds(at) else 0
-
-  prove routes.is_backed(mine, at)
-
-  if routes.sign(at) is :follow(tunnel) and mine.exit(at, tunnel) is some(exit) {
-    prove not goal.blockage.shuts(mine, tunnel)
-    signs_finish_walk(
-      mine,
-      routes,
-      goal,
-      Trail { tunnels: trail.tunnels + [tunnel] },
-      exit.to,
-      seconds,
-    )
-  } else {
-    prove escape_time(mine, goal.blockage, goal.start, trail.tunnels) is some(taken)
-      and taken <= seconds
-  }
-}
-
 // No lead promises a walk to refuge in less than this time.
 spec fn Search.promises_at_best(self, seconds: Int) -> Bool {
   every lead in @queue.items() { seconds <= @head_start + lead.time + lead.rest }
-}
-
-pub proof fn escape_takes_time(mine: Mine, blockage: Blockage, start: JunctionId, limit: Int) {
-  require can_escape(mine, blockage, start, limit)
-  claim limit >= 0
-
-  prove every trail: Trail {
-    if escape_time(mine, blockage, start, trail.tunnels) is some(taken) { taken >= 0 }
-  } by {
-    walk_takes_time(mine, start, trail.tunnels)
-  }
-}
-
-proof fn no_escape_beats_the_signs(
-  mine: Mine,
-  routes: Routes,
-  blockage: Blockage,
-  start: JunctionId,
-  limit: Int,
-) {
-  require routes.fit(mine), can_escape(mine, blockage, start, limit)
-  claim routes.seconds(start) is some(seconds) and seconds <= limit
-
-  prove every trail: Trail {
-    if escape_time(mine, blockage, start, trail.tunnels) is some(taken) {
-      routes.seconds(start) is some(seconds) and seconds <= taken
-    }
-  } by {
-    no_walk_is_quicker(routes, mine, start, trail.tunnels)
-  }
-}
-
-// This tunnel begins a way round the blockage that takes at most this time.
-pub spec fn begins_escape(
-  mine: Mine,
-  routes: Routes,
-  blockage: Blockage,
-  start: JunctionId,
-  tunnel: TunnelId,
-  limit: Int,
-) -> Bool {
-  mine.exit(start, tunnel) is some(exit)
-    and blockage != :tunnel(tunnel)
-    and blockage != :junction(exit.to)
-    and routes.seconds(exit.to) is not none
-    and can_escape(mine, blockage, exit.to, limit - exit.seconds)
-}
-
-pub proof fn escape_has_first_tunnel(
-  mine: Mine,
-  routes: Routes,
-  blockage: Blockage,
-  start: JunctionId,
-  limit: Int,
-) {
-  require routes.fit(mine), can_escape(mine, blockage, start, limit), not mine.is_open_refuge(start)
-  claim any tunnel: TunnelId { begins_escape(mine, routes, blockage, start, tunnel, limit) }
-
-  prove every trail: Trail {
-    if escape_time(mine, blockage, start, trail.tunnels) is some(taken) and taken <= limit {
-      trail.tunnels.first() is some(first)
-        and begins_escape(mine, routes, blockage, start, first, limit)
-    }
-  } by {
-    arrival_without_first(mine, start, trail.tunnels)
-    if mine.exit(start, trail.tunnels[0]) is some(exit) {
-      onward = Trail { tunnels: trail.tunnels[1..] }
-      prove escape_time(mine, blockage, exit.to, onward.tunnels) is some(rest)
-        and rest <= limit - exit.seconds
-      no_escape_beats_the_signs(mine, routes, blockage, exit.to, limit - exit.seconds)
-    }
-  }
 }
 
 // Any way out from a junction that the search has reached is matched by the search's own steps,

@@ -6,24 +6,6 @@ part of shortcuts
 // and round may take longer.
 pub spec data Time { seconds: Int }
 
-// How far the searches have got. No blockage that's still to come is more than `frontier` seconds
-// from refuge.
-pub spec data Stage { mine: Mine, routes: Routes, frontier: Int }
-
-pub spec fn Stage.has_passed(self, junction: JunctionId) -> Bool {
-  @routes.seconds(junction) is some(seconds) and seconds > @frontier
-}
-
-// All that has been passed is behind the goal's blockage, and doesn't touch it.
-pub spec fn Stage.allows(self, goal: Goal) -> Bool {
-  goal.clear_below <= @frontier and match goal.blockage {
-    :tunnel(id) => @mine.tunnels.get(id) is some(tunnel)
-      and not @has_passed(tunnel.from)
-      and not @has_passed(tunnel.to)
-    :junction(id) => not @has_passed(id)
-  }
-}
-
 // Whatever the goal, a walk that has come to one end can go on to the other in this time.
 pub spec fn is_real(stage: Stage, from: JunctionId, to: JunctionId, seconds: Int) -> Bool {
   opaque
@@ -129,7 +111,7 @@ proof fn exit_is_real(stage: Stage, from: JunctionId, tunnel: TunnelId) {
         }
       }
     } by {
-      detours.goes_on(stage.mine, stage.routes, goal, from, walked.seconds, tunnel)
+      goes_on(stage.mine, stage.routes, goal, from, walked.seconds, tunnel)
     }
   }
 }
@@ -168,7 +150,7 @@ proof fn exits_miss_nothing(mine: Mine, routes: Routes, from: JunctionId, hops: 
   prove every blockage: Blockage {
     every limit: Time { keep_up(mine, from, hops, blockage, limit) }
   } by {
-    detours.escape_has_first_tunnel(mine, routes, blockage, from, limit.seconds)
+    escape_has_first_tunnel(mine, routes, blockage, from, limit.seconds)
   }
 }
 
@@ -215,7 +197,7 @@ proof fn loop_is_no_quicker(
   decreases max(limit + 1, 0)
 
   escape_has_first_hop(mine, from, hops, blockage, limit)
-  detours.escape_takes_time(mine, blockage, from, limit)
+  escape_takes_time(mine, blockage, from, limit)
   if hops.get(from) is some(seconds) and can_escape(mine, blockage, from, limit - seconds) {
     loop_is_no_quicker(mine, from, hops, kept, blockage, limit - seconds)
   }

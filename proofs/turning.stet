@@ -44,18 +44,6 @@ proof fn nothing_is_met_at_refuge(mine: Mine, routes: Routes, start: JunctionId)
   prove routes.is_backed(mine, start) and routes.knows_refuge(mine, start)
 }
 
-proof fn more_time_is_enough(
-  mine: Mine,
-  blockage: Blockage,
-  start: JunctionId,
-  less: Int,
-  more: Int,
-) {
-  claim if less <= more and can_escape(mine, blockage, start, less) {
-    can_escape(mine, blockage, start, more)
-  }
-}
-
 pub proof fn longer_delay_is_enough(
   mine: Mine,
   routes: Routes,
