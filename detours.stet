@@ -13,7 +13,7 @@ import ./escapes {
   Goal, Trail, can_escape, escape_has_first_tunnel, goes_on, needs, no_escape_beats_the_signs,
   signs_finish_walk, walk_is_witness,
 }
-import ./mine { JunctionId, Mine, TunnelId, arrival_after_first, max_entries }
+import ./mine { Exit, JunctionId, Mine, TunnelId, arrival_after_first, max_entries }
 import ./routes { Routes }
 import ./shortcuts {
   Hops, Shortcuts, Stage, Time, can_replace_exits, escape_has_first_hop, hold_nearer, miss_nothing,
@@ -339,15 +339,9 @@ fn Search.try_exits(
     }
 
     exit = mine.exit(lead.junction, tunnel) else continue
-    if blockage == :tunnel(tunnel) or blockage == :junction(exit.to) { continue }
-    time = lead.time + exit.seconds
-    if @times.get(exit.to) is some(known) and known <= time { continue }
-    rest = routes.seconds(exit.to) else continue
+    if blockage == :tunnel(tunnel) { continue }
     proof goes_on(mine, routes, goal, lead.junction, @head_start + lead.time, tunnel)
-    spec earlier = self
-    next = Lead { junction: exit.to, time, rest }
-    @reach(next)
-    proof gain_is_sound(earlier, self, mine, routes, goal, lead, next)
+    @try_step(routes, blockage, lead, exit, proof_only(mine), goal)
   }
 }
 
@@ -376,15 +370,34 @@ fn Search.try_hops(
       _rest.has(end) or @has_tried_hop(routes, goal, lead.junction, end, taken)
     }
 
-    if blockage == :junction(to) { continue }
-    time = lead.time + seconds
-    if @times.get(to) is some(known) and known <= time { continue }
-    rest = routes.seconds(to) else continue
     spec walked = Time { seconds: @head_start + lead.time }
     proof walk_takes_hop(stage, lead.junction, to, seconds, goal, walked)
-    spec earlier = self
-    next = Lead { junction: to, time, rest }
-    @reach(next)
-    proof gain_is_sound(earlier, self, mine, routes, goal, lead, next)
+    @try_step(routes, blockage, lead, Exit { to, seconds }, proof_only(mine), goal)
   }
+}
+
+// Goes on from a lead by one tunnel or hop, unless its end is blocked or cut off, or has been
+// reached as quickly already. It's inline since a long search spends most of its time here.
+inline fn Search.try_step(
+  edit self,
+  routes: Routes,
+  blockage: Blockage,
+  lead: Lead,
+  step: Exit,
+  mine: ProofOnly<Mine>,
+  goal: ProofOnly<Goal>,
+) {
+  proved require goal.blockage == blockage and step.seconds >= 1
+  proved require @is_sound_but_for(mine, routes, goal, lead)
+  proved require blockage == :junction(step.to)
+    or goal.reaches(mine, routes, step.to, @head_start + lead.time + step.seconds)
+  claim @is_sound_but_for(mine, routes, goal, lead)
+
+  if blockage == :junction(step.to) { return }
+  time = lead.time + step.seconds
+  if @times.get(step.to) is some(known) and known <= time { return }
+  rest = routes.seconds(step.to) else return
+  next = Lead { junction: step.to, time, rest }
+  @reach(next)
+  proof gain_is_sound(old self, self, mine, routes, goal, lead, next)
 }

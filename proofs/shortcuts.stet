@@ -77,9 +77,10 @@ pub proof fn walk_takes_hop(
   goal: Goal,
   walked: Time,
 ) {
-  require is_real(stage, from, to, seconds), stage.allows(goal), goal.blockage != :junction(to)
+  require is_real(stage, from, to, seconds), stage.allows(goal)
   require goal.reaches(stage.mine, stage.routes, from, walked.seconds)
-  claim goal.reaches(stage.mine, stage.routes, to, walked.seconds + seconds)
+  claim goal.blockage == :junction(to)
+    or goal.reaches(stage.mine, stage.routes, to, walked.seconds + seconds)
 }
 
 pub proof fn escape_has_first_hop(
