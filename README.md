@@ -8,10 +8,10 @@ NOTES.md has the decisions that the brief (SPEC.md) left open.
 Build the library, and then the demo, which is a short planning session:
 
     stet release refuge.stet --lib c -o dist/c
-    c++ -std=c++20 -iquote dist/c hosts/cpp/demo.cpp dist/c/librefuge.a -pthread -o dist/demo
+    c++ -std=c++20 -iquote dist/c -iquote hosts/cpp hosts/cpp/examples/demo.cpp dist/c/librefuge.a -pthread -o dist/demo
     dist/demo
 
-Your own program includes hosts/cpp/planner.hpp, and is built in the same way, with `-iquote hosts/cpp` added, and `-ldl` if your glibc is older than 2.34. The generated dist/c/refuge.h describes each field.
+Your own program includes hosts/cpp/planner.hpp, and is built in the same way, with `-ldl` added if your glibc is older than 2.34. The generated dist/c/refuge.h describes each field.
 
 ```cpp
 #include <iostream>
@@ -95,9 +95,9 @@ The planner keeps long ways round quick by noting where the walks from a junctio
 Build one shared library, and link both the plug-in and the tool to it:
 
     stet release refuge.stet --lib c --shared -o dist/shared
-    flags="-std=c++20 -iquote dist/shared -pthread -Wl,-rpath,\$ORIGIN/shared"
-    c++ $flags -fPIC -shared hosts/cpp/plugin.cpp dist/shared/librefuge.so -o dist/plugin.so
-    c++ $flags hosts/cpp/tool.cpp dist/plugin.so dist/shared/librefuge.so -o dist/tool
+    flags="-std=c++20 -iquote dist/shared -iquote hosts/cpp -pthread -Wl,-rpath,\$ORIGIN/shared"
+    c++ $flags -fPIC -shared hosts/cpp/tests/plugin.cpp dist/shared/librefuge.so -o dist/plugin.so
+    c++ $flags hosts/cpp/tests/tool.cpp dist/plugin.so dist/shared/librefuge.so -o dist/tool
     dist/tool
 
 Either side can then make, edit, read or free any plan. That also works if each links its own librefuge.a, since a `Plan` sends every call to the copy that made it. The functions of refuge.h don't, so don't share a bare `refuge_Plan` between copies. A plug-in that has made a plan stays loaded until the tool ends.

@@ -4,6 +4,6 @@ set -eu
 
 out=dist/deep
 stet build --lib c refuge.stet -o $out/c
-c++ -std=c++20 -O2 -Wall -Wextra -Werror -iquote $out/c hosts/cpp/deep.cpp $out/c/librefuge.a \
-  -pthread -o $out/deep
+c++ -std=c++20 -O2 -Wall -Wextra -Werror -iquote $out/c -iquote hosts/cpp hosts/cpp/tests/deep.cpp \
+  $out/c/librefuge.a -pthread -o $out/deep
 $out/deep "$@"

@@ -7,17 +7,17 @@ stet build --lib c refuge.stet -o dist/c
 compile() {
   name=$1
   shift
-  c++ -std=c++20 -O2 -Wall -Wextra -Werror -iquote dist/c "hosts/cpp/$name.cpp" "$@" \
-    dist/c/librefuge.a -pthread -o "dist/$name"
+  c++ -std=c++20 -O2 -Wall -Wextra -Werror -iquote dist/c -iquote hosts/cpp "hosts/cpp/$name.cpp" \
+    "$@" dist/c/librefuge.a -pthread -o "dist/${name#*/}"
 }
 
 # The tests give the library an allocator of their own, which needs refuge_rt.c.
 cc -O2 -c dist/c/refuge_rt.c -o dist/refuge_rt.o
-compile tests dist/refuge_rt.o
-dist/tests
+compile tests/calls dist/refuge_rt.o
+dist/calls
 
-compile demo
-dist/demo | diff hosts/cpp/demo.txt -
+compile examples/demo
+dist/demo | diff hosts/cpp/examples/demo.txt -
 
-compile large
+compile tests/large
 dist/large 100000

@@ -11,8 +11,8 @@ stet build --lib c refuge.stet --shared -o $out/shared
 for kind in shared own; do cc -O2 -c $out/$kind/refuge_rt.c -o $out/rt-$kind.o; done
 
 compile() {
-  c++ -std=c++20 $level -Wall -Wextra -Werror -fPIC -iquote "$out/$2" -c "hosts/cpp/$1.cpp" \
-    -o "$out/$1-$2.o"
+  c++ -std=c++20 $level -Wall -Wextra -Werror -fPIC -iquote "$out/$2" -iquote hosts/cpp \
+    -c "hosts/cpp/tests/$1.cpp" -o "$out/$1-$2.o"
 }
 
 library() {
