@@ -16,6 +16,9 @@ cc -O2 -c dist/c/refuge_rt.c -o dist/refuge_rt.o
 compile tests/calls dist/refuge_rt.o
 dist/calls
 
+compile tests/types
+dist/types
+
 compile examples/demo
 dist/demo | diff hosts/cpp/examples/demo.txt -
 

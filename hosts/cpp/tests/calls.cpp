@@ -157,61 +157,7 @@ static void only_unknown_kinds_are_refused_and_nothing_changes() {
   }
 }
 
-// How many of the ways to give a time or a headcount compile with this type.
-template <class Number>
-constexpr int ways_to_give = requires(Number n) { tunnel(7, 1, 2, n, 1); } +
-                             requires(Number n) { tunnel(7, 1, 2, 1, n); } +
-                             requires(Number n) { junction(1, {.refuge_capacity = n}); } +
-                             requires(Number n) { junction(1, {.crew = n}); } +
-                             requires(Number n, Contents made) { made.refuge_capacity = n; } +
-                             requires(Number n, Contents made) { made.crew = n; };
-
-template <class Number>
-static void expect_never_taken() {
-  EXPECT(ways_to_give<Number> == 0 && ways_to_give<std::optional<Number>> == 0);
-}
-
-template <class Number>
-static void expect_taken_exactly(Number n) {
-  EXPECT(ways_to_give<Number> == 6 && ways_to_give<std::optional<Number>> == 6);
-  auto is_n = [&](refuge_IntOrNone given) { return given.is_some && Number(given.value) == n; };
-  Tunnel way = tunnel(7, 1, 2, n, std::optional(n));
-  EXPECT(is_n(way.forward_seconds) && is_n(way.back_seconds));
-  Junction place = junction(1, {.refuge_capacity = std::optional(n), .crew = n});
-  EXPECT(is_n(place.refuge_capacity) && is_n(place.crew));
-  way = tunnel(7, 1, 2, std::optional<Number>(), {});
-  EXPECT(!way.forward_seconds.is_some && !way.back_seconds.is_some);
-}
-
-static void a_number_is_taken_exactly_or_does_not_compile() {
-  expect_taken_exactly(short(140));
-  expect_taken_exactly(-1);
-  expect_taken_exactly(140u);
-  expect_taken_exactly(std::size_t(140));
-  expect_taken_exactly(INT64_MAX);
-  expect_taken_exactly(refuge_max_seconds);
-
-  struct Seconds {
-    operator double() const { return 140.9; }
-  };
-  expect_never_taken<float>();
-  expect_never_taken<double>();
-  expect_never_taken<long double>();
-  expect_never_taken<Seconds>();
-}
-
-// How many of the ways to give an air limit compile with this type.
-template <class Number>
-constexpr int ways_to_limit = requires(Number n) { Change{.air_limit = n}; } +
-                              requires(Number n) { junction(1, {.crew = 4, .air_limit = n}); } +
-                              requires(Number n, Change made) { made.air_limit = n; } +
-                              requires(Number n, Contents made) { made.air_limit = n; };
-
-static void an_air_limit_is_whole_seconds_in_range() {
-  EXPECT(ways_to_limit<int> == 4 && ways_to_limit<std::size_t> == 4);
-  EXPECT(ways_to_limit<double> == 0 && ways_to_limit<float> == 0);
-  EXPECT(ways_to_limit<std::optional<double>> == 0);
-
+static void a_refused_air_limit_says_why() {
   Plan plan;
   load(plan);
   for (std::int64_t bad : {0LL, -1LL, 2'147'483'648LL}) {
@@ -269,13 +215,7 @@ static void a_split_lists_the_signs_to_change() {
   EXPECT(plan.signpost(7).seconds.value == 84 && plan.walk(5)->tunnels == Ids{35, 70, 23, 12});
 }
 
-template <class Number>
-constexpr bool can_split_at = requires(Plan plan, Number n) { plan.split(23, 7, 70, n); };
-
-static void a_split_takes_a_whole_percentage_and_says_why_it_is_refused() {
-  EXPECT(can_split_at<int> && can_split_at<short> && can_split_at<std::size_t>);
-  EXPECT(!can_split_at<double> && !can_split_at<float> && !can_split_at<long double>);
-
+static void a_refused_split_says_why() {
   Plan plan;
   load(plan);
   EXPECT(refusal([&] { plan.split(99, 7, 70, 40); }) == "there's no tunnel 99");
@@ -288,53 +228,6 @@ static void a_split_takes_a_whole_percentage_and_says_why_it_is_refused() {
   EXPECT(refusal([&] { plan.split(35, 7, 70, 3); }) ==
          "the split would give part of tunnel 35 a time of 0 seconds");
   EXPECT(plan.signposts().size() == 5);
-}
-
-// How many of the ways to give an id compile with this type.
-template <class Id>
-constexpr int ways_to_name =
-    requires(Id id) { junction(id); } +
-    requires(Id id) { tunnel(id, 4, 6, 30, 30); } +
-    requires(Id id) { tunnel(7, id, 6, 30, 30); } +
-    requires(Id id) { tunnel(7, 4, id, 30, 30); } +
-    requires(Id id) { the_tunnel(id); } +
-    requires(Id id) { the_refuge(id); } +
-    requires(Id id) { Change{.removed_junctions = {id}}; } +
-    requires(Id id) { Change{.removed_tunnels = {7, id}}; } +
-    requires(Id *ids) { Change{.removed_tunnels = {ids, ids + 2}}; } +
-    requires(Id id, Change made) { made.removed_junctions = {id}; } +
-    requires(Id id, Change made) { made.removed_tunnels.push_back(id); } +
-    requires(Id id, Change made) { made.removed_tunnels.emplace_back(id); } +
-    requires(Id id, Sign sign) { InstalledSign{.junction = id, .sign = sign}; } +
-    requires(Id id, InstalledSign made) { made.junction = id; } +
-    requires(Id id, Plan plan) { plan.adopt_signs({{3, {.kind = 2, .follow = id}}}); } +
-    requires(Id id, Plan plan) { plan.split(id, 7, 70, 40); } +
-    requires(Id id, Plan plan) { plan.split(23, id, 70, 40); } +
-    requires(Id id, Plan plan) { plan.split(23, 7, id, 40); } +
-    requires(Id id, Plan plan) { plan.signpost(id); } +
-    requires(Id id, Plan plan) { plan.walk(id); } +
-    requires(Id id, Plan plan) { plan.worst_blockage(id); };
-
-template <class Value>
-constexpr int ways_in =
-    ways_to_name<Value> + ways_to_give<Value> + ways_to_limit<Value> + can_split_at<Value>;
-
-template <class... Values>
-static void expect_ways_in(int expected) {
-  for (int ways : {ways_in<Values>...}) EXPECT(ways == expected);
-}
-
-// A type of the tool's own, which stands for a plain value.
-template <class Value>
-struct Wrapped {
-  operator Value() const;
-};
-
-static void a_mistyped_value_does_not_compile() {
-  expect_ways_in<float, double, long double, Wrapped<double>>(0);
-  expect_ways_in<bool, Wrapped<bool>, std::vector<bool>::reference, std::atomic<bool>>(0);
-  expect_never_taken<bool>();
-  EXPECT(ways_to_limit<std::optional<bool>> == 0);
 }
 
 // A tool may well keep ids and signs in vectors of its own.
@@ -350,12 +243,7 @@ static void lists_of_whole_numbers_are_still_vectors() {
   EXPECT(change.removed_tunnels == Ids{35} && plan.apply(change).size() == 1);
 }
 
-static void a_whole_number_of_any_type_compiles() {
-  enum Named { portal };
-  expect_ways_in<std::uint8_t, short, int, unsigned, long long, std::size_t>(32);
-  expect_ways_in<Named, Wrapped<int>>(32);
-  EXPECT(ways_to_name<std::atomic<long>> == 21);
-
+static void a_chamber_can_hold_nobody() {
   Plan plan;
   plan.apply({.junctions = {junction(3, {.refuge_capacity = 0}), junction(4, {.crew = 4})},
               .tunnels = {tunnel(34, 3, 4, 50, 50)}});
@@ -382,14 +270,12 @@ int main() {
   installed_signs_are_kept_where_they_tie();
   a_damaged_sign_is_refused();
   only_unknown_kinds_are_refused_and_nothing_changes();
-  a_number_is_taken_exactly_or_does_not_compile();
-  an_air_limit_is_whole_seconds_in_range();
+  a_refused_air_limit_says_why();
   a_review_has_the_walks_that_are_over_their_limits();
   a_briefing_has_a_way_out_unless_people_are_caught();
   a_split_lists_the_signs_to_change();
-  a_split_takes_a_whole_percentage_and_says_why_it_is_refused();
-  a_mistyped_value_does_not_compile();
+  a_refused_split_says_why();
   lists_of_whole_numbers_are_still_vectors();
-  a_whole_number_of_any_type_compiles();
+  a_chamber_can_hold_nobody();
   all_memory_is_given_back();
 }
