@@ -5,38 +5,16 @@
 #include <ctime>
 #include <random>
 
+#include "drawing.hpp"
 #include "expect.hpp"
-#include "planner.hpp"
 
-using namespace refuge;
-
-// A drawing with a refuge at junction 0. Each tunnel's id is its index.
-struct Mine : Change {
-  Mine() { add(0, true, false); }
-
-  void add(JunctionId id, bool is_refuge, bool has_crew) {
-    Contents contents;
-    if (is_refuge) contents.refuge_capacity = 20;
-    if (has_crew) contents.crew = 4;
-    junctions.push_back(junction(id, contents));
-  }
-
-  void join(JunctionId from, JunctionId to, WholeOrNone forward, WholeOrNone back) {
-    tunnels.push_back(tunnel(tunnels.size(), from, to, forward, back));
-  }
-
-  bool is_tunnel(Blockage blockage, JunctionId from, JunctionId to) const {
-    return blockage.kind == refuge_Blockage_tunnel && tunnels.at(blockage.tunnel).from == from &&
-           tunnels.at(blockage.tunnel).to == to;
-  }
-};
-
-static double seconds_allowed = 8;
+constexpr double usual_seconds = 8, slow_shape_seconds = 600;
 
 // Expects that a call ends in time, and that the process hasn't yet held 500 MB. It counts the
 // processor's time, since other tests run alongside.
 template <class Call>
-static auto within_bounds(const std::string &name, Call call) {
+static auto within_bounds(const std::string &name, Call call,
+                          double seconds_allowed = usual_seconds) {
   std::clock_t start = std::clock();
   auto result = call();
   double seconds = double(std::clock() - start) / CLOCKS_PER_SEC;
@@ -49,8 +27,8 @@ static auto within_bounds(const std::string &name, Call call) {
 }
 
 // A decline and a ladderway. Each level's drive ends at a door that only opens into the ladderway.
-static Mine escape_doors(int levels, int refuge_spacing) {
-  Mine mine;
+static Drawing escape_doors(int levels, int refuge_spacing) {
+  Drawing mine;
   for (int level = 1; level <= levels; level++) {
     int decline = level * 12, face = decline + 2, landing = decline + 11;
     for (int id = decline; id <= landing; id++) {
@@ -67,7 +45,7 @@ static Mine escape_doors(int levels, int refuge_spacing) {
   return mine;
 }
 
-static Review review_of(const std::string &name, const Mine &mine) {
+static Review review_of(const std::string &name, const Drawing &mine) {
   Plan plan;
   plan.apply(mine);
   return within_bounds(name + ", review", [&] { return plan.review(); });
@@ -76,7 +54,7 @@ static Review review_of(const std::string &name, const Mine &mine) {
 static void escape_doors_are_reviewed() {
   EXPECT(review_of("100 escape doors", escape_doors(100, 5)).at_risk.size() == 87);
 
-  Mine mine = escape_doors(8000, 5);
+  Drawing mine = escape_doors(8000, 5);
   Review review = review_of("escape doors", mine);
   EXPECT(review.people_out_of_range == 0);
   EXPECT(review.at_risk.size() == 7987 && review.people_at_risk == 31'948);
@@ -92,8 +70,8 @@ static void escape_doors_are_reviewed() {
 }
 
 // A decline with a refuge at each end, whose ladders are quicker than walking up it.
-static Mine upward_ladders() {
-  Mine mine;
+static Drawing upward_ladders() {
+  Drawing mine;
   for (int level = 1; level <= 10'000; level++) {
     int decline = level * 10, face = decline + 8, ladder = decline + 9;
     for (int id = decline; id <= ladder; id++) {
@@ -108,7 +86,7 @@ static Mine upward_ladders() {
 }
 
 static void upward_ladders_are_briefed_and_reviewed() {
-  Mine mine = upward_ladders();
+  Drawing mine = upward_ladders();
   Plan plan;
   plan.apply(mine);
   auto worst = within_bounds("ladders, briefing", [&] { return plan.worst_blockage(56'018); });
@@ -122,7 +100,7 @@ static void upward_ladders_are_briefed_and_reviewed() {
 
 // Draws a level at random, and repeats it to make 100,000 junctions. A decline and up to four other
 // ways join it to the one above. Any tunnel but the decline may be one-way.
-static Mine random_levels(int seed) {
+static Drawing random_levels(int seed) {
   std::mt19937 rng(seed);
   int width = 2 + rng() % 11, levels = 100'000 / width;
 
@@ -150,7 +128,7 @@ static Mine random_levels(int seed) {
     add_way(from, to - width, 2);
   }
 
-  Mine mine;
+  Drawing mine;
   int refuge_spacing = std::vector{5, levels, levels, levels + 1, 100}[rng() % 5];
   for (int level = 1; level <= levels; level++) {
     int first = level * width;
@@ -166,9 +144,9 @@ static Mine random_levels(int seed) {
 }
 
 // Like upward_ladders, but with no drives, and any number of ladderways along each crosscut.
-static Mine ladderways(int count, int crosscut_seconds) {
+static Drawing ladderways(int count, int crosscut_seconds) {
   int width = count + 1, levels = 100'000 / width;
-  Mine mine;
+  Drawing mine;
   for (int level = 1; level <= levels; level++) {
     int decline = level * width;
     mine.add(decline, level == levels, false);
@@ -183,23 +161,27 @@ static Mine ladderways(int count, int crosscut_seconds) {
 }
 
 // Briefs a junction, by default the furthest from refuge, and reviews with every crew in range.
-static void brief_and_review(const std::string &name, Mine mine, WholeOrNone start = {}) {
+static void brief_and_review(const std::string &name, Drawing mine, double seconds_allowed,
+                             WholeOrNone start = {}) {
   Plan plan;
   mine.air_limit = refuge_max_seconds;
   plan.apply(mine);
   auto seconds = [](Signpost post) { return post.seconds.is_some ? post.seconds.value : 0; };
   if (!start) start = std::ranges::max(plan.signposts(), {}, seconds).junction;
-  within_bounds(name + ", briefing", [&] { return plan.worst_blockage(*start); });
-  within_bounds(name + ", review", [&] { return plan.review(); });
+  within_bounds(name + ", briefing", [&] { return plan.worst_blockage(*start); }, seconds_allowed);
+  within_bounds(name + ", review", [&] { return plan.review(); }, seconds_allowed);
 }
 
 // These are the shapes that README.md gives as slow. The bound on memory holds for them too.
 static void measure_slow_shape(const std::string &name) {
-  seconds_allowed = 600;
-  if (name == "crosscuts") return brief_and_review(name, ladderways(1, 6000), 56'000);
-  if (name == "wide") return brief_and_review(name, ladderways(40, 30), 57'400);
-  EXPECT(name == "random");
-  brief_and_review(name, random_levels(223));
+  if (name == "crosscuts") {
+    brief_and_review(name, ladderways(1, 6000), slow_shape_seconds, 56'000);
+  } else if (name == "wide") {
+    brief_and_review(name, ladderways(40, 30), slow_shape_seconds, 57'400);
+  } else {
+    EXPECT(name == "random");
+    brief_and_review(name, random_levels(223), slow_shape_seconds);
+  }
 }
 
 int main(int argc, char **argv) {
@@ -211,6 +193,6 @@ int main(int argc, char **argv) {
   upward_ladders_are_briefed_and_reviewed();
   escape_doors_are_reviewed();
   for (int seed = 1; seed <= 20; seed++) {
-    brief_and_review("random mine " + std::to_string(seed), random_levels(seed));
+    brief_and_review("random mine " + std::to_string(seed), random_levels(seed), usual_seconds);
   }
 }

@@ -1,22 +1,13 @@
 // Edits mines that are far larger than a real one, compares every time with a fresh calculation, and
-// prints how long the calls take. Its argument is the number of junctions.
+// prints how long the calls take. Its argument is the number of junctions, whose ids count from 0.
 #include <algorithm>
 #include <chrono>
 #include <functional>
 #include <queue>
 #include <random>
 
+#include "drawing.hpp"
 #include "expect.hpp"
-#include "planner.hpp"
-
-using namespace refuge;
-
-// Each junction's and tunnel's id is its index.
-struct Drawing {
-  std::vector<Junction> junctions;
-  std::vector<Tunnel> tunnels;
-  std::vector<bool> is_closed;
-};
 
 static std::mt19937 rng(1);
 
@@ -24,18 +15,12 @@ static std::mt19937 rng(1);
 template <class Joins>
 static Drawing draw(int size, int refuge_spacing, Joins joins) {
   Drawing drawing;
-  for (int id = 0; id < size; id++) {
-    Contents contents;
-    if (id % refuge_spacing == 0) contents.refuge_capacity = 20;
-    if (id % 10 == 9) contents.crew = 4;
-    drawing.junctions.push_back(junction(id, contents));
+  for (int id = 1; id < size; id++) {
+    drawing.add(id, id % refuge_spacing == 0, id % 10 == 9);
     for (int other : joins(id)) {
-      if (other < 0 || other >= id) continue;
-      drawing.tunnels.push_back(
-          tunnel(drawing.tunnels.size(), id, other, 20 + rng() % 100, 20 + rng() % 100));
+      if (0 <= other && other < id) drawing.join(id, other, 20 + rng() % 100, 20 + rng() % 100);
     }
   }
-  drawing.is_closed.resize(drawing.tunnels.size());
   return drawing;
 }
 
@@ -50,15 +35,11 @@ struct Ladderway {
 // A decline and a ladderway run down from a refuge. Each level is a drive from the decline, with
 // dead ends off it, and its far end is where it may join the ladderway.
 static Drawing draw_levels(int size, int levels, Ladderway ladderway) {
-  Drawing drawing{.junctions = {junction(0, {.refuge_capacity = 20})}, .tunnels{}, .is_closed{}};
-  auto join = [&](JunctionId from, JunctionId to, WholeOrNone forward, WholeOrNone back) {
-    drawing.tunnels.push_back(tunnel(drawing.tunnels.size(), from, to, forward, back));
-  };
+  Drawing drawing;
   auto extend = [&](JunctionId from, WholeOrNone out, WholeOrNone in) {
     JunctionId id = drawing.junctions.size();
-    drawing.junctions.push_back(junction(id));
-    if (rng() % 11 == 0) drawing.junctions.back() = junction(id, {.crew = 4});
-    join(id, from, out, in);
+    drawing.add(id, false, rng() % 11 == 0);
+    drawing.join(id, from, out, in);
     return id;
   };
   auto drive = [&](JunctionId from) { return extend(from, 20 + rng() % 20, 20 + rng() % 20); };
@@ -73,18 +54,21 @@ static Drawing draw_levels(int size, int levels, Ladderway ladderway) {
       JunctionId face = far_end = drive(far_end);
       for (int length = rng() % 12; length > 0 && has_room(); length--) face = drive(face);
     }
-    if (level % ladderway.level_spacing == 0 || level == levels) join(ladder, far_end, 30, 30);
+    bool is_joined = level % ladderway.level_spacing == 0 || level == levels;
+    if (is_joined) drawing.join(ladder, far_end, 30, 30);
   }
-  drawing.is_closed.resize(drawing.tunnels.size());
   return drawing;
 }
 
 // Dijkstra's algorithm. A junction that's cut off gets -1.
 static std::vector<std::int64_t> fresh_times(const Drawing &drawing) {
+  std::vector<bool> is_closed(drawing.tunnels.size());
+  for (Closure closure : drawing.close) is_closed[closure.tunnel] = true;
+
   using Arrival = std::pair<std::int64_t, JunctionId>;
   std::vector<std::vector<Arrival>> ways_in(drawing.junctions.size());
   for (const Tunnel &each : drawing.tunnels) {
-    if (drawing.is_closed[each.id]) continue;
+    if (is_closed[each.id]) continue;
     auto [forward, back] = std::pair(each.forward_seconds, each.back_seconds);
     if (forward.is_some) ways_in[each.to].push_back({forward.value, each.from});
     if (back.is_some) ways_in[each.from].push_back({back.value, each.to});
@@ -146,7 +130,7 @@ static double best_milliseconds(Call call) {
 // junctions it's about 100 times within this limit, and a visit or a copy of each would be over it.
 static void expect_local_edits(const Drawing &drawing) {
   Plan plan;
-  plan.apply({.junctions = drawing.junctions, .tunnels = drawing.tunnels});
+  plan.apply(drawing);
   std::vector<double> edits;
   for (int round = 0; round < 51; round++) {
     Closure closure = the_tunnel(rng() % drawing.tunnels.size());
@@ -177,7 +161,7 @@ static void expect_cheap_repeats(const Plan &plan, Change change, std::vector<It
 // removes a district may well list both ends of each of its tunnels.
 static void expect_cheap_repeats(const Drawing &hub) {
   Plan plan;
-  plan.apply({.junctions = hub.junctions, .tunnels = hub.tunnels});
+  plan.apply(hub);
   plan.apply({.junctions = {junction(1, {.refuge_capacity = 20})}});
   int times = hub.tunnels.size();
   for (Closure closure : {the_tunnel(0), the_refuge(1)}) {
@@ -193,8 +177,7 @@ static void expect_cheap_repeats(const Drawing &hub) {
 
 static void exercise(const char *name, Drawing drawing) {
   Plan plan;
-  double load = milliseconds(
-      [&] { plan.apply({.junctions = drawing.junctions, .tunnels = drawing.tunnels}); });
+  double load = milliseconds([&] { plan.apply(drawing); });
   expect_fresh_times(plan, drawing);
 
   // Each round closes a tunnel, retimes another, and reopens the first.
@@ -204,11 +187,11 @@ static void exercise(const char *name, Drawing drawing) {
     TunnelId closed = rng() % drawing.tunnels.size();
     Tunnel &retimed = drawing.tunnels[rng() % drawing.tunnels.size()];
     retimed.forward_seconds.value = 1 + rng() % 200;
-    drawing.is_closed[closed] = true;
+    drawing.close = {the_tunnel(closed)};
     edits += milliseconds([&] { plan.apply({.close = {the_tunnel(closed)}}); });
     edits += milliseconds([&] { plan.apply({.tunnels = {retimed}}); });
     expect_fresh_times(plan, drawing);
-    drawing.is_closed[closed] = false;
+    drawing.close.clear();
     edits += milliseconds([&] { plan.apply({.reopen = {the_tunnel(closed)}}); });
   }
   expect_fresh_times(plan, drawing);
@@ -228,10 +211,9 @@ static double split_in_half(Plan &plan, Drawing &drawing, TunnelId id) {
   TunnelId rest = drawing.tunnels.size();
   Tunnel whole = drawing.tunnels[id];
   auto [forward, back] = std::pair(whole.forward_seconds.value, whole.back_seconds.value);
-  drawing.junctions.push_back(junction(middle));
+  drawing.add(middle, false, false);
   drawing.tunnels[id] = tunnel(id, whole.from, middle, forward / 2, back / 2);
-  drawing.tunnels.push_back(tunnel(rest, middle, whole.to, forward - forward / 2, back - back / 2));
-  drawing.is_closed.push_back(false);
+  drawing.join(middle, whole.to, forward - forward / 2, back - back / 2);
   return milliseconds([&] { plan.split(id, middle, rest, 50); });
 }
 
@@ -239,7 +221,7 @@ static double split_in_half(Plan &plan, Drawing &drawing, TunnelId id) {
 // mine's size, however many walks pass through its tunnel or however many tunnels meet at its ends.
 static void check_splits(const char *name, Drawing drawing) {
   Plan plan;
-  plan.apply({.junctions = drawing.junctions, .tunnels = drawing.tunnels});
+  plan.apply(drawing);
   std::vector<double> splits;
   for (TunnelId id = 0, count = drawing.tunnels.size(); id < count; id += 100) {
     splits.push_back(split_in_half(plan, drawing, id));
@@ -260,9 +242,10 @@ static void expect_true_risk(const Plan &plan, Drawing drawing, const AtRisk &ar
   auto open = fresh_times(drawing);
   for (const Tunnel &each : drawing.tunnels) {
     Blockage at = area.blockage;
-    drawing.is_closed[each.id] = at.kind == refuge_Blockage_tunnel
-                                     ? each.id == at.tunnel
-                                     : each.from == at.junction || each.to == at.junction;
+    bool is_shut = at.kind == refuge_Blockage_tunnel
+                       ? each.id == at.tunnel
+                       : each.from == at.junction || each.to == at.junction;
+    if (is_shut) drawing.close.push_back(the_tunnel(each.id));
   }
   auto blocked = fresh_times(drawing);
   auto briefing = plan.worst_blockage(area.work_area);
@@ -280,7 +263,7 @@ static void expect_true_risk(const Plan &plan, Drawing drawing, const AtRisk &ar
 // It's about 3 times, and would be hundreds if each blockage had a search of the mine.
 static void check_air(const char *name, Drawing drawing) {
   Plan plan;
-  plan.apply({.junctions = drawing.junctions, .tunnels = drawing.tunnels});
+  plan.apply(drawing);
   double unlimited = milliseconds([&] { plan.review(); });
 
   auto times = fresh_times(drawing);
