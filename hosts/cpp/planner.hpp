@@ -2,7 +2,6 @@
 // library's memory for you, and throws Refused when a call is refused.
 #pragma once
 
-#include <atomic>
 #include <cstdint>
 #include <optional>
 #include <span>
@@ -10,17 +9,8 @@
 #include <string>
 #include <vector>
 
-#if __has_include(<dlfcn.h>)
-#include <dlfcn.h>
-#endif
-
 #include "numbers.hpp"
-
-// Otherwise the library's types are hidden, and GCC warns of each class that has one as a field.
-#ifndef STET_HIDES_NOTHING
-#define STET_HIDES_NOTHING
-#endif
-#include "refuge.h"
+#include "planner_detail.hpp"
 
 namespace refuge {
 
@@ -38,68 +28,11 @@ using Signpost = refuge_Signpost;
 using SingleExit = refuge_SingleExit;
 using Tunnel = refuge_Tunnel;
 
-namespace detail {
-
-inline refuge_IntOrNone to_c(std::optional<std::int64_t> number) {
-  return {number.has_value(), number.value_or(0)};
-}
-
-// Frees a result at the end of its scope, even if copying it throws.
-template <class T>
-struct Owned {
-  T value;
-  void (*drop)(T *);
-  Owned(T result, void (*how)(T *)) : value(result), drop(how) {}
-  Owned(const Owned &) = delete;
-  ~Owned() { drop(&value); }
-};
-
-template <class List>
-auto to_vector(const List &list) {
-  return std::vector(list.data, list.data + list.size);
-}
-
-// Copies a list that the library returned, and frees it.
-template <class List>
-auto take_list(List list, void (*drop)(List *)) {
-  return to_vector(Owned(list, drop).value);
-}
-
-inline std::string message(const refuge_Problem &problem) {
-  Owned text(refuge_Problem_message(&problem), refuge_drop_Text);
-  return {text.value.data, text.value.size};
-}
-
-}  // namespace detail
-
 // The plan is as it was before the call.
 struct Refused : std::runtime_error {
   refuge_Problem problem;
   explicit Refused(refuge_Problem why) : std::runtime_error(detail::message(why)), problem(why) {}
 };
-
-namespace detail {
-
-// The library would abort the process if it were given a kind that it doesn't have.
-inline void check_kinds(const std::vector<Closure> &closures) {
-  for (const Closure &closure : closures) {
-    if (closure.kind > refuge_Closure_refuge) {
-      refuge_Problem problem{};
-      problem.kind = refuge_Problem_bad_closure;
-      throw Refused(problem);
-    }
-  }
-}
-
-inline void check_kinds(std::span<const refuge_InstalledSign> installed) {
-  for (const refuge_InstalledSign &each : installed) {
-    if (each.sign.kind > refuge_Sign_follow) {
-      throw Refused({.kind = refuge_Problem_bad_sign, .bad_sign = each.junction});
-    }
-  }
-}
-
-}  // namespace detail
 
 struct Contents {
   WholeOrNone refuge_capacity{};
@@ -160,8 +93,8 @@ struct Change {
 
   // The result borrows these vectors. It throws Refused if a closure's kind is unknown.
   refuge_Change view() const {
-    detail::check_kinds(close);
-    detail::check_kinds(reopen);
+    check_kinds(close);
+    check_kinds(reopen);
     return {.junctions = {junctions.data(), junctions.size()},
             .tunnels = {tunnels.data(), tunnels.size()},
             .removed_junctions = {removed_junctions.data(), removed_junctions.size()},
@@ -169,6 +102,16 @@ struct Change {
             .close = {close.data(), close.size()},
             .reopen = {reopen.data(), reopen.size()},
             .air_limit = air_limit.view()};
+  }
+
+ private:
+  static void check_kinds(const std::vector<Closure> &closures) {
+    for (const Closure &closure : closures) {
+      if (detail::has_known_kind(closure)) continue;
+      refuge_Problem problem{};
+      problem.kind = refuge_Problem_bad_closure;
+      throw Refused(problem);
+    }
   }
 };
 
@@ -253,68 +196,6 @@ struct Trial {
   Review review;
 };
 
-namespace detail {
-
-// One copy of the library. A tool and its plug-in may each link their own, and each copy seeds its
-// hash tables differently. So every call of a plan has to go to the copy that made it.
-struct Library {
-  decltype(&refuge_Plan_new) make;
-  decltype(&refuge_drop_Plan) drop;
-  decltype(&refuge_Plan_apply) apply;
-  decltype(&refuge_Plan_split) split;
-  decltype(&refuge_Plan_adopt_signs) adopt_signs;
-  decltype(&refuge_Plan_signpost) signpost;
-  decltype(&refuge_Plan_signposts) signposts;
-  decltype(&refuge_Plan_walk) walk;
-  decltype(&refuge_Plan_worst_blockage) worst_blockage;
-  decltype(&refuge_Plan_review) review;
-  decltype(&refuge_Plan_trial) trial;
-
-  // A copy may have its own allocator too.
-  decltype(&refuge_drop_SignChangeList) drop_sign_changes;
-  decltype(&refuge_drop_SignpostList) drop_signposts;
-  decltype(&refuge_drop_Walk) drop_walk;
-  decltype(&refuge_drop_Briefing) drop_briefing;
-  decltype(&refuge_drop_Review) drop_review;
-  decltype(&refuge_drop_Trial) drop_trial;
-};
-
-// If this is in a plug-in, it stops that from being unloaded, since its plans may outlive it.
-static void stay_loaded() {
-#ifdef RTLD_NODELETE
-  static std::atomic_flag is_done;
-  Dl_info file;
-  if (!is_done.test_and_set() && dladdr(&is_done, &file)) {
-    dlopen(file.dli_fname, RTLD_LAZY | RTLD_NOLOAD | RTLD_NODELETE);
-  }
-#endif
-}
-
-// This is static, so that the linker can't put another copy's functions in place of any of these.
-static constexpr Library this_library{
-    .make = [](refuge_Plan *plan) {
-      stay_loaded();
-      refuge_Plan_new(plan);
-    },
-    .drop = refuge_drop_Plan,
-    .apply = refuge_Plan_apply,
-    .split = refuge_Plan_split,
-    .adopt_signs = refuge_Plan_adopt_signs,
-    .signpost = refuge_Plan_signpost,
-    .signposts = refuge_Plan_signposts,
-    .walk = refuge_Plan_walk,
-    .worst_blockage = refuge_Plan_worst_blockage,
-    .review = refuge_Plan_review,
-    .trial = refuge_Plan_trial,
-    .drop_sign_changes = refuge_drop_SignChangeList,
-    .drop_signposts = refuge_drop_SignpostList,
-    .drop_walk = refuge_drop_Walk,
-    .drop_briefing = refuge_drop_Briefing,
-    .drop_review = refuge_drop_Review,
-    .drop_trial = refuge_drop_Trial};
-
-}  // namespace detail
-
 // Several threads may call the const methods at once, but only while none is in another method.
 class Plan {
  public:
@@ -352,7 +233,10 @@ class Plan {
   }
 
   std::vector<SignChange> adopt_signs(std::span<const refuge_InstalledSign> installed) {
-    detail::check_kinds(installed);
+    for (const refuge_InstalledSign &each : installed) {
+      if (detail::has_known_kind(each.sign)) continue;
+      throw Refused({.kind = refuge_Problem_bad_sign, .bad_sign = each.junction});
+    }
     auto result = library_->adopt_signs(&plan_, {installed.data(), installed.size()});
     if (result.kind == refuge_SignChangeListOrProblem_failed) throw Refused(result.failed);
     return detail::take_list(result.ok, library_->drop_sign_changes);
