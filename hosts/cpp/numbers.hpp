@@ -57,7 +57,12 @@ struct WholeOrNone : std::optional<std::int64_t> {
 }  // namespace refuge
 
 // A list of ids, which checks those that it's made from or that are pushed onto it. It's a vector
-// of plain numbers too, so that it can be made from a tool's own vector, or used as one.
+// of plain numbers too, so that it can be made from a tool's own vector, or used as one. An
+// ordinary vector of WholeNumber couldn't be.
+//
+// It's a specialization only for the sake of today's callers. A named class could do all of the
+// above, but it wouldn't match `std::vector<Item>` wherever C++ needs the exact type, as in a
+// template that takes a `std::vector<Item> Change::*` to work on any of an edit's lists.
 template <>
 class std::vector<refuge::WholeNumber> : public std::vector<std::int64_t> {
   using Plain = std::vector<std::int64_t>;

@@ -85,6 +85,7 @@ class AirLimitChange {
 struct Change {
   std::vector<Junction> junctions{};
   std::vector<Tunnel> tunnels{};
+  // These two hold plain std::int64_t, and check what they're given. numbers.hpp says how.
   std::vector<WholeNumber> removed_junctions{};
   std::vector<WholeNumber> removed_tunnels{};
   std::vector<Closure> close{};
@@ -115,6 +116,8 @@ struct Change {
   }
 };
 
+// A sign as it hangs in the mine, for `adopt_signs`. This is the shape to keep in a vector. Its
+// junction's id is checked, but its `sign` is a plain C struct, such as a signpost has.
 struct InstalledSign {
   WholeNumber junction;
   Sign sign;
@@ -122,7 +125,9 @@ struct InstalledSign {
   operator refuge_InstalledSign() const { return {junction, sign}; }
 };
 
-// An installed sign that's written out in the call, so that its tunnel's id is checked too.
+// The same, for signs that are written out in the call, where a tool has no need to name this type.
+// It checks the tunnel's id too. InstalledSign can't, since callers read and assign its `sign` as
+// a Sign.
 struct WrittenSign {
   WholeNumber junction;
   struct {
@@ -224,14 +229,20 @@ class Plan {
     return detail::take_list(result.ok, library_->drop_sign_changes);
   }
 
+  // Keeps each installed sign that's as quick as any, and returns those that must change. The three
+  // forms differ only in the shape that they take. Use this one for a list that your tool builds.
   std::vector<SignChange> adopt_signs(const std::vector<InstalledSign> &installed) {
     return adopt_signs(std::vector<refuge_InstalledSign>(installed.begin(), installed.end()));
   }
 
+  // This is chosen for `adopt_signs({{3, {.kind = refuge_Sign_follow, .follow = 34}}})`. Without
+  // it, that would be taken as an InstalledSign, and a `follow` of true would compile.
   std::vector<SignChange> adopt_signs(std::initializer_list<WrittenSign> installed) {
     return adopt_signs(std::vector<refuge_InstalledSign>(installed.begin(), installed.end()));
   }
 
+  // This takes refuge.h's own shape, whose ids are plain numbers that nothing checks. The other two
+  // call it, and it stays public for the tools that already keep their signs that way.
   std::vector<SignChange> adopt_signs(std::span<const refuge_InstalledSign> installed) {
     for (const refuge_InstalledSign &each : installed) {
       if (detail::has_known_kind(each.sign)) continue;

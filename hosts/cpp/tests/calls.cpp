@@ -241,6 +241,10 @@ static void lists_of_whole_numbers_are_still_vectors() {
   Ids &tunnels = change.removed_tunnels;
   tunnels.push_back(35);
   EXPECT(change.removed_tunnels == Ids{35} && plan.apply(change).size() == 1);
+
+  // This is what a named class in place of the specialization in numbers.hpp would break.
+  auto size_of = [&]<class Item>(std::vector<Item> Change::*list) { return (change.*list).size(); };
+  EXPECT(size_of(&Change::removed_tunnels) == 1 && size_of(&Change::close) == 0);
 }
 
 static void a_chamber_can_hold_nobody() {
