@@ -35,7 +35,6 @@ SPEC.md and README.md give the rest.
 ### Splitting a tunnel
 - A split has no trial, and its new junction has no chamber or crew.
 - A direction with no time has none in either part.
-- A sign that pointed into the tunnel from its *to* end shows the new id, even if a lower id ties.
 
 ### Air limits
 - A new plan has no limit.
@@ -48,6 +47,5 @@ SPEC.md and README.md give the rest.
 - The turning point may be where people start.
 - Wherever ways tie on the walk from there, they take the lowest tunnel id, even if the sign shows another.
 - Each tunnel on the signed walk counts as a blockage, and each junction on it but the start and the refuge. One that would cut off the start itself is left out.
-- If the start has another way out but the turning point has none, people are *caught*.
-- The *worst blockage* is one that catches them, or else the one with the longest time. Of those that tie, it's the first they meet.
+- Of blockages that tie for the worst, it's the first that people meet.
 - Any junction's worst blockage can be asked for, with or without a limit. There's none if it's cut off or no blockage counts.
