@@ -99,6 +99,7 @@ export fn Plan.apply(edit self, change: Change) -> List<SignChange> fails Proble
 
   added = change.new_junctions(@mine)
   affected = change.apply_to(edit @mine)
+  proof edit_touches_what_is_drawn(change, old @mine, @mine, affected)
   visited = @routes.repair(@mine, affected)
   proof repair_keeps_right_signs(old self, self, visited)
   proof repair_notes_each_change(old self, self, visited, added)

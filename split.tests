@@ -7,7 +7,6 @@ import ./helpers { chamber, example_mine, j, junction, split_at, t, tunnel, walk
 import ./mine { Closure }
 import ./model { Model }
 import ./refuge { Plan, SignChange, Signpost, mine_of }
-import ./routes { Sign }
 
 // Tunnel 35 runs from junction 3 to junction 5, and tunnel 53 runs back beside it.
 fn two_tunnels(forward_seconds: Int?, back_seconds: Int?) -> Mine {

@@ -12,7 +12,6 @@ pub proof fn arrival_after_first(mine: Mine, start: JunctionId, first: TunnelId,
 
   if rest.size > 0 {
     arrival_after_first(mine, start, first, rest[..rest.size - 1])
-    prove ([first] + rest)[..rest.size] == [first] + rest[..rest.size - 1]
   }
 }
 
@@ -27,7 +26,6 @@ pub proof fn arrival_without_first(mine: Mine, start: JunctionId, tunnels: [Tunn
 
   if tunnels.size > 1 {
     arrival_without_first(mine, start, tunnels[..tunnels.size - 1])
-    prove tunnels[..tunnels.size - 1][1..] == tunnels[1..][..tunnels.size - 2]
   }
 }
 

@@ -2,6 +2,24 @@
 
 part of refuge
 
+// The proof of `Plan.apply` holds without this, but takes a long search.
+proof fn edit_touches_what_is_drawn(
+  change: Change,
+  before: Mine,
+  after: Mine,
+  affected: Set<JunctionId>,
+) {
+  require before.is_whole(),
+    after.is_whole(),
+    change.is_valid(before),
+    change.is_recorded(before, after)
+  require every junction in affected { change.touches(before, junction) }
+  claim every junction in affected {
+    before.junctions.has(junction) or after.junctions.has(junction)
+  }
+}
+
+// A sign that the repair didn't visit is still right, so what holds of those it did holds of all.
 proof fn repair_keeps_right_signs(was: Plan, now: Plan, visited: Visited) {
   require every junction: JunctionId {
     now.routes.earlier_sign(visited, junction) == was.routes.sign(junction)
@@ -30,6 +48,7 @@ proof fn repair_keeps_right_signs(was: Plan, now: Plan, visited: Visited) {
   }
 }
 
+// No other sign has changed, and `visited` and `added` together say what hung at each of these.
 proof fn repair_notes_each_change(was: Plan, now: Plan, visited: Visited, added: Set<JunctionId>) {
   require every junction: JunctionId {
     now.routes.earlier_sign(visited, junction) == was.routes.sign(junction)
